@@ -1,0 +1,85 @@
+// Sets of minutes that repeat every week.
+//
+// A time is a count of minutes from a Monday's midnight. It may be negative, or run on into later
+// weeks.
+
+pub const hour = 60
+pub const day = 24 * hour
+pub const week = 7 * day
+
+// The minutes of a week from `from` up to, but not including, `to`.
+pub data Span { from: Int, to: Int } where 0 <= from < to <= week
+
+// The spans are in no particular order, and may overlap.
+pub data Weekly { spans: List<Span> = [] }
+
+pub fn Span.has(self, time: Int) -> Bool { @from <= time.floor_mod(week) < @to }
+
+pub fn Weekly.has(self, time: Int) -> Bool { @spans.any(span => span.has(time)) }
+
+pub fn Weekly.is_empty(self) -> Bool { @spans.is_empty() }
+
+// Returns `length` minutes in a row, which may run over the end of the week.
+pub fn Weekly.run(start: Int, length: Int) -> Weekly {
+  require 0 < length <= week
+  claim every time: Int {
+    result.has(time) == ((time - start).floor_mod(week) < length)
+  }
+
+  from = start.floor_mod(week)
+  to = from + length
+  if to <= week { return Weekly { spans: [Span { from, to }] } }
+  Weekly { spans: [Span { from, to: week }, Span { from: 0, to: to - week }] }
+}
+
+pub fn Weekly.add(edit self, other: Weekly) {
+  claim every time: Int { @has(time) == ((old self).has(time) or other.has(time)) }
+
+  @spans.extend(other.spans)
+}
+
+pub fn Weekly.overlap(self, other: Weekly) -> Weekly {
+  claim every time: Int { result.has(time) == (@has(time) and other.has(time)) }
+
+  var shared = Weekly {}
+  for span in @spans { shared.add(other.within(span)) }
+  shared
+}
+
+fn Weekly.within(self, limit: Span) -> Weekly {
+  claim every time: Int { result.has(time) == (@has(time) and limit.has(time)) }
+
+  var spans = List<Span>()
+  for span in @spans {
+    (from, to) = (max(span.from, limit.from), min(span.to, limit.to))
+    if from < to { spans.push(Span { from, to }) }
+  }
+
+  Weekly { spans }
+}
+
+// Returns the first minute of the set that isn't before `time`.
+pub fn Weekly.next(self, time: Int) -> Int? {
+  claim if result is some(first) { first >= time and @has(first) }
+  claim every later: Int {
+    if later >= time and @has(later) { result is some(first) and first <= later }
+  }
+
+  var soonest: Int? = none
+  for span in @spans {
+    first = span.next(time)
+    soonest = min(first, soonest else first)
+  }
+
+  soonest
+}
+
+fn Span.next(self, time: Int) -> Int {
+  claim result >= time and @has(result)
+  claim every later: Int {
+    if later >= time and @has(later) { result <= later }
+  }
+
+  minute = time.floor_mod(week)
+  if minute < @to { time + max(@from - minute, 0) } else { time + (week - minute + @from) }
+}

@@ -1,0 +1,23 @@
+test "a run includes its first minute and not its end" {
+  morning = Weekly.run(9 * hour, 3 * hour)
+  expect [539, 540, 719, 720].map(time => morning.has(time)) == [false, true, true, false]
+}
+
+test "a run goes on from Sunday into Monday" {
+  night = Weekly.run(-hour, 2 * hour)
+  expect night.has(week - 1) and night.has(0) and night.has(week + 59)
+  expect not night.has(hour)
+}
+
+test "the next minute is now, later this week or next week" {
+  morning = Weekly.run(540, 180)
+  expect morning.next(600) == 600
+  expect morning.next(-5) == 540
+  expect morning.next(720) == week + 540
+  expect Weekly {}.next(0) is none
+}
+
+test "runs that only touch don't overlap" {
+  expect Weekly.run(0, 60).overlap(Weekly.run(60, 60)).is_empty()
+  expect Weekly.run(0, 61).overlap(Weekly.run(60, 60)).spans == [Span { from: 60, to: 61 }]
+}
