@@ -1,0 +1,95 @@
+// The people of a team and the links between them. A person or a link is known by its position in
+// the team's list.
+import json { Json }
+import ./schedule { Offset, Schedule, office_hours }
+import ./weekly { Weekly }
+
+// A place on the diagram, in thousandths of its width and height.
+pub data Spot is Json { x: Int, y: Int } where 0 <= x <= 1000 and 0 <= y <= 1000
+
+pub data Person is Json {
+  name: Text,
+  city: Text = "",
+  offset: Offset = 0,
+  hours: List<Schedule> = [office_hours],
+  spot: Spot = Spot { x: 500, y: 500 },
+}
+
+pub table Kind | label: Str {
+  meeting      | "meeting"
+  chat         | "live chat"
+  note         | "note"
+}
+
+pub Kind is Json
+
+// `from` briefs `to`. Only a meeting uses `meets`, which is on the clock of `from`. The other kinds
+// keep it so that it isn't lost when someone tries another kind.
+pub data Link is Json { from: Size, to: Size, kind: Kind, is_two_way: Bool, meets: Schedule }
+
+pub type Team { pub readonly people: List<Person>, pub readonly links: List<Link> }
+  claim @people.size > 0
+  claim every link in @links { link.fits(@people.size) }
+
+pub Team is Json
+
+// Whether the link joins two different people in a team of this size.
+pub fn Link.fits(self, team_size: Size) -> Bool {
+  @from < team_size and @to < team_size and @from != @to
+}
+
+pub fn Link.touches(self, person: Size) -> Bool { @from == person or @to == person }
+
+pub spec fn Person.is_working(self, time: Int) -> Bool {
+  any block in @hours { block.is_on(time + @offset) }
+}
+
+// Returns the person's working minutes, in UTC.
+pub fn Person.working(self) -> Weekly {
+  claim every time: Int { result.has(time) == @is_working(time) }
+
+  var minutes = Weekly {}
+  for block in @hours { minutes.add(block.in_utc(@offset)) }
+  minutes
+}
+
+pub fn Team.new(take first: Person) -> Team { Team { people: [first], links: [] } }
+
+pub fn Team.add_person(edit self, take person: Person) { @people.push(person) }
+
+pub fn Team.set_person(edit self, at: Size, take person: Person) { @people[at] = person }
+
+// Removes someone along with their links. The other links go on joining the same people.
+pub fn Team.remove_person(edit self, gone: Size) {
+  require gone < @people.size and @people.size > 1
+
+  var kept = List<Link>()
+  for link in @links {
+    if link.touches(gone) { continue }
+    kept.push(Link { ..link, from: moved_up(link.from, gone), to: moved_up(link.to, gone) })
+  }
+
+  @links = kept
+  _ = @people.remove(gone)
+}
+
+// Returns a person's position after the one at `gone` has been removed.
+pub fn moved_up(person: Size, gone: Size) -> Size {
+  if person > gone { person - 1 } else { person }
+}
+
+pub fn Team.with_link(self, link: Link) -> Team {
+  require link.fits(@people.size)
+
+  Team { people: @people, links: @links + [link] }
+}
+
+pub fn Team.without_link(self, at: Size) -> Team {
+  Team { people: @people, links: @links[..at] + @links[at + 1..] }
+}
+
+pub fn Team.set_link(edit self, at: Size, link: Link) {
+  require link.fits(@people.size)
+
+  @links[at] = link
+}
