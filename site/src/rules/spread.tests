@@ -1,0 +1,85 @@
+import ./helpers { OneOfFour, Sketch, ann_bo_and_cy, on_day, one_way, two_way }
+import ./schedule { Schedule }
+import ./team { Link }
+import ./weekly { day, hour, week }
+
+fn heard(links: [Link], source: Size, start: Int) -> List<Int?> {
+  Spread(Network(ann_bo_and_cy(links)), News { source, start }).heard
+}
+
+test "a chat waits until both are working, and a note until its reader is" {
+  links = [two_way(0, :chat, 1), one_way(1, :note, 2)]
+  expect heard(links, 0, 10 * hour) == [some(10 * hour), some(14 * hour), some(day)]
+}
+
+test "missing Friday's last minute costs the weekend" {
+  links = [two_way(0, :chat, 1)]
+  closing = 4 * day + 17 * hour
+  expect heard(links, 0, closing - 1)[1] == closing - 1
+  expect heard(links, 0, closing)[1] == week + 14 * hour
+}
+
+test "a one-way link doesn't carry news back" {
+  expect heard([one_way(0, :chat, 1)], 1, 0) == [none, some(0), none]
+}
+
+test "people whose hours never overlap can't chat" {
+  expect heard([two_way(0, :chat, 2)], 0, 0)[2] is none
+}
+
+test "a note can be left outside its writer's hours" {
+  expect heard([one_way(0, :note, 2)], 0, 3 * hour)[2] == 3 * hour
+}
+
+test "a meeting is on its host's clock, and counts only while both are working" {
+  early = on_day(1, 8 * hour, 10 * hour)
+  expect heard([two_way(1, :meeting, 0, meets: early)], 0, 0)[1] == day + 14 * hour
+  expect heard([two_way(0, :meeting, 1, meets: early)], 0, 0)[1] is none
+}
+
+// This model shares no code with the search. It lives through each minute in turn.
+fn is_during(block: Schedule, local_time: Int) -> Bool {
+  length = (block.to - block.from + 1439) % 1440 + 1
+  began = local_time - (local_time - block.from).floor_mod(1440)
+  block.days[began.floor_div(1440).floor_mod(7)] and local_time < began + length
+}
+
+fn is_at_work(team: Team, who: Size, time: Int) -> Bool {
+  team.people[who].hours.any(block => is_during(block, time + team.people[who].offset))
+}
+
+fn tell(team: Team, link: Link, from: Size, to: Size, time: Int, edit times: List<Int?>) -> Bool {
+  if times[from] is none or times[to] is not none or not is_at_work(team, to, time) { return false }
+  if link.kind != :note and not is_at_work(team, from, time) { return false }
+  host_time = time + team.people[link.from].offset
+  if link.kind == :meeting and not is_during(link.meets, host_time) { return false }
+  times[to] = time
+  true
+}
+
+fn live_through(team: Team, news: News) -> List<Int?> {
+  var times = List<Int?>.filled(team.people.size, none), time = news.start, last_told = news.start
+  times[news.source] = time
+  while time <= last_told + week {
+    var has_told = false
+    for link in team.links {
+      if tell(team, link, link.from, link.to, time, edit times) { has_told = true }
+      if link.is_two_way and tell(team, link, link.to, link.from, time, edit times) {
+        has_told = true
+      }
+    }
+
+    if has_told { last_told = time } else { time += 1 }
+  }
+
+  times
+}
+
+test "the search agrees with living through every minute" (
+  sketch: Sketch,
+  source: OneOfFour,
+  start: i16,
+) {
+  (team, news) = (sketch.team(), News { source, start })
+  expect Spread(Network(team), news).heard == live_through(team, news)
+}
