@@ -1,0 +1,73 @@
+// What the page promises its users, proved of the search in spread.stet.
+import ./briefing { Briefing, News, could_happen, is_allowed, knows }
+import ./network { Network }
+import ./spread { Spread, has_heard, is_not_missed }
+import ./team { Link, Team }
+
+// Nobody is briefed outside their own hours, and nobody gives live news outside theirs.
+pub proof fn hours_are_kept(team: Team, news: News) {
+  require news.source < team.people.size
+  claim every step in Spread(Network(team), news).story {
+    team.people[step.to].is_working(step.at)
+      and (team.links[step.link].kind == :note or team.people[step.from].is_working(step.at))
+  }
+}
+
+// Nobody hears news before it breaks.
+pub proof fn nobody_hears_too_soon(team: Team, news: News, person: Size, time: Int) {
+  require news.source < team.people.size
+  claim if has_heard(Spread(Network(team), news).heard, person, time) { news.start <= time }
+
+  follows_start(team, news, Spread(Network(team), news).story)
+}
+
+// However else the news could have gone round, it wouldn't have reached anyone a minute sooner.
+pub proof fn nothing_is_sooner(team: Team, news: News, story: [Briefing], person: Size, time: Int) {
+  require news.source < team.people.size
+  require could_happen(team, news, story) and knows(news, story, person, time)
+  claim has_heard(Spread(Network(team), news).heard, person, time)
+
+  keeps_up(team, news, Spread(Network(team), news).heard, story)
+}
+
+// Whoever had heard by some time still has once a link is added.
+pub proof fn a_link_never_delays(team: Team, link: Link, news: News, person: Size, time: Int) {
+  require news.source < team.people.size and link.fits(team.people.size)
+  require has_heard(Spread(Network(team), news).heard, person, time)
+  claim has_heard(Spread(Network(team.with_link(link)), news).heard, person, time)
+
+  // What happened without the link could still happen with it, and the search is at least as quick.
+  story = Spread(Network(team), news).story
+  nothing_is_sooner(team.with_link(link), news, story, person, time)
+}
+
+proof fn follows_start(team: Team, news: News, story: [Briefing]) {
+  require could_happen(team, news, story)
+  claim every step in story { news.start <= step.at }
+
+  if story.size > 0 {
+    could_stop_early(team, news, story)
+    follows_start(team, news, story[..story.size - 1])
+  }
+}
+
+// Times that miss no chance keep up with any story, one briefing after another.
+proof fn keeps_up(team: Team, news: News, heard: [Int?], story: [Briefing]) {
+  require has_heard(heard, news.source, news.start)
+  require every step: Briefing { is_not_missed(team, heard, step) }
+  require could_happen(team, news, story)
+  claim every step in story { has_heard(heard, step.to, step.at) }
+
+  if story.last() is some(last) {
+    could_stop_early(team, news, story)
+    keeps_up(team, news, heard, story[..story.size - 1])
+    prove is_not_missed(team, heard, last)
+  }
+}
+
+proof fn could_stop_early(team: Team, news: News, story: [Briefing]) {
+  require could_happen(team, news, story) and story.size > 0
+  claim could_happen(team, news, story[..story.size - 1])
+
+  prove every i in 0..story.size { story[..story.size - 1][..i] == story[..i] }
+}
