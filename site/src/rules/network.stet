@@ -6,7 +6,7 @@ import ./weekly { Weekly }
 // One direction of a link, with the minutes at which news can pass along it.
 pub data Channel { link: Size, from: Size, to: Size, open: Weekly }
 
-pub spec fn Channel.carries(self, step: Briefing) -> Bool {
+pub fn Channel.carries(self, step: Briefing) -> Bool {
   @link == step.link and @from == step.from and @to == step.to and @open.has(step.at)
 }
 
@@ -50,4 +50,23 @@ pub fn open_minutes(team: Team, link: Link, from: Size, to: Size) -> Weekly {
     :chat => hearer.working().overlap(teller.working())
     :meeting => link.meets.in_utc(host.offset).overlap(hearer.working()).overlap(teller.working())
   }
+}
+
+// Whether a briefing that's allowed could be put off to any minute before `until`.
+pub spec fn stays_open(team: Team, step: Briefing, until: Int) -> Bool {
+  if is_allowed(team, step) {
+    every at: Int {
+      if step.at <= at < until { is_allowed(team, Briefing { ..step, at }) }
+    }
+  }
+}
+
+pub fn Network.open_until(self, step: Briefing) -> Int {
+  claim result > step.at and stays_open(@team, step, result)
+
+  for channel in @channels {
+    if channel.carries(step) { return channel.open.lasts_until(step.at) }
+  }
+
+  panic("a briefing uses one of the network's channels")
 }

@@ -1,7 +1,8 @@
 // What the page promises its users, proved of the search in spread.stet.
 import ./briefing { Briefing, News, could_happen, is_allowed, knows }
-import ./network { Network }
+import ./network { Network, stays_open }
 import ./spread { Spread, has_heard, is_not_missed }
+import ./strip { route_closes }
 import ./team { Link, Team }
 
 // Nobody is briefed outside their own hours, and nobody gives live news outside theirs.
@@ -27,7 +28,8 @@ pub proof fn nothing_is_sooner(team: Team, news: News, story: [Briefing], person
   require could_happen(team, news, story) and knows(news, story, person, time)
   claim has_heard(Spread(Network(team), news).heard, person, time)
 
-  keeps_up(team, news, Spread(Network(team), news).heard, story)
+  follows_start(team, news, story)
+  keeps_up(team, news, news.start, Spread(Network(team), news).heard, story)
 }
 
 // Whoever had heard by some time still has once a link is added.
@@ -41,6 +43,33 @@ pub proof fn a_link_never_delays(team: Team, link: Link, news: News, person: Siz
   nothing_is_sooner(team.with_link(link), news, story, person, time)
 }
 
+// If news breaks later, but before its route closes, everyone hears when they would have anyway, or
+// at once if that time has passed. The weekly strip relies on this.
+pub proof fn one_search_serves(
+  team: Team,
+  news: News,
+  later: Int,
+  limit: Int,
+  person: Size,
+  time: Int,
+) {
+  require news.source < team.people.size
+  require news.start
+    <= later
+    < route_closes(Network(team), Spread(Network(team), news).story, limit)
+  claim has_heard(Spread(Network(team), News { ..news, start: later }).heard, person, time)
+    == (later <= time and has_heard(Spread(Network(team), news).heard, person, time))
+
+  late_news = News { ..news, start: later }
+  (early, late) = (Spread(Network(team), news), Spread(Network(team), late_news))
+  if has_heard(late.heard, person, time) {
+    nobody_hears_too_soon(team, late_news, person, time)
+    nothing_is_sooner(team, news, late.story, person, time)
+  } else {
+    keeps_up(team, news, later, late.heard, early.story)
+  }
+}
+
 proof fn follows_start(team: Team, news: News, story: [Briefing]) {
   require could_happen(team, news, story)
   claim every step in story { news.start <= step.at }
@@ -51,17 +80,22 @@ proof fn follows_start(team: Team, news: News, story: [Briefing]) {
   }
 }
 
-// Times that miss no chance keep up with any story, one briefing after another.
-proof fn keeps_up(team: Team, news: News, heard: [Int?], story: [Briefing]) {
-  require has_heard(heard, news.source, news.start)
+// Times that miss no chance keep up with any story, one briefing after another. If they begin later
+// than it does, but its links are still open then, they catch up at once.
+proof fn keeps_up(team: Team, news: News, begin: Int, heard: [Int?], story: [Briefing]) {
+  require has_heard(heard, news.source, begin)
+  require every step in story {
+    is_allowed(team, Briefing { ..step, at: max(step.at, begin) })
+  }
+
   require every step: Briefing { is_not_missed(team, heard, step) }
   require could_happen(team, news, story)
-  claim every step in story { has_heard(heard, step.to, step.at) }
+  claim every step in story { has_heard(heard, step.to, max(step.at, begin)) }
 
   if story.last() is some(last) {
     could_stop_early(team, news, story)
-    keeps_up(team, news, heard, story[..story.size - 1])
-    prove is_not_missed(team, heard, last)
+    keeps_up(team, news, begin, heard, story[..story.size - 1])
+    prove is_not_missed(team, heard, Briefing { ..last, at: max(last.at, begin) })
   }
 }
 

@@ -74,6 +74,17 @@ pub fn Weekly.next(self, time: Int) -> Int? {
   soonest
 }
 
+// Returns a later time up to which the set goes on without a break. It may go on beyond that too.
+pub fn Weekly.lasts_until(self, time: Int) -> Int {
+  claim result > time
+  claim if @has(time) {
+    every later in time..result { @has(later) }
+  }
+
+  span = @spans.first_where(span => span.has(time)) else return time + 1
+  time + (span.to - time.floor_mod(week))
+}
+
 fn Span.next(self, time: Int) -> Int {
   claim result >= time and @has(result)
   claim every later: Int {
