@@ -1,13 +1,6 @@
 import ./schedule { Offset, Schedule, TimeOfDay, office_hours }
 import ./team { Kind, Link, Person, Spot, Team }
 
-pub fn team_of(people: [Person], links: [Link]) -> Team {
-  var team = Team(people[0])
-  for person in people[1..] { team.add_person(person) }
-  for link in links { team = team.with_link(link) }
-  team
-}
-
 pub fn one_way(from: Size, kind: Kind, to: Size, meets: Schedule = office_hours) -> Link {
   Link { from, to, kind, is_two_way: false, meets }
 }
@@ -27,7 +20,7 @@ pub fn ann_bo_and_cy(links: [Link]) -> Team {
   ann = Person { name: "Ann", city: "London", offset: 0, spot: Spot { x: 500, y: 200 } }
   bo = Person { name: "Bo", city: "New York", offset: -300, spot: Spot { x: 200, y: 700 } }
   cy = Person { name: "Cy", city: "Tokyo", offset: 540, spot: Spot { x: 800, y: 700 } }
-  team_of([ann, bo, cy], links)
+  Team.of([ann, bo, cy], links)
 }
 
 // The makings of a generated team of four.
@@ -47,5 +40,5 @@ pub fn Sketch.team(self) -> Team {
 
   links =
     @links.map(((from, to, kind, is_two_way, meets)) => Link { from, to, kind, is_two_way, meets })
-  team_of(people, links.filter(link => link.fits(4)))
+  Team.of(people, links.filter(link => link.fits(4)))
 }

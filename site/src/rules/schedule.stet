@@ -11,6 +11,7 @@ pub type Offset = Int where -12 * hour <= it <= 14 * hour
 pub data Schedule is Json { days: [Bool; 7], from: TimeOfDay, to: TimeOfDay }
 
 pub const weekdays = [true, true, true, true, true, false, false]
+pub const unscheduled = Schedule { days: [false; 7], from: 9 * hour, to: 9 * hour + 30 }
 pub const office_hours = Schedule { days: weekdays, from: 9 * hour, to: 17 * hour }
 
 // This says what a schedule means, to someone who looks at a calendar and a clock on the wall.

@@ -1,7 +1,7 @@
 // The people of a team and the links between them. A person or a link is known by its position in
 // the team's list.
 import json { Json }
-import ./schedule { Offset, Schedule, office_hours }
+import ./schedule { Offset, Schedule, office_hours, unscheduled }
 import ./weekly { Weekly }
 
 // A place on the diagram, in thousandths of its width and height.
@@ -25,7 +25,13 @@ pub Kind is Json
 
 // `from` briefs `to`. Only a meeting uses `meets`, which is on the clock of `from`. The other kinds
 // keep it so that it isn't lost when someone tries another kind.
-pub data Link is Json { from: Size, to: Size, kind: Kind, is_two_way: Bool, meets: Schedule }
+pub data Link is Json {
+  from: Size,
+  to: Size,
+  kind: Kind,
+  is_two_way: Bool,
+  meets: Schedule = unscheduled,
+}
 
 pub type Team { pub readonly people: List<Person>, pub readonly links: List<Link> }
   claim @people.size > 0
@@ -53,7 +59,11 @@ pub fn Person.working(self) -> Weekly {
   minutes
 }
 
-pub fn Team.new(take first: Person) -> Team { Team { people: [first], links: [] } }
+pub fn Team.of(take people: List<Person>, take links: List<Link>) -> Team {
+  require people.size > 0 and links.all(link => link.fits(people.size))
+
+  Team { people, links }
+}
 
 pub fn Team.add_person(edit self, take person: Person) { @people.push(person) }
 

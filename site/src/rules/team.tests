@@ -1,8 +1,8 @@
-import ./helpers { one_way, team_of }
+import ./helpers { one_way }
 
 fn trio() -> Team {
   people = ["Ann", "Bo", "Cy"].map(name => Person { name })
-  team_of(people, [one_way(0, :chat, 1), one_way(2, :note, 0), one_way(1, :note, 2)])
+  Team.of(people, [one_way(0, :chat, 1), one_way(2, :note, 0), one_way(1, :note, 2)])
 }
 
 test "removing someone leaves the other links joining the same people" {
