@@ -56,6 +56,16 @@ pub fn Spread.new(network: Network, news: News) -> Spread {
   Spread { heard, story }
 }
 
+// Returns the people whom the news never reaches.
+pub fn Spread.missed(self) -> List<Size> {
+  var people = List<Size>()
+  for person, time in @heard {
+    if time is none { people.push(person) }
+  }
+
+  people
+}
+
 proof fn story_goes_on(team: Team, news: News, story: [Briefing], step: Briefing) {
   require could_happen(team, news, story)
   require is_allowed(team, step) and knows(news, story, step.from, step.at)

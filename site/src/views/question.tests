@@ -1,0 +1,31 @@
+import test_tabs { css, open_tab }
+
+with test_tabs
+
+test "the first screen follows a Friday decision until Tuesday" {
+  tab = open_tab("/")
+  expect tab.texts(css(".answer"))
+    == ["everyone knows 3d 9h later. That’s Tuesday 17:00 for Kenji."]
+  expect tab.texts(css(".journey .who"))
+    == ["Maya", "Noah", "Luiza", "Ingrid", "Amara", "Omar", "Priya", "Kenji"]
+  expect tab.texts(css(".journey .when")).join(", ")
+    == "Fri 15:00, Mon 12:00, Mon 14:00, Tue 09:00, Tue 09:00, Tue 10:00, Tue 13:30, Tue 17:00"
+  expect tab.texts(css(".journey .delay"))[..4] == ["at once", "+2d 18h", "+2d 18h", "+3d 9h"]
+  expect tab.texts(css(".journey .how"))[2..4] == ["from Noah, by live chat", "from Noah, by note"]
+}
+
+test "the answer follows the person, the day and the minute" {
+  tab = open_tab("/")
+  tab.type("Who has the news", "Kenji")
+  tab.type("Day the news breaks", "Tuesday")
+
+  // With a minute to spare, it goes by Priya's meeting with Ingrid, and is waiting when Maya
+  // starts.
+  tab.type("Time the news breaks", "18:59")
+  tab.press("enter")
+  expect tab.texts(css(".answer")) == ["everyone knows 7h 1m later. That’s Tuesday 09:00 for Maya."]
+  tab.type("Time the news breaks", "19:00")
+  tab.press("enter")
+  expect tab.texts(css(".answer"))
+    == ["everyone knows 2d 7h later. That’s Thursday 09:00 for Maya."]
+}
