@@ -14,7 +14,7 @@
   --news: #ffc65c;
 }
 
-body { background: var(--paper) }
+html, body { background: var(--paper) }
 
 /* The longer a wait is, the deeper its color. */
 .heat-0 { --heat: #fdf0bd; --on-heat: #2b1a05 }
@@ -45,7 +45,7 @@ body { background: var(--paper) }
 }
 
 .panel :is(h2, h3, p, ol, ul) { margin: 0; overflow-wrap: anywhere }
-.panel h2 { font-size: 1.2rem }
+.panel h2 { font: 700 1.25rem var(--font-heading) }
 .panel h3 { font: 600 0.875rem var(--font-sans) }
 .panel :is(ol, ul) { padding: 0; list-style: none }
 .panel li { margin: 0 }

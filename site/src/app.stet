@@ -1,5 +1,6 @@
 import ./views/journey { Journey }
 import ./views/question { Question }
+import ./views/stage { StagePanel }
 
 view Page() {
   <div class="app">
@@ -8,6 +9,7 @@ view Page() {
     </header>
     <main>
       <Question/>
+      <StagePanel/>
       <aside><Journey/></aside>
     </main>
   </div>

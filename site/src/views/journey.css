@@ -3,7 +3,7 @@ li {
   display: grid;
   grid-template-columns: 2rem minmax(0, 1fr) auto;
   column-gap: 0.7rem;
-  padding-block: 0.55rem;
+  padding-block: 0.45rem;
 }
 
 /* A thread joins each dot to the next. */

@@ -1,0 +1,48 @@
+// Where people and links are drawn on the diagram.
+import ./rules/team { Spot, Team }
+
+pub data Point { x: F64, y: F64 }
+
+pub fn Point.distance(self, other: Point) -> F64 { (@x - other.x).hypot(@y - other.y) }
+
+// On a phone the diagram is turned on its side, so that left to right becomes top to bottom. The
+// margins leave room for the labels of someone who is right at an edge.
+pub table Stage | width: F64 | height: F64 | side: F64 | top: F64 | bottom: F64 {
+  wide          | 1000.0     | 440.0       | 75.0      | 52.0     | 100.0
+  tall          | 460.0      | 860.0       | 62.0      | 52.0     | 104.0
+}
+
+fn Stage.room(self) -> Point {
+  Point { x: @width - 2.0 * @side, y: @height - @top - @bottom }
+}
+
+pub fn Stage.point(self, spot: Spot) -> Point {
+  (across, down) = if self == :wide { (spot.x, spot.y) } else { (spot.y, spot.x) }
+  Point { x: @side + @room().x * F64(across) / 1000.0, y: @top + @room().y * F64(down) / 1000.0 }
+}
+
+// A link is drawn as a curve through `middle`, where its button is.
+pub data Wire { from: Point, middle: Point, to: Point }
+
+const lane_width = 44.0
+
+// Several links between the same two people bow out in lanes of their own.
+pub fn Stage.wire(self, team: Team, at: Size) -> Wire {
+  link = team.links[at]
+  (from, to) = (@point(team.people[link.from].spot), @point(team.people[link.to].spot))
+  lanes = team.links.count(other => other.touches(link.from) and other.touches(link.to))
+  lane = team.links[..at].count(other => other.touches(link.from) and other.touches(link.to))
+  side = if link.from < link.to { 1.0 } else { -1.0 }
+  bow = side * lane_width * (F64(lane) - F64(lanes - 1) / 2.0) / max(from.distance(to), 1.0)
+  x = (from.x + to.x) / 2.0 - (to.y - from.y) * bow
+  y = (from.y + to.y) / 2.0 + (to.x - from.x) * bow
+  Wire { from, middle: Point { x, y }, to }
+}
+
+pub fn Wire.path(self) -> Text {
+  x = 2.0 * @middle.x - (@from.x + @to.x) / 2.0
+  y = 2.0 * @middle.y - (@from.y + @to.y) / 2.0
+  "M{@from.x} {@from.y} Q{x} {y} {@to.x} {@to.y}"
+}
+
+pub fn Wire.degrees(self) -> F64 { (@to.y - @from.y).atan2(@to.x - @from.x).to_degrees() }

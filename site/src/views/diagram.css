@@ -1,0 +1,12 @@
+.diagram {
+  position: relative;
+  container-type: inline-size;
+  overflow: clip;
+  user-select: none;
+}
+
+/* The buttons are sized in the drawing's units, so that they scale with it. */
+.wide { --unit: calc(100cqw / 1000) }
+.tall { --unit: calc(100cqw / 460) }
+
+svg { display: block; width: 100% }

@@ -1,0 +1,31 @@
+// How a link is drawn on the diagram.
+import ../geometry { Stage, Wire }
+import ../rules/team { Link }
+import ../state/board
+import ../words
+import ./kind_icon { KindIcon }
+
+// The arrowheads are beside the link's button, where no one's label can hide them.
+pub view LinkLine(link: Link, wire: Wire, ...g) {
+  <g class="wire {link.kind.name}" ...>
+    <path class="line" d={wire.path()}/>
+    <g transform="translate({wire.middle.x} {wire.middle.y}) rotate({wire.degrees()})">
+      <path class="arrow" d="M17 -6 L28 0 L17 6 Z"/>
+      if link.is_two_way { <path class="arrow" d="M-17 -6 L-28 0 L-17 6 Z"/> }
+    </g>
+  </g>
+}
+
+pub view LinkButton(stage: Stage, at: Size, link: Link, is_lit: Bool) {
+  live middle = stage.wire(board.team, at).middle
+
+  <button
+    class="plain link-button"
+    class.lit={is_lit}
+    style.left="{100.0 * @middle.x / stage.width}%"
+    style.top="{100.0 * @middle.y / stage.height}%"
+    aria-label="Edit the {words.link_name(board.team, link)}"
+  >
+    <KindIcon kind={link.kind}/>
+  </button>
+}
