@@ -5,13 +5,17 @@
 :root {
   --radius: 10px;
   --font-heading: "Iowan Old Style", "Palatino Linotype", Palatino, Georgia, serif;
-  --paper: light-dark(#f6f3ec, #101220);
+  --paper: #f6f3ec;
   --night: #151a38;
   --night-raised: #262d57;
   --night-line: #626ba3;
   --night-text: #f3f1fa;
   --night-muted: #aab0d6;
   --news: #ffc65c;
+}
+
+@media (prefers-color-scheme: dark) {
+  :root { --paper: #0c0d16 }
 }
 
 html, body { background: var(--paper) }

@@ -14,6 +14,7 @@
 h1 { margin: 0; font-size: 1.4rem }
 
 main { display: grid; grid-template-columns: minmax(0, 1fr) 22.5rem; gap: 1rem }
+.alert { grid-column: 1 / -1; margin: 0 }
 aside { display: grid }
 
 @media (max-width: 1050px) {

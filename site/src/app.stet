@@ -1,16 +1,48 @@
+import widgets/dialog
+import widgets/shortcuts
+import widgets/tooltips
+import ./state/board
 import ./views/journey { Journey }
 import ./views/question { Question }
 import ./views/stage { StagePanel }
+import ./views/toolbar { Toolbar }
+import ./views/week { WeekPanel }
+
+type Shortcut = undo | redo
+
+const commands = [
+  shortcuts.Command { id: Shortcut.undo, label: "Undo", keys: "mod+z" },
+  shortcuts.Command { id: Shortcut.redo, label: "Redo", keys: "mod+shift+z" },
+]
+
+fn run(shortcut: Shortcut) {
+  match shortcut {
+    :undo => board.step_back()
+    :redo => board.step_forward()
+  }
+}
 
 view Page() {
-  <div class="app">
+  var listener = shortcuts.Listener()
+
+  <div
+    class="app"
+    on.keydown={if @listener.press(event, commands) is some(shortcut) { run(shortcut) }}
+  >
     <header class="masthead">
       <h1>"News Across Time Zones"</h1>
+      <Toolbar/>
     </header>
     <main>
+      if board.is_unreadable {
+        <p class="alert warning">"Your saved team couldn’t be read, so this is an example."</p>
+      }
       <Question/>
       <StagePanel/>
       <aside><Journey/></aside>
+      <WeekPanel/>
     </main>
+    <dialog.ConfirmDialog/>
+    <tooltips.Tooltips/>
   </div>
 }

@@ -23,7 +23,10 @@ fn five_continents() -> Team {
     person("Maya", "San Francisco", -8 * hour, 0, 400),
     person("Noah", "Toronto", -5 * hour, 220, 40),
     person("Luiza", "São Paulo", -3 * hour, 220, 960),
-    person("Ingrid", "Berlin", hour, 500, 0),
+    Person {
+      ..person("Ingrid", "Berlin", hour, 500, 0),
+      hours: [weekly_at([0, 1, 2, 3, 4], 8, 16)],
+    },
     person("Amara", "Lagos", hour, 470, 820),
     Person {
       ..person("Omar", "Cairo", 2 * hour, 740, 1000),
@@ -47,7 +50,7 @@ fn five_continents() -> Team {
     chat(ingrid, amara),
     note(amara, omar),
     meeting(ingrid, priya, weekly_at([1, 3], 10, 11)),
-    chat(omar, priya),
+    meeting(omar, priya, weekly_at([0, 2], 11, 12)),
     chat(priya, kenji),
   ]
   Team.of(people, links)

@@ -2,6 +2,7 @@
 import ./briefing { Briefing, News }
 import ./network { Network, stays_open }
 import ./spread { Spread }
+import ./team { Team }
 import ./weekly { week }
 
 // News that breaks from `from` up to `to` reaches its last hearer at `done`, or at once if that
@@ -23,12 +24,23 @@ pub fn Strip.new(network: Network, source: Size, offset: Int) -> Strip {
     spread = Spread(network, News { source, start: from - offset })
     to = route_closes(network, spread.story, week - offset) + offset
     done = if spread.story.last() is some(last) { last.at + offset } else { from }
-    strip.stretches.push(Stretch { from, to, done })
+    if edit strip.stretches.last() is some(previous) and previous.done == done {
+      previous.to = to
+    } else {
+      strip.stretches.push(Stretch { from, to, done })
+    }
+
     strip.missed = spread.heard.count(time => time is none)
     from = to
   }
 
   strip
+}
+
+// Returns a strip for each person.
+pub fn strips_of(team: Team) -> List<Strip> {
+  network = Network(team)
+  List.filled_by(team.people.size, source => Strip(network, source, team.people[source].offset))
 }
 
 // Returns a time, no later than `limit`, until which each link that the story uses stays open.

@@ -1,26 +1,86 @@
 // The team that's on the page, and the piece of news that's being followed through it.
+import storage
+import extra/undo
 import ../rules/briefing { News }
 import ../rules/network { Network }
 import ../rules/spread { Spread }
+import ../rules/strip { strips_of }
+import ../rules/team { Team }
 import ../rules/weekly { day, hour, week }
 import ../samples { Sample }
 
-pub var team = Sample.five_continents.team()
+pub type Selection = nothing | person(Size) | link(Size)
 
-// Who has the news, and at which minute of the week on their own clock.
-pub var source: Size = 0
+// People are known by their positions, so Undo brings back the positions along with the team.
+data Snapshot { team: Team, source: Size, selection: Selection }
+
+live saved = storage.slot("team", Sample.five_continents.team(), on.outside_change: start_afresh())
+var history = undo.History<Snapshot>.new(max_steps: 200)
+var last_field: Text? = none
+var chosen_source: Size = 0
+
+pub var selection = Selection.nothing
+
+// The minute of the week at which the news breaks, on its teller's clock.
 pub var start = 4 * day + 15 * hour
 
+pub live team = @saved.value
+pub live is_unreadable = @saved.is_unreadable
+pub live can_undo = @history.can_undo()
+pub live can_redo = @history.can_redo()
+
+// Another tab may have removed the person who was chosen.
+pub live source: Size = if @chosen_source < @team.people.size { @chosen_source } else { 0 }
 pub live teller = @team.people[@source]
 pub live news = News { source: @source, start: @start - @teller.offset }
 pub live network = Network(@team)
 pub live spread = Spread(@network, @news)
+pub live strips = strips_of(@team)
 
 // How long the news takes to reach the last of those who ever hear it.
 pub live wait = (@spread.story.last()?.at else @news.start) - @news.start
 pub live missed = @spread.missed().map(at => @team.people[at].name)
 
 pub fn break_news(person: Size, local_time: Int) {
-  @source = person
+  @chosen_source = person
   @start = local_time.floor_mod(week)
+}
+
+pub fn select(chosen: Selection) {
+  @selection = chosen
+  @last_field = none
+}
+
+// Every edit is saved by this. Edits in a row that are typed in the same `field` are undone as one.
+pub fn change(changed: Team, field: Text? = none) {
+  if changed == @team { return }
+  if field is none or field != @last_field { @history.record(snapshot()) }
+  @last_field = field
+  @saved.set(changed)
+}
+
+pub fn step_back() {
+  var state = snapshot()
+  if @history.undo(edit state) { restore(state) }
+}
+
+pub fn step_forward() {
+  var state = snapshot()
+  if @history.redo(edit state) { restore(state) }
+}
+
+fn snapshot() -> Snapshot {
+  Snapshot { team: @team, source: @source, selection: @selection }
+}
+
+fn restore(state: Snapshot) {
+  @saved.set(state.team)
+  @chosen_source = state.source
+  select(state.selection)
+}
+
+// Once another tab has changed the team, Undo would erase its work, and positions may have moved.
+fn start_afresh() {
+  @history.clear()
+  select(:nothing)
 }

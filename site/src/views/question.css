@@ -20,7 +20,7 @@ select, input {
 
 /* The answer has a line to itself, so that nothing below moves when its length changes. */
 .answer { flex-basis: 100%; margin: 0; font-size: 2rem; line-height: 1.2 }
-strong { color: light-dark(#c2334f, #ff9a8c); white-space: nowrap }
+strong { color: var(--destructive); white-space: nowrap }
 small { color: var(--muted-foreground); font-size: 1.15rem; line-height: 1 }
 
 @media (max-width: 700px) {

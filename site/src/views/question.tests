@@ -5,12 +5,12 @@ with test_tabs
 test "the first screen follows a Friday decision until Tuesday" {
   tab = open_tab("/")
   expect tab.texts(css(".answer"))
-    == ["everyone knows 3d 9h later. That’s Tuesday 17:00 for Kenji."]
+    == ["everyone knows 3d 10h later. That’s Tuesday 18:00 for Kenji."]
   expect tab.texts(css(".journey .who"))
     == ["Maya", "Noah", "Luiza", "Ingrid", "Amara", "Omar", "Priya", "Kenji"]
   expect tab.texts(css(".journey .when")).join(", ")
-    == "Fri 15:00, Mon 12:00, Mon 14:00, Tue 09:00, Tue 09:00, Tue 10:00, Tue 13:30, Tue 17:00"
-  expect tab.texts(css(".journey .delay"))[..4] == ["at once", "+2d 18h", "+2d 18h", "+3d 9h"]
+    == "Fri 15:00, Mon 12:00, Mon 14:00, Tue 08:00, Tue 09:00, Tue 10:00, Tue 14:30, Tue 18:00"
+  expect tab.texts(css(".journey .delay"))[..4] == ["at once", "+2d 18h", "+2d 18h", "+3d 8h"]
   expect tab.texts(css(".journey .how"))[2..4] == ["from Noah, by live chat", "from Noah, by note"]
 }
 

@@ -1,0 +1,43 @@
+.worst-times { display: grid; grid-column: 3 / -1; gap: 0.4rem; margin-left: 0.5rem }
+.worst-times button { justify-content: start }
+.swatch { flex: none; width: 0.7rem; height: 0.7rem; border-radius: 50%; background: var(--heat) }
+
+.strips {
+  display: grid;
+  grid-template-columns: 4.6rem minmax(0, 1fr) 7rem 7rem;
+  gap: 3px 0.5rem;
+  align-items: center;
+  font-size: 0.82rem;
+}
+
+.strip-row { display: contents }
+.current > * { font-weight: 700 }
+.partial svg { opacity: 0.35 }
+
+small { color: var(--muted-foreground); font-size: inherit }
+.name { grid-column: 1; overflow: hidden; text-align: end; text-overflow: ellipsis; white-space: nowrap }
+.figure { text-align: end; font-variant-numeric: tabular-nums; white-space: nowrap }
+.days { display: grid; grid-template-columns: repeat(7, minmax(0, 1fr)); text-align: center }
+
+svg { display: block; width: 100%; height: 1.25rem; border-radius: 3px }
+rect { fill: var(--heat); shape-rendering: crispEdges }
+
+.legend {
+  display: flex;
+  flex-wrap: wrap;
+  gap: 0.4rem 1rem;
+  align-items: center;
+  justify-content: space-between;
+  color: var(--muted-foreground);
+  font-size: 0.8rem;
+}
+
+.scale { display: flex }
+.scale span { width: 2.1rem; border-top: 0.5rem solid var(--heat) }
+
+@media (max-width: 700px) {
+  .strips { grid-template-columns: 2.7rem minmax(0, 1fr) 3.9rem; gap: 3px 0.3rem; font-size: 0.7rem }
+  .worst-times { grid-column: 1 / -1; order: 1; margin: 0.6rem 0 0 }
+  .average { display: none }
+  small.name { visibility: hidden }
+}

@@ -1,0 +1,32 @@
+import test_tabs { css, open_tab }
+
+with test_tabs
+
+test "the worst time is just after Noah leaves on Wednesday, and pressing it follows that news" {
+  tab = open_tab("/")
+
+  // From 22:00 on Tuesday in UTC, Ingrid hears in time for Thursday's meeting. A day later she
+  // doesn't, and the news waits for Omar to meet Priya at 09:00 on Monday. The third time is
+  // when Luiza leaves for the weekend.
+  expect tab.texts(css(".worst-times button"))
+    == ["Wed 14:00 takes 4d 11h", "Fri 14:00 takes 3d 11h", "Fri 12:00 takes 2d 16h"]
+  expect tab.texts(css(".current .worst")) == ["4d 11h"]
+  tab.click("Wed 14:00 takes 4d 11h")
+  expect tab.texts(css(".answer strong")) == ["4d 11h"]
+  expect tab.texts(css(".reading")) == ["Wed 14:00 · 4d 11h"]
+  expect tab.attribute(css("polygon.heat-6"), "points") == "3720,0 3720,-6420 4380,-5760 4380,0"
+  expect tab.attribute(css(".current rect.heat-6"), "x") == "3720"
+  expect tab.attribute(css(".current rect.heat-6"), "width") == "660"
+}
+
+test "dragging along someone's row picks them and a time, until the pointer is let go" {
+  tab = open_tab("/")
+  row = css(`svg[aria-label="Priya’s week"]`)
+  tab.point_at(row, 1000.0, 0.5)
+  tab.pointer_down()
+  tab.point_at(row, 5040.0, 0.5)
+  tab.pointer_up()
+  tab.point_at(row, 9000.0, 0.5)
+  expect tab.texts(css(".journey .who"))[0] == "Priya"
+  expect tab.texts(css(".journey .when"))[0] == "Thu 12:00"
+}
