@@ -3,22 +3,25 @@ import widgets/shortcuts
 import widgets/tooltips
 import ./state/board
 import ./views/journey { Journey }
+import ./views/person_editor { PersonEditor }
 import ./views/question { Question }
 import ./views/stage { StagePanel }
 import ./views/toolbar { Toolbar }
 import ./views/week { WeekPanel }
 
-type Shortcut = undo | redo
+type Shortcut = undo | redo | close
 
 const commands = [
   shortcuts.Command { id: Shortcut.undo, label: "Undo", keys: "mod+z" },
   shortcuts.Command { id: Shortcut.redo, label: "Redo", keys: "mod+shift+z" },
+  shortcuts.Command { id: Shortcut.close, label: "Close the editor", keys: "escape" },
 ]
 
 fn run(shortcut: Shortcut) {
   match shortcut {
     :undo => board.step_back()
     :redo => board.step_forward()
+    :close => board.select(:nothing)
   }
 }
 
@@ -39,10 +42,18 @@ view Page() {
       }
       <Question/>
       <StagePanel/>
-      <aside><Journey/></aside>
+      <aside><SidePanel/></aside>
       <WeekPanel/>
     </main>
     <dialog.ConfirmDialog/>
     <tooltips.Tooltips/>
   </div>
+}
+
+view SidePanel() {
+  if board.selection is :person(at) and board.team.people.get(at) is some(person) {
+    <PersonEditor key={at} at={at} person={person}/>
+  } else {
+    <Journey/>
+  }
 }

@@ -46,3 +46,16 @@ pub fn Wire.path(self) -> Text {
 }
 
 pub fn Wire.degrees(self) -> F64 { (@to.y - @from.y).atan2(@to.x - @from.x).to_degrees() }
+
+// Returns a spot that's as far as can be from everyone, and from the buttons of their links.
+pub fn free_spot(team: Team) -> Spot {
+  stage = Stage.wide
+  buttons = List.filled_by(team.links.size, at => stage.wire(team, at).middle)
+  taken = team.people.map(person => stage.point(person.spot)) + buttons
+  grid = List.filled_by(33, i => Spot { x: i / 3 * 100, y: i % 3 * 500 })
+  roomiest = grid.max_by(spot => {
+    taken.map(point => point.distance(stage.point(spot)).to_int_clamped(0, 1000)).min() else 0
+  })
+
+  roomiest else panic("the grid has spots")
+}

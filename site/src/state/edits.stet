@@ -1,6 +1,8 @@
 // The changes that someone can make to the team. Each is one step for Undo.
 import widgets/dialog
-import ../rules/team { Team }
+import ../geometry
+import ../rules/schedule { Offset }
+import ../rules/team { Person, Team, moved_up }
 import ../samples { Sample }
 import ./board
 
@@ -17,4 +19,32 @@ pub action replace_team(team: Team) {
   board.change(team)
   board.select(:nothing)
   board.break_news(0, board.start)
+}
+
+pub fn start_new_team() {
+  offset = Offset.of(Window.utc_offset_minutes()) else 0
+  replace_team(Team.of([Person { name: "Lead", offset }], []))
+}
+
+pub fn add_person() {
+  var team = copy board.team, number = team.people.size + 1
+  while team.people.any(person => person.name == "Colleague {number}") { number += 1 }
+  team.add_person(Person { name: "Colleague {number}", spot: geometry.free_spot(team) })
+  board.change(team)
+  board.select(:person(team.people.size - 1))
+}
+
+pub fn set_person(at: Size, person: Person, field: Text? = none) {
+  var team = copy board.team
+  team.set_person(at, person)
+  board.change(team, field: field)
+}
+
+pub fn remove_person(at: Size) {
+  var team = copy board.team
+  team.remove_person(at)
+  source = if board.source == at { 0 } else { moved_up(board.source, at) }
+  board.change(team)
+  board.select(:nothing)
+  board.break_news(source, board.start)
 }

@@ -16,7 +16,14 @@ pub view PersonNode(stage: Stage, at: Size, person: Person) {
     style.left="{100.0 * @point.x / stage.width}%"
     style.top="{100.0 * @point.y / stage.height}%"
   >
-    <button class="plain face" aria-label="Edit {person.name}">{words.initial(person.name)}</button>
+    <button
+      class="plain face"
+      aria-label="Edit {person.name}"
+      class.selected={board.selection == :person(at)}
+      on.click={board.select(:person(at))}
+    >
+      {words.initial(person.name)}
+    </button>
     <div class="label">
       <span class="wait" class.never={@wait is none}>
         if at == board.source { "has the news" } else { {@wait.map(words.delay) else "never"} }

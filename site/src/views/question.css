@@ -10,7 +10,7 @@
   font: 1.3rem / 1.4 var(--font-heading);
 }
 
-select, input {
+select, .asked :global(input) {
   width: auto;
   max-width: 14rem;
   background-color: var(--card);

@@ -2,14 +2,10 @@
 import ../rules/weekly { day }
 import ../state/board
 import ../words
+import ./fields { TimeField }
 
 pub view Question() {
   live weekday = words.weekday_of(board.start)
-
-  fn set_time(text: Str) {
-    time = words.read_clock(text) else return
-    board.break_news(board.source, @weekday * day + time)
-  }
 
   <section class="question" aria-label="The news">
     <div class="asked">
@@ -30,11 +26,10 @@ pub view Question() {
         for at, name in words.day_names key at { <option value={at}>{name}</option> }
       </select>
       <span>"at"</span>
-      <input
-        type="time"
-        aria-label="Time the news breaks"
-        value={words.clock(board.start)}
-        on.change={set_time(value)}
+      <TimeField
+        label="Time the news breaks"
+        time={board.start % day}
+        on.pick={board.break_news(board.source, @weekday * day + value)}
       />
       <span>"local time,"</span>
     </div>

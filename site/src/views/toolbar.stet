@@ -27,6 +27,7 @@ pub view Toolbar() {
     </button>
     <menus.Menu class="ghost">
       view label() { "Teams" <Icon name={icons.chevron_down}/> }
+      <menus.MenuItem on.click={edits.start_new_team()}>"Start a new team"</menus.MenuItem>
       for sample in Sample.all {
         <menus.MenuItem on.click={edits.replace_team(sample.team())}>
           "Example: {sample.title}"

@@ -1,0 +1,55 @@
+// The fields that the editors share.
+import ../rules/schedule { Schedule, TimeOfDay }
+import ../words
+
+// Reports each whole time that's entered. One that's half typed stays until the person leaves it.
+pub view TimeField(label: Str, time: TimeOfDay, on.pick: TimeOfDay) {
+  var draft: Text? = none
+
+  <input
+    type="time"
+    aria-label={label}
+    value={@draft else words.clock(time)}
+    on.input={
+      @draft = none
+      if words.read_clock(value) is some(entered) { on.pick(entered) } else { @draft = value }
+    }
+    on.blur={@draft = none}
+  />
+}
+
+pub view ScheduleFields(label: Str, block: Schedule, on.pick: Schedule) {
+  fn toggle(weekday: Int) {
+    var days = block.days
+    days[weekday] = not days[weekday]
+    on.pick(Schedule { ..block, days })
+  }
+
+  <div class="schedule" role="group" aria-label={label}>
+    <div class="days">
+      for weekday, name in words.day_names key weekday {
+        <button
+          aria-label="{label} on {name}"
+          aria-pressed={block.days[weekday]}
+          on.click={toggle(weekday)}
+        >
+          {name.first_bytes(2)}
+        </button>
+      }
+    </div>
+    <div class="times">
+      <TimeField
+        label="{label} from"
+        time={block.from}
+        on.pick={on.pick(Schedule { ..block, from: value })}
+      />
+      "to"
+      <TimeField
+        label="{label} until"
+        time={block.to}
+        on.pick={on.pick(Schedule { ..block, to: value })}
+      />
+    </div>
+    if block.to <= block.from { <small class="muted">"This ends on the next day."</small> }
+  </div>
+}

@@ -1,0 +1,2 @@
+.pair { display: grid; grid-template-columns: repeat(2, minmax(0, 1fr)); gap: 0.6rem }
+.link { justify-self: start; font-size: 0.82rem }

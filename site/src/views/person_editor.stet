@@ -1,0 +1,118 @@
+// The panel for editing one person. Each change takes effect as it's made.
+import ../rules/schedule { Offset, Schedule, weekdays }
+import ../rules/team { Person }
+import ../rules/weekly { hour }
+import ../state/board
+import ../state/edits
+import ../words
+import ./fields { ScheduleFields }
+
+const evenings = Schedule { days: weekdays, from: 19 * hour, to: 21 * hour }
+
+// These are the whole hours, and the other offsets that some place keeps for part of the year.
+const usual_offsets: List<Int> = List.filled_by(27, n => (n - 12) * hour)
+  + [-570, -210, -150, 210, 270, 330, 345, 390, 525, 570, 630, 765, 825]
+
+pub view PersonEditor(at: Size, person: Person) {
+  live offsets =
+    (usual_offsets.filter(offset => offset != person.offset) + [person.offset]).sorted()
+
+  <section class="panel" id="editor" aria-label="Person">
+    <header>
+      <h2>{person.name}</h2>
+      <button class="small" on.click={board.select(:nothing)}>"Done"</button>
+    </header>
+    <div class="pair">
+      <NameField
+        name={person.name}
+        on.pick={edits.set_person(at, Person { ..person, name: value }, field: "name")}
+      />
+      <label>
+        "City"
+        <input
+          maxlength="30"
+          value={person.city}
+          on.input={edits.set_person(at, Person { ..person, city: value }, field: "city")}
+        />
+      </label>
+    </div>
+    <label>
+      "Clock"
+      <select
+        value={person.offset}
+        on.change={edits.set_person(at, Person { ..person, offset: value })}
+      >
+        for offset in @offsets {
+          <option value={offset}>{words.utc_offset(offset)}</option>
+        }
+      </select>
+    </label>
+    <WorkingWeek
+      hours={person.hours}
+      on.pick={edits.set_person(at, Person { ..person, hours: value })}
+    />
+    <footer class="row">
+      <button
+        class="small"
+        disabled={at == board.source}
+        on.click={board.break_news(at, board.start)}
+      >
+        "Start the news here"
+      </button>
+      <button
+        class="small ghost danger end"
+        disabled={board.team.people.size == 1}
+        on.click={edits.remove_person(at)}
+      >
+        "Remove person"
+      </button>
+    </footer>
+  </section>
+}
+
+// The field may be blank while it's being typed in, but a person always keeps a name.
+view NameField(name: Str, on.pick: Text) {
+  var draft: Text? = none
+
+  <label>
+    "Name"
+    <input
+      id="person-name"
+      maxlength="30"
+      autocomplete="off"
+      value={@draft else name}
+      on.input={
+        @draft = value
+        if not value.is_blank() { on.pick(value.trim()) }
+      }
+      on.blur={@draft = none}
+    />
+  </label>
+}
+
+view WorkingWeek(hours: List<Schedule>, on.pick: List<Schedule>) {
+  <h3>"Working week, on their own clock"</h3>
+  for i, block in hours key i {
+    label: Text = if i == 0 { "Work" } else { "Extra hours {i}" }
+    <ScheduleFields
+      label={label}
+      block={block}
+      on.pick={on.pick(hours[..i] + [value] + hours[i + 1..])}
+    />
+    if i > 0 {
+      <button
+        class="link"
+        aria-label="Remove extra hours {i}"
+        on.click={on.pick(hours[..i] + hours[i + 1..])}
+      >
+        "Remove extra hours"
+      </button>
+    }
+  }
+  <button class="link" on.click={on.pick(hours + [evenings])}>
+    "Add other hours, such as evenings or a half day"
+  </button>
+  if not hours.any(block => block.days.has(true)) {
+    <p class="alert warning">"With no working days, they never hear anything."</p>
+  }
+}
