@@ -11,6 +11,7 @@
   --night-line: #626ba3;
   --night-text: #f3f1fa;
   --night-muted: #aab0d6;
+  --chosen: #8fd3ff;
   --news: #ffc65c;
 }
 

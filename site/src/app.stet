@@ -3,6 +3,7 @@ import widgets/shortcuts
 import widgets/tooltips
 import ./state/board
 import ./views/journey { Journey }
+import ./views/link_editor { LinkEditor }
 import ./views/person_editor { PersonEditor }
 import ./views/question { Question }
 import ./views/stage { StagePanel }
@@ -53,6 +54,8 @@ view Page() {
 view SidePanel() {
   if board.selection is :person(at) and board.team.people.get(at) is some(person) {
     <PersonEditor key={at} at={at} person={person}/>
+  } else if board.selection is :link(at) and board.team.links.get(at) is some(link) {
+    <LinkEditor key={at} at={at} link={link}/>
   } else {
     <Journey/>
   }

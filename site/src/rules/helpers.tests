@@ -1,11 +1,11 @@
-import ./schedule { Offset, Schedule, TimeOfDay, office_hours }
+import ./schedule { Offset, Schedule, TimeOfDay, unscheduled }
 import ./team { Kind, Link, Person, Spot, Team }
 
-pub fn one_way(from: Size, kind: Kind, to: Size, meets: Schedule = office_hours) -> Link {
+pub fn one_way(from: Size, kind: Kind, to: Size, meets: Schedule = unscheduled) -> Link {
   Link { from, to, kind, is_two_way: false, meets }
 }
 
-pub fn two_way(from: Size, kind: Kind, to: Size, meets: Schedule = office_hours) -> Link {
+pub fn two_way(from: Size, kind: Kind, to: Size, meets: Schedule = unscheduled) -> Link {
   Link { from, to, kind, is_two_way: true, meets }
 }
 

@@ -2,7 +2,7 @@
 import widgets/dialog
 import ../geometry
 import ../rules/schedule { Offset }
-import ../rules/team { Person, Team, moved_up }
+import ../rules/team { Link, Person, Team, moved_up }
 import ../samples { Sample }
 import ./board
 
@@ -47,4 +47,15 @@ pub fn remove_person(at: Size) {
   board.change(team)
   board.select(:nothing)
   board.break_news(source, board.start)
+}
+
+pub fn set_link(at: Size, link: Link) {
+  var team = copy board.team
+  team.set_link(at, link)
+  board.change(team)
+}
+
+pub fn remove_link(at: Size) {
+  board.change(board.team.without_link(at))
+  board.select(:nothing)
 }

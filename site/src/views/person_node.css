@@ -28,7 +28,7 @@
 
 .source .face { box-shadow: 0 0 0 0.25em #fdf0bd40, 0 0 0 0.55em #fdf0bd1c }
 
-.face.selected { outline: 3px solid #8fd3ff; outline-offset: 3px }
+.face.selected { outline: 3px solid var(--chosen); outline-offset: 3px }
 
 .label {
   position: absolute;

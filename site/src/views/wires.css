@@ -23,3 +23,4 @@
 }
 
 .link-button.lit { border-color: var(--news); color: var(--news) }
+.link-button.selected { outline: 3px solid var(--chosen); outline-offset: 2px }

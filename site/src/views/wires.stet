@@ -22,9 +22,11 @@ pub view LinkButton(stage: Stage, at: Size, link: Link, is_lit: Bool) {
   <button
     class="plain link-button"
     class.lit={is_lit}
+    class.selected={board.selection == :link(at)}
     style.left="{100.0 * @middle.x / stage.width}%"
     style.top="{100.0 * @middle.y / stage.height}%"
     aria-label="Edit the {words.link_name(board.team, link)}"
+    on.click={board.select(:link(at))}
   >
     <KindIcon kind={link.kind}/>
   </button>

@@ -1,0 +1,58 @@
+// Finds times at which two people could meet, and keeps a link sensible as it is edited.
+import ./schedule { Schedule }
+import ./team { Kind, Link, Person, Team }
+import ./weekly { Weekly, day, week }
+
+const meeting_length = 30
+
+pub fn shared_hours(one: Person, other: Person) -> Weekly { one.working().overlap(other.working()) }
+
+// Returns the first and the last half hour of each stretch that both work, on the host's clock.
+pub fn slots(host: Person, guest: Person) -> List<Schedule> {
+  var found = List<Schedule>()
+  for span in shared_hours(host, guest).spans {
+    length = min(span.to - span.from, meeting_length)
+    for start in [span.from, span.to - length] {
+      slot = once_a_week(start + host.offset, length)
+      if not found.has(slot) { found.push(slot) }
+    }
+  }
+
+  found
+}
+
+fn once_a_week(start: Int, length: Int) -> Schedule {
+  var days = [false; 7]
+  days[start.floor_mod(week) / day] = true
+  Schedule { days, from: start.floor_mod(day), to: (start + length).floor_mod(day) }
+}
+
+// A link that has just been drawn is a chat if the two could ever have one, and otherwise a note.
+pub fn first_link(team: Team, from: Size, to: Size) -> Link {
+  can_chat = not shared_hours(team.people[from], team.people[to]).is_empty()
+  Link { from, to, kind: if can_chat { :chat } else { :note }, is_two_way: can_chat }
+}
+
+// A link that becomes a meeting for the first time gets a slot that suits both, if there is one.
+pub fn with_kind(team: Team, link: Link, kind: Kind) -> Link {
+  if kind != :meeting or link.meets.days.has(true) { return Link { ..link, kind } }
+  meets = slots(team.people[link.from], team.people[link.to]).first() else link.meets
+  Link { ..link, kind, meets }
+}
+
+// Swaps a link's ends. A meeting stays at the same moment, and so moves to its new host's clock.
+pub fn reversed(team: Team, link: Link) -> Link {
+  start = link.meets.from + team.people[link.to].offset - team.people[link.from].offset
+  var days = [false; 7]
+  for weekday, is_on in link.meets.days {
+    days[(weekday + start.floor_div(day)).floor_mod(7)] = is_on
+  }
+
+  meets = Schedule {
+    days,
+    from: start.floor_mod(day),
+    to: (start + link.meets.length()).floor_mod(day),
+  }
+
+  Link { ..link, from: link.to, to: link.from, meets }
+}

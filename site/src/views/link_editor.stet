@@ -1,0 +1,69 @@
+// The panel for editing one link. Each change takes effect as it's made.
+import ../rules/meetings
+import ../rules/team { Kind, Link }
+import ../state/board
+import ../state/edits
+import ../words
+import ./fields { ScheduleFields }
+import ./kind_icon { KindIcon }
+
+table explanation(kind: Kind) -> Str {
+  :meeting => "News passes during the meeting, while both are working."
+  :chat    => "News passes whenever both are working."
+  :note    => "A note is left at once, and read when its reader is working."
+}
+
+table why_it_is_idle(kind: Kind) -> Str {
+  :meeting => "This meeting carries no news, since it’s never held while both are working."
+  :chat    => "Their hours never overlap, so they can’t chat. Try a note."
+  :note    => "This note is never read, since its reader has no working hours."
+}
+
+pub view LinkEditor(at: Size, link: Link) {
+  live host = board.team.people[link.from]
+  live guest = board.team.people[link.to]
+  live turned = meetings.reversed(board.team, link)
+  live is_idle =
+    board.network.channels.all(channel => channel.link != at or channel.open.is_empty())
+
+  <section class="panel" id="editor" aria-label="Link">
+    <header>
+      <h2>{words.link_ends(board.team, link)}</h2>
+      <button class="small" on.click={board.select(:nothing)}>"Done"</button>
+    </header>
+    <div class="segmented" role="group" aria-label="Kind of link">
+      for kind in Kind.all {
+        <button
+          aria-pressed={link.kind == kind}
+          on.click={edits.set_link(at, meetings.with_kind(board.team, link, kind))}
+        >
+          <KindIcon kind={kind}/>{kind.label}
+        </button>
+      }
+    </div>
+    <small class="muted">{explanation(link.kind)}</small>
+    <label>
+      <input
+        type="checkbox"
+        role="switch"
+        checked={link.is_two_way}
+        on.change={edits.set_link(at, Link { ..link, is_two_way: checked })}
+      />
+      "{@guest.name} briefs {@host.name} too"
+    </label>
+    if link.kind == :meeting {
+      <h3>"When, on {@host.name}’s clock"</h3>
+      <ScheduleFields
+        label="Meet"
+        block={link.meets}
+        on.pick={edits.set_link(at, Link { ..link, meets: value })}
+      />
+      <small>"For {@guest.name}, that’s {words.hours(@turned.meets)}."</small>
+    }
+    if @is_idle { <p class="alert warning">{why_it_is_idle(link.kind)}</p> }
+    <footer class="row">
+      <button class="small" on.click={edits.set_link(at, @turned)}>"Swap ends"</button>
+      <button class="small ghost danger end" on.click={edits.remove_link(at)}>"Remove link"</button>
+    </footer>
+  </section>
+}
