@@ -2,6 +2,7 @@ import widgets/dialog
 import widgets/shortcuts
 import widgets/tooltips
 import ./state/board
+import ./state/gesture
 import ./views/journey { Journey }
 import ./views/link_editor { LinkEditor }
 import ./views/person_editor { PersonEditor }
@@ -15,14 +16,14 @@ type Shortcut = undo | redo | close
 const commands = [
   shortcuts.Command { id: Shortcut.undo, label: "Undo", keys: "mod+z" },
   shortcuts.Command { id: Shortcut.redo, label: "Redo", keys: "mod+shift+z" },
-  shortcuts.Command { id: Shortcut.close, label: "Close the editor", keys: "escape" },
+  shortcuts.Command { id: Shortcut.close, label: "Stop or close", keys: "escape" },
 ]
 
 fn run(shortcut: Shortcut) {
   match shortcut {
     :undo => board.step_back()
     :redo => board.step_forward()
-    :close => board.select(:nothing)
+    :close => if gesture.current == :idle { board.select(:nothing) } else { gesture.cancel() }
   }
 }
 

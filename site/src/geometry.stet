@@ -21,6 +21,26 @@ pub fn Stage.point(self, spot: Spot) -> Point {
   Point { x: @side + @room().x * F64(across) / 1000.0, y: @top + @room().y * F64(down) / 1000.0 }
 }
 
+// Returns the spot that's nearest to a point, which may be outside the diagram.
+pub fn Stage.spot(self, point: Point) -> Spot {
+  across = (1000.0 * (point.x - @side) / @room().x).round().to_int_clamped(0, 1000)
+  down = (1000.0 * (point.y - @top) / @room().y).round().to_int_clamped(0, 1000)
+  if self == :wide { Spot { x: across, y: down } } else { Spot { x: down, y: across } }
+}
+
+// A link that's dropped this near to someone goes to them.
+const reach = 55.0
+
+pub fn Stage.person_at(self, team: Team, point: Point) -> Size? {
+  var nearest: Size? = none, least = reach
+  for at, person in team.people {
+    distance = @point(person.spot).distance(point)
+    if distance < least { (nearest, least) = (some(at), distance) }
+  }
+
+  nearest
+}
+
 // A link is drawn as a curve through `middle`, where its button is.
 pub data Wire { from: Point, middle: Point, to: Point }
 

@@ -49,6 +49,11 @@ pub fn remove_person(at: Size) {
   board.break_news(source, board.start)
 }
 
+pub fn add_link(link: Link) {
+  board.change(board.team.with_link(link))
+  board.select(:link(board.team.links.size - 1))
+}
+
 pub fn set_link(at: Size, link: Link) {
   var team = copy board.team
   team.set_link(at, link)

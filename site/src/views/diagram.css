@@ -9,4 +9,5 @@
 .wide { --unit: calc(100cqw / 1000) }
 .tall { --unit: calc(100cqw / 460) }
 
-svg { display: block; width: 100% }
+svg { display: block; width: 100%; pointer-events: none }
+.new-link { stroke: var(--chosen); stroke-width: 3; stroke-dasharray: 6 6 }

@@ -1,30 +1,33 @@
 // The diagram of who briefs whom. Its lines are SVG, and its people and links are buttons on top.
-import ../geometry { Stage }
 import ../state/board
+import ../state/gesture
 import ./person_node { PersonNode }
 import ./wires { LinkButton, LinkLine }
 
 pub view Diagram() {
-  var stage = Stage.wide
+  live stage = gesture.stage
+  live team = gesture.team
 
-  task fit_window {
-    loop {
-      @stage = if Window.size().0 <= 700 { :tall } else { :wide }
-      await Window.wait_for(["resize"])
-    }
-  }
-
-  <div class="diagram {@stage.name}">
+  <div
+    class="diagram {@stage.name}"
+    role="presentation"
+    on.click={if event.target_is_self { gesture.cancel() }}
+    on.pointermove={gesture.follow(event)}
+    on.pointerup={gesture.let_go(event)}
+    on.pointercancel={gesture.lose(event)}
+  >
     <svg viewBox="0 0 {@stage.width} {@stage.height}" aria-hidden="true">
-      for at, link in board.team.links key at {
-        <LinkLine link={link} wire={@stage.wire(board.team, at)} class.lit={is_lit(at)}/>
+      for at, link in @team.links key at {
+        <LinkLine link={link} wire={@stage.wire(@team, at)} class.lit={is_lit(at)}/>
+      }
+      if gesture.current is :linking(from, tip) and @team.people.get(from) is some(person) {
+        home = @stage.point(person.spot)
+        <line class="new-link" x1={home.x} y1={home.y} x2={tip.x} y2={tip.y}/>
       }
     </svg>
-    for at, person in board.team.people key at {
-      <PersonNode stage={@stage} at={at} person={person}/>
-    }
-    for at, link in board.team.links key at {
-      <LinkButton stage={@stage} at={at} link={link} is_lit={is_lit(at)}/>
+    for at, person in @team.people key at { <PersonNode stage={@stage} at={at} person={person}/> }
+    for at, link in @team.links key at {
+      <LinkButton stage={@stage} team={@team} at={at} link={link} is_lit={is_lit(at)}/>
     }
   </div>
 }

@@ -1,4 +1,5 @@
-import test_tabs { css, open_tab }
+import test_tabs { BrowserTab, css, open_tab }
+import ../page_helpers { arrivals, open_trio }
 
 with test_tabs
 
@@ -11,4 +12,63 @@ test "the diagram shows each person's wait, and lights only the links that the n
   expect tab.count(css(`.lit[aria-label="Edit the note Noah → Ingrid"]`)) == 1
   expect tab.count(css(".wire.meeting.lit")) == 1
   expect (tab.count(css(".wire.note .arrow")), tab.count(css(".wire.meeting .arrow"))) == (2, 6)
+}
+
+test "dragging a handle makes a chat if the two overlap, and otherwise a note" {
+  tab = open_trio([])
+  tab.drag("Draw a link from Ann", "Edit Bo")
+  expect tab.texts(css("#editor h2")) == ["Ann ↔ Bo"]
+  tab.drag("Draw a link from Bo", "Edit Cy")
+  expect tab.is_visible("Edit the live chat Ann ↔ Bo") and tab.is_visible("Edit the note Bo → Cy")
+  tab.click("Done")
+  expect arrivals(tab) == "Ann Fri 15:00, Bo Fri 10:00, Cy Mon 09:00"
+}
+
+test "a link can be drawn with the keyboard, or given up" {
+  tab = open_trio([])
+  tab.press_in("Draw a link from Ann", "enter")
+  expect tab.is_visible("Now choose whom Ann briefs.")
+  tab.press("escape")
+  tab.click("Edit Cy")
+  tab.click("Draw a link from Ann")
+  tab.click("Edit Ann")
+  tab.drag("Draw a link from Ann", css("h1"))
+  expect tab.count(css(".wire")) == 0 and not tab.is_visible("Now choose whom Ann briefs.")
+  tab.press_in("Draw a link from Ann", "enter")
+  tab.press_in("Edit Cy", "enter")
+  expect tab.is_visible("Edit the note Ann → Cy")
+}
+
+fn pull_ann(tab: BrowserTab, pixels: F64) {
+  tab.point_at("Edit Ann", 20.0, 20.0)
+  tab.pointer_down()
+  tab.point_at("Edit Ann", 20.0 + pixels, 20.0)
+}
+
+test "someone who is dragged stays where they're dropped, and their editor doesn't open" {
+  tab = open_trio([])
+  before = tab.bounding_box("Edit Ann").x
+  pull_ann(tab, 100.0)
+  tab.pointer_up()
+  expect tab.is_visible("Who hears when")
+  tab.reload()
+  expect (tab.bounding_box("Edit Ann").x - before - 100.0).abs() < 1.0
+}
+
+test "Escape gives up a drag" {
+  tab = open_trio([])
+  before = tab.bounding_box("Edit Ann").x
+  pull_ann(tab, 100.0)
+  tab.press("escape")
+  tab.pointer_up()
+  expect tab.bounding_box("Edit Ann").x == before and tab.is_disabled("Undo")
+}
+
+test "a link isn't drawn from someone whom Undo has just removed" {
+  tab = open_trio([])
+  tab.click("Add person")
+  tab.click("Draw a link from Colleague 4")
+  tab.press("ctrl+z")
+  tab.click("Edit Bo")
+  expect tab.count(css(".wire")) == 0 and tab.value("Name") == "Bo"
 }

@@ -30,6 +30,26 @@
 
 .face.selected { outline: 3px solid var(--chosen); outline-offset: 3px }
 
+.face, .handle { cursor: grab; touch-action: none }
+
+.handle {
+  position: absolute;
+  top: -0.5em;
+  right: -0.6em;
+  display: grid;
+  place-content: center;
+  width: 1.65em;
+  height: 1.65em;
+  min-height: 0;
+  border: 1px solid var(--night-line);
+  border-radius: 50%;
+  background: var(--night-raised);
+  color: var(--night-text);
+  cursor: crosshair;
+}
+
+.handle:hover, .handle[aria-pressed="true"] { background: var(--chosen); color: var(--night) }
+
 .label {
   position: absolute;
   top: calc(100% - 0.6em);

@@ -1,13 +1,19 @@
 // How a person is drawn on the diagram.
+import icons { Icon }
 import ../geometry { Stage }
 import ../heat
 import ../rules/team { Person }
 import ../state/board
+import ../state/gesture { Grip }
 import ../words
 
 pub view PersonNode(stage: Stage, at: Size, person: Person) {
   live point = stage.point(person.spot)
   live wait = board.spread.heard[at].map(time => time - board.news.start)
+  live is_chosen = match gesture.current {
+    :linking(from, tip) => at != from and stage.person_at(board.team, tip) == at
+    else => board.selection == :person(at)
+  }
 
   <div
     class="person heat-{heat.level(@wait else 0)}"
@@ -16,14 +22,24 @@ pub view PersonNode(stage: Stage, at: Size, person: Person) {
     style.left="{100.0 * @point.x / stage.width}%"
     style.top="{100.0 * @point.y / stage.height}%"
   >
-    <button
+    <GripButton
+      person={at}
+      grip={:face}
       class="plain face"
+      class.selected={@is_chosen}
       aria-label="Edit {person.name}"
-      class.selected={board.selection == :person(at)}
-      on.click={board.select(:person(at))}
     >
       {words.initial(person.name)}
-    </button>
+    </GripButton>
+    <GripButton
+      person={at}
+      grip={:handle}
+      class="plain handle"
+      aria-pressed={gesture.link_source == at}
+      aria-label="Draw a link from {person.name}"
+    >
+      <Icon name={icons.plus}/>
+    </GripButton>
     <div class="label">
       <span class="wait" class.never={@wait is none}>
         if at == board.source { "has the news" } else { {@wait.map(words.delay) else "never"} }
@@ -32,4 +48,16 @@ pub view PersonNode(stage: Stage, at: Size, person: Person) {
       <span class="place">"{person.city} {words.utc_offset(person.offset)}"</span>
     </div>
   </div>
+}
+
+// The empty handler makes the button keep the pointer, whose moves then bubble to the diagram.
+view GripButton(person: Size, grip: Grip, children: view(), ...button) {
+  <button
+    on.pointerdown={gesture.hold(person, grip, event)}
+    on.pointermove={}
+    on.click={gesture.click(person, grip, event)}
+    ...
+  >
+    children()
+  </button>
 }

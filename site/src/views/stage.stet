@@ -1,7 +1,9 @@
 // The dark panel that holds the diagram, with the controls around it.
 import icons { Icon }
 import ../rules/team { Kind }
+import ../state/board
 import ../state/edits
+import ../state/gesture
 import ./diagram { Diagram }
 import ./kind_icon { KindIcon }
 
@@ -23,5 +25,18 @@ pub view StagePanel() {
       </button>
     </header>
     <Diagram/>
+    <Hint/>
   </section>
+}
+
+view Hint() {
+  <p class="hint" class.urgent={gesture.link_source is not none} aria-live="polite">
+    if gesture.link_source is some(from) and board.team.people.get(from) is some(person) {
+      "Now choose whom {person.name} briefs."
+    } else if board.team.people.size == 1 {
+      "Press the circle to set a name and hours, and then add a colleague."
+    } else {
+      "Press a person or a link to edit it. Drag a + to draw a link."
+    }
+  </p>
 }

@@ -1,6 +1,6 @@
 // How a link is drawn on the diagram.
 import ../geometry { Stage, Wire }
-import ../rules/team { Link }
+import ../rules/team { Link, Team }
 import ../state/board
 import ../words
 import ./kind_icon { KindIcon }
@@ -16,8 +16,8 @@ pub view LinkLine(link: Link, wire: Wire, ...g) {
   </g>
 }
 
-pub view LinkButton(stage: Stage, at: Size, link: Link, is_lit: Bool) {
-  live middle = stage.wire(board.team, at).middle
+pub view LinkButton(stage: Stage, team: Team, at: Size, link: Link, is_lit: Bool) {
+  live middle = stage.wire(team, at).middle
 
   <button
     class="plain link-button"
@@ -25,7 +25,7 @@ pub view LinkButton(stage: Stage, at: Size, link: Link, is_lit: Bool) {
     class.selected={board.selection == :link(at)}
     style.left="{100.0 * @middle.x / stage.width}%"
     style.top="{100.0 * @middle.y / stage.height}%"
-    aria-label="Edit the {words.link_name(board.team, link)}"
+    aria-label="Edit the {words.link_name(team, link)}"
     on.click={board.select(:link(at))}
   >
     <KindIcon kind={link.kind}/>
