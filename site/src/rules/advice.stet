@@ -1,0 +1,79 @@
+// Looks for the one new link of each kind that would help the most.
+import ./meetings
+import ./network { Network }
+import ./strip { Strip, strips_of }
+import ./team { Kind, Link, Team }
+import ./weekly { week }
+
+// How well some people's news gets round, where less is better. Reaching everyone matters most,
+// then the worst wait, and then the total of the waits from every minute.
+pub data Score { missed: Int = 0, worst: Int = 0, total: Int = 0 }
+
+pub Score is Ordered
+
+pub data Suggestion { link: Link, score: Score }
+
+// The suggestions are in order, with the best first.
+pub data Advice { sources: List<Size>, today: Score, suggestions: List<Suggestion> }
+
+pub fn Advice.average(self, score: Score) -> Int {
+  starts = @sources.size * week
+  (score.total + starts / 2) / starts
+}
+
+// Returns the links that would do most for the news that starts with `sources`.
+pub fn Advice.new(team: Team, sources: [Size]) -> Advice {
+  strips = strips_of(team)
+  var today = Score {}
+  for source in sources { today.add(strips[source]) }
+
+  // Trying the slowest sources first shows soonest that a link is no use.
+  slowest_first = sources.sorted_by(source => (-strips[source].missed, -strips[source].worst()))
+  found = Kind.all.filter_map(kind => best_of_kind(team, kind, slowest_first, today))
+  Advice { sources, today, suggestions: found.sorted_by(suggestion => suggestion.score) }
+}
+
+fn Score.add(edit self, strip: Strip) {
+  @missed += strip.missed
+  @worst = max(@worst, strip.worst())
+  @total += strip.total()
+}
+
+fn best_of_kind(team: Team, kind: Kind, sources: [Size], today: Score) -> Suggestion? {
+  var best: Link? = none, score = today
+  for from in 0..team.people.size {
+    for to in 0..team.people.size {
+      links = candidates(team, kind, from, to)
+
+      // No meeting can do more than a chat between the same two, so one try may rule them all out.
+      chat = Link { from, to, kind: :chat, is_two_way: true }
+      if links.size > 1 and score_below(team.with_link(chat), sources, score) is none { continue }
+      for link in links {
+        score = score_below(team.with_link(link), sources, score) else continue
+        best = link
+      }
+    }
+  }
+
+  Suggestion { link: try best, score }
+}
+
+// A note goes one way. A chat or a meeting goes both, so each pair is only tried once.
+fn candidates(team: Team, kind: Kind, from: Size, to: Size) -> List<Link> {
+  link = Link { from, to, kind, is_two_way: kind != :note }
+  if from == to or (link.is_two_way and from > to) { return [] }
+  if kind != :meeting { return [link] }
+  meetings.slots(team.people[from], team.people[to]).map(meets => Link { ..link, meets })
+}
+
+// Returns the team's score if that's better than `limit`, and gives up as soon as it can't be.
+fn score_below(team: Team, sources: [Size], limit: Score) -> Score? {
+  network = Network(team)
+  var score = Score {}
+  for source in sources {
+    score.add(Strip(network, source, team.people[source].offset))
+    if score >= limit { return none }
+  }
+
+  score
+}
