@@ -12,6 +12,7 @@
   --night-text: #f3f1fa;
   --night-muted: #aab0d6;
   --chosen: #8fd3ff;
+  --proposed: #62e0a1;
   --news: #ffc65c;
 }
 

@@ -8,6 +8,7 @@ import ./views/link_editor { LinkEditor }
 import ./views/person_editor { PersonEditor }
 import ./views/question { Question }
 import ./views/stage { StagePanel }
+import ./views/suggestions { Suggestions }
 import ./views/toolbar { Toolbar }
 import ./views/week { WeekPanel }
 
@@ -46,6 +47,7 @@ view Page() {
       <StagePanel/>
       <aside><SidePanel/></aside>
       <WeekPanel/>
+      <Suggestions/>
     </main>
     <dialog.ConfirmDialog/>
     <tooltips.Tooltips/>

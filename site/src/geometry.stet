@@ -1,5 +1,5 @@
 // Where people and links are drawn on the diagram.
-import ./rules/team { Spot, Team }
+import ./rules/team { Link, Spot, Team }
 
 pub data Point { x: F64, y: F64 }
 
@@ -49,11 +49,23 @@ const lane_width = 44.0
 // Several links between the same two people bow out in lanes of their own.
 pub fn Stage.wire(self, team: Team, at: Size) -> Wire {
   link = team.links[at]
+  @wire_in_lane(team, link, count_alongside(team.links[..at], link))
+}
+
+// A link that's only suggested takes the next lane out, and leaves the others where they are.
+pub fn Stage.proposed_wire(self, team: Team, link: Link) -> Wire {
+  @wire_in_lane(team, link, count_alongside(team.links, link))
+}
+
+fn count_alongside(links: [Link], link: Link) -> Int {
+  links.count(other => other.touches(link.from) and other.touches(link.to))
+}
+
+fn Stage.wire_in_lane(self, team: Team, link: Link, lane: Int) -> Wire {
   (from, to) = (@point(team.people[link.from].spot), @point(team.people[link.to].spot))
-  lanes = team.links.count(other => other.touches(link.from) and other.touches(link.to))
-  lane = team.links[..at].count(other => other.touches(link.from) and other.touches(link.to))
+  middle_lane = F64(count_alongside(team.links, link) - 1) / 2.0
   side = if link.from < link.to { 1.0 } else { -1.0 }
-  bow = side * lane_width * (F64(lane) - F64(lanes - 1) / 2.0) / max(from.distance(to), 1.0)
+  bow = side * lane_width * (F64(lane) - middle_lane) / max(from.distance(to), 1.0)
   x = (from.x + to.x) / 2.0 - (to.y - from.y) * bow
   y = (from.y + to.y) / 2.0 + (to.x - from.x) * bow
   Wire { from, middle: Point { x, y }, to }

@@ -11,3 +11,11 @@
 
 svg { display: block; width: 100%; pointer-events: none }
 .new-link { stroke: var(--chosen); stroke-width: 3; stroke-dasharray: 6 6 }
+
+.proposal {
+  fill: var(--proposed);
+  font-size: 20px;
+  font-weight: 700;
+  text-anchor: middle;
+  dominant-baseline: central;
+}

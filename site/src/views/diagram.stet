@@ -1,6 +1,7 @@
 // The diagram of who briefs whom. Its lines are SVG, and its people and links are buttons on top.
 import ../state/board
 import ../state/gesture
+import ../state/what_if
 import ./person_node { PersonNode }
 import ./wires { LinkButton, LinkLine }
 
@@ -19,6 +20,11 @@ pub view Diagram() {
     <svg viewBox="0 0 {@stage.width} {@stage.height}" aria-hidden="true">
       for at, link in @team.links key at {
         <LinkLine link={link} wire={@stage.wire(@team, at)} class.lit={is_lit(at)}/>
+      }
+      if what_if.previewed is some(link) {
+        wire = @stage.proposed_wire(@team, link)
+        <LinkLine link={link} wire={wire} class="proposed"/>
+        <text class="proposal" x={wire.middle.x} y={wire.middle.y}>"?"</text>
       }
       if gesture.current is :linking(from, tip) and @team.people.get(from) is some(person) {
         home = @stage.point(person.spot)

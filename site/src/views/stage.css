@@ -14,6 +14,7 @@ header { justify-content: space-between; padding: 0.6rem 1rem }
 .legend { color: var(--night-muted); font-size: 0.8rem }
 .legend span { display: flex; gap: 0.3rem; align-items: center }
 .route::before { content: ""; width: 1.2rem; border-top: 3px solid var(--news) }
+.suggested::before { border-color: var(--proposed) }
 
 .hint { margin: 0.5rem 1rem; color: var(--night-muted); font-size: 0.8rem }
 .urgent { color: var(--chosen); font-weight: 700 }

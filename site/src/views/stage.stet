@@ -13,6 +13,7 @@ pub view StagePanel() {
       <div class="legend">
         for kind in Kind.all { <span><KindIcon kind={kind}/>{kind.label}</span> }
         <span class="route">"the news’s route"</span>
+        <span class="route suggested">"suggested"</span>
       </div>
       <button
         class="small"

@@ -2,9 +2,18 @@
 .worst-times button { justify-content: start }
 .swatch { flex: none; width: 0.7rem; height: 0.7rem; border-radius: 50%; background: var(--heat) }
 
+.caption::before {
+  content: "";
+  display: inline-block;
+  width: 1.6rem;
+  margin-right: 0.4rem;
+  border-top: 3px solid var(--success-mark);
+  vertical-align: middle;
+}
+
 .strips {
   display: grid;
-  grid-template-columns: 4.6rem minmax(0, 1fr) 7rem 7rem;
+  grid-template-columns: 4.6rem minmax(0, 1fr) repeat(3, 4.9rem);
   gap: 3px 0.5rem;
   align-items: center;
   font-size: 0.82rem;
@@ -36,7 +45,7 @@ rect { fill: var(--heat); shape-rendering: crispEdges }
 .scale span { width: 2.1rem; border-top: 0.5rem solid var(--heat) }
 
 @media (max-width: 700px) {
-  .strips { grid-template-columns: 2.7rem minmax(0, 1fr) 3.9rem; gap: 3px 0.3rem; font-size: 0.7rem }
+  .strips { grid-template-columns: 2.5rem minmax(0, 1fr) auto auto; gap: 3px 0.3rem; font-size: 0.7rem }
   .worst-times { grid-column: 1 / -1; order: 1; margin: 0.6rem 0 0 }
   .average { display: none }
   small.name { visibility: hidden }

@@ -3,6 +3,7 @@ import ../heat
 import ../rules/strip { Strip }
 import ../rules/weekly { week }
 import ../state/board
+import ../state/what_if { Comparison }
 import ../words
 import ./week_chart { StartPicker, WeekChart }
 
@@ -14,20 +15,35 @@ pub view WeekPanel() {
   <section class="panel week">
     <header>
       <h2>"How long {board.teller.name}’s news takes, all week"</h2>
+      if what_if.comparison is some(comparison) { <Caption comparison={comparison}/> }
     </header>
     <div class="strips">
-      <WeekChart strip={@strip}/>
+      <WeekChart strip={@strip} compared={what_if.comparison.map(it => it.strips[board.source])}/>
       <WorstTimes strip={@strip}/>
       <small class="name">"News from"</small>
       <div class="days">
         for weekday in 0..7 { <small>{words.short_day(weekday)}</small> }
       </div>
-      <small class="figure">"Worst"</small>
       <small class="figure average">"Average"</small>
+      <small class="figure">"Worst"</small>
+      <small class="figure">
+        if what_if.comparison?.is_added == false { "Without it" } else { "With link" }
+      </small>
       for at, row in board.strips key at { <StripRow at={at} strip={row}/> }
     </div>
     <Legend/>
   </section>
+}
+
+view Caption(comparison: Comparison) {
+  live reached = board.strips[board.source].missed - comparison.strips[board.source].missed
+
+  <small class="caption">
+    if comparison.is_added { "with a new " } else { "without the " }
+    {words.link_name(board.team, comparison.link)}
+    if @reached > 0 { ", it reaches {@reached} more" }
+    if @reached < 0 { ", it reaches {-@reached} fewer" }
+  </small>
 }
 
 view WorstTimes(strip: Strip) {
@@ -62,14 +78,23 @@ view StripRow(at: Size, strip: Strip) {
         }
       </svg>
     </StartPicker>
-    if strip.missed > 0 {
-      <span class="figure worst danger">"misses {strip.missed}"</span>
-      <span class="figure average">"–"</span>
-    } else {
-      <span class="figure worst">{words.length(strip.worst())}</span>
-      <span class="figure average">{words.length(strip.average())}</span>
+    <span class="figure average">
+      if strip.missed > 0 { "–" } else { {words.length(strip.average())} }
+    </span>
+    <span class="figure worst" class.danger={strip.missed > 0}>{worst_of(strip)}</span>
+    if what_if.comparison is some(comparison) {
+      other = worst_of(comparison.strips[at])
+      if other == worst_of(strip) {
+        <span class="figure compared muted">"same"</span>
+      } else {
+        <span class="figure compared" class.success={comparison.is_added}>{other}</span>
+      }
     }
   </div>
+}
+
+fn worst_of(strip: Strip) -> Text {
+  if strip.missed > 0 { "misses {strip.missed}" } else { words.length(strip.worst()) }
 }
 
 view Legend() {

@@ -2,6 +2,15 @@
 
 svg { display: block; width: 100%; height: 9.5rem }
 polygon { fill: var(--heat); shape-rendering: crispEdges }
+.veil { fill: var(--card); opacity: 0.5 }
+
+.compared {
+  fill: none;
+  stroke: var(--success-mark);
+  stroke-width: 3;
+  stroke-linejoin: round;
+  vector-effect: non-scaling-stroke;
+}
 
 .gridline { position: absolute; inset-inline: 0; border-top: 1px solid var(--border) }
 .gridline span { position: absolute; right: calc(100% + 0.5rem); translate: 0 -50%; color: var(--muted-foreground) }

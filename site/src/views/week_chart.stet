@@ -8,9 +8,10 @@ import ../words
 // A pixel is about ten minutes wide, so the pointer picks a round time.
 const pointer_step = 15
 
-pub view WeekChart(strip: Strip) {
-  live step = gridline_step(strip.worst())
-  live top = (strip.worst() / @step + 1) * @step
+pub view WeekChart(strip: Strip, compared: Strip?) {
+  live highest = max(strip.worst(), compared?.worst() else 0)
+  live step = gridline_step(@highest)
+  live top = (@highest / @step + 1) * @step
   live wait = strip.wait_at(board.start)
 
   <div class="chart">
@@ -30,6 +31,11 @@ pub view WeekChart(strip: Strip) {
       >
         for band in heat.bands(strip) {
           <polygon class="heat-{band.level}" points={corners(band)}/>
+        }
+        if compared is some(other) {
+          // The veil fades whatever is above the line, which is the waiting that a link would save.
+          <polygon class="veil" points="0,{-@top} {outline(other)} {week},{-@top}"/>
+          <polyline class="compared" points={outline(other)}/>
         }
       </svg>
       <div
@@ -85,4 +91,15 @@ fn percent(part: Int, whole: Int) -> F64 { 100.0 * F64(part) / F64(whole) }
 
 fn corners(band: Band) -> Text {
   "{band.from},0 {band.from},{-band.first} {band.to},{-band.last} {band.to},0"
+}
+
+fn outline(strip: Strip) -> Text {
+  var points = List<Text>()
+  for stretch in strip.stretches {
+    points.push("{stretch.from},{-stretch.wait_at(stretch.from)}")
+    if stretch.from < stretch.done < stretch.to { points.push("{stretch.done},0") }
+    points.push("{stretch.to},{-stretch.wait_at(stretch.to)}")
+  }
+
+  points.join(" ")
 }

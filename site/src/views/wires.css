@@ -1,5 +1,6 @@
 .wire { color: var(--night-line); transition: color 0.3s }
 .wire.lit { color: var(--news) }
+.wire.proposed { color: var(--proposed); opacity: 0.6 }
 
 .line { fill: none; stroke: currentColor; stroke-width: 2.5; stroke-linecap: round }
 .meeting .line { stroke-dasharray: 12 9 }

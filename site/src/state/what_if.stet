@@ -1,0 +1,64 @@
+// The links that are suggested, and the one whose effect the weekly strip shows.
+import worker
+import ../rules/advice { Advice }
+import ../rules/strip { Strip, strips_of }
+import ../rules/team { Kind, Link, Team }
+import ./board
+
+pub data Finding { team: Team, advice: Advice }
+
+// The strips as they would be if a link were added, or if one that's there were taken away.
+pub data Comparison { link: Link, is_added: Bool, strips: List<Strip> }
+
+pub var is_for_anyone = false
+pub var finding: Finding? = none
+var picked_kind: Kind? = none
+
+live sources: List<Size> = if @is_for_anyone {
+  List.filled_by(board.team.people.size, person => person)
+} else {
+  [board.source]
+}
+
+// The last finding stays on the page during a new search, but nothing may be done with it.
+pub live is_current =
+  @finding is some(found) and found.team == board.team and found.advice.sources == @sources
+
+pub live previewed = previewed_link()
+pub live comparison = compare()
+
+task search {
+  restart on board.team, @sources
+
+  (team, people) = (copy board.team, copy @sources)
+
+  // If the browser can't start a worker, the page does the work itself.
+  advice = (await worker.run(() => Advice(team, people))) else Advice(team, people)
+  @finding = Finding { team, advice }
+}
+
+pub fn search_for_anyone(is_on: Bool) { @is_for_anyone = is_on }
+
+pub fn preview(kind: Kind) {
+  @picked_kind = kind
+  if board.selection is :link(_) { board.select(:nothing) }
+}
+
+fn previewed_link() -> Link? {
+  if not @is_current or board.selection is :link(_) { return none }
+  links = (try @finding).advice.suggestions.map(suggestion => suggestion.link)
+  links.first_where(link => link.kind == @picked_kind) else try links.first()
+}
+
+fn compare() -> Comparison? {
+  if board.selection is :link(at) and board.team.links.get(at) is some(chosen) {
+    return Comparison {
+      link: chosen,
+      is_added: false,
+      strips: strips_of(board.team.without_link(at)),
+    }
+  }
+
+  link = try @previewed
+  Comparison { link, is_added: true, strips: strips_of(board.team.with_link(link)) }
+}

@@ -1,0 +1,96 @@
+// The panel of links that would help.
+import ../rules/advice { Suggestion }
+import ../state/board
+import ../state/edits
+import ../state/what_if { Finding }
+import ../words
+import ./kind_icon { KindIcon }
+
+pub view Suggestions() {
+  <section class="panel suggestions">
+    <header>
+      <h2>"One more link"</h2>
+      if not what_if.is_current { <small class="muted">"Looking…"</small> }
+    </header>
+    <div class="segmented" role="group" aria-label="Whose news to speed up">
+      <button aria-pressed={not what_if.is_for_anyone} on.click={what_if.search_for_anyone(false)}>
+        <span>"For {board.teller.name}’s news"</span>
+      </button>
+      <button aria-pressed={what_if.is_for_anyone} on.click={what_if.search_for_anyone(true)}>
+        "For anyone’s"
+      </button>
+    </div>
+    if what_if.finding is some(found) {
+      <ul class.stale={not what_if.is_current}>
+        for suggestion in found.advice.suggestions key suggestion.link.kind {
+          <Card found={found} suggestion={suggestion}/>
+        }
+      </ul>
+      if found.team.people.size == 1 {
+        <p class="muted">"Once there are two people, the most useful links will be here."</p>
+      } else if found.advice.suggestions.is_empty() {
+        <p class="muted">"No single link would get this news to everyone any sooner."</p>
+      }
+    }
+  </section>
+}
+
+view Card(found: Finding, suggestion: Suggestion) {
+  live link = suggestion.link
+  live name = words.link_name(found.team, @link)
+  live is_shown = what_if.previewed == @link
+
+  (advice, before, after) = (found.advice, found.advice.today, suggestion.score)
+
+  <li class.shown={@is_shown}>
+    <button
+      class="plain title"
+      aria-label="Preview the {@name}"
+      aria-pressed={@is_shown}
+      on.click={what_if.preview(@link.kind)}
+    >
+      <KindIcon kind={@link.kind}/>
+      <span>"A {@link.kind.label}, " <b>{words.link_ends(found.team, @link)}</b></span>
+    </button>
+    // The next suggestion soon takes this one's place, so a double click mustn't add that too.
+    <button
+      class="small add"
+      class.primary={@is_shown}
+      aria-label="Add the {@name}"
+      disabled={not what_if.is_current}
+      on.click={if event.click_count < 2 { edits.add_link(@link) }}
+    >
+      "Add"
+    </button>
+    if @link.kind == :meeting {
+      <small>"{words.hours(@link.meets)} for {found.team.people[@link.from].name}"</small>
+    }
+    if after.missed < before.missed {
+      <Gain
+        label={if advice.sources.size == 1 { "People never reached" } else { "Missing routes" }}
+        before="{before.missed}"
+        after="{after.missed}"
+      />
+    } else {
+      <Gain
+        label="Worst wait"
+        before={words.length(before.worst)}
+        after={words.length(after.worst)}
+      />
+      <Gain
+        label="Average"
+        before={words.length(advice.average(before))}
+        after={words.length(advice.average(after))}
+      />
+    }
+  </li>
+}
+
+view Gain(label: Str, before: Str, after: Str) {
+  <small class="gain">
+    <span>"{label} "</span>
+    <span>
+      if before == after { "still {before}" } else { "{before} → " <b class="success">{after}</b> }
+    </span>
+  </small>
+}

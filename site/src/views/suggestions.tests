@@ -1,0 +1,68 @@
+import test_tabs { BrowserTab, css, wait }
+import ../page_helpers { answer, open_trio }
+import ../rules/helpers { on_day, one_way, two_way }
+import ../rules/weekly { hour }
+
+with test_tabs
+
+// Ann only sees Bo on Monday, from 14:00 to 15:00, and Cy has been removed.
+fn open_pair() -> BrowserTab {
+  tab = open_trio([two_way(0, :meeting, 1, meets: on_day(0, 14 * hour, 15 * hour))])
+  tab.click("Edit Cy")
+  tab.click("Remove person")
+  wait(1s)
+  tab
+}
+
+test "each suggestion gives the worst and the average wait, before and after" {
+  tab = open_pair()
+
+  // A gap of g minutes adds g × (g + 1) / 2 to the total. A note leaves gaps of 64h and 4 × 16h,
+  // and a chat 69h and 4 × 21h. The second meeting leaves 73h 30m and 93h.
+  expect tab.texts(css(".suggestions .title"))
+    == ["A note, Ann → Bo", "A live chat, Ann ↔ Bo", "A meeting, Ann ↔ Bo"]
+  expect tab.texts(css(".gain"))[..2]
+    == ["Worst wait 6d 23h → 2d 16h", "Average 3d 11h 1m → 15h 15m"]
+  expect tab.texts(css(".gain b"))[2..] == ["2d 21h", "19h 26m", "3d 21h", "1d 17h 50m"]
+  expect tab.is_visible("Thu 16:30–17:00 for Ann")
+  expect tab.texts(css(".strip-row .average")) == ["3d 11h 1m", "3d 11h 1m"]
+}
+
+test "the strip shows what the previewed link would do, and nothing changes until it's added" {
+  tab = open_pair()
+  expect tab.texts(css(".strip-row .compared")) == ["2d 16h", "same"]
+  tab.click("Preview the meeting Ann ↔ Bo")
+  expect tab.texts(css(".week .caption")) == ["with a new meeting Ann ↔ Bo"]
+  expect tab.texts(css(".strip-row .compared")) == ["3d 21h", "3d 21h"]
+  expect tab.attribute(css(".chart .compared"), "points")
+    == "0,-840 840,0 900,0 900,-4410 5310,0 5340,0 5340,-5580 10080,-840"
+  expect tab.texts(css(".strip-row .worst")) == ["6d 23h", "6d 23h"]
+  expect tab.count(css(".wire.proposed")) == 1
+
+  tab.click("Add the meeting Ann ↔ Bo")
+  wait(1s)
+  expect tab.texts(css(".strip-row .worst")) == ["3d 21h", "3d 21h"]
+  expect tab.texts(css(".week .caption")) == ["without the meeting Ann ↔ Bo"]
+  expect tab.texts(css(".strip-row .compared")) == ["6d 23h", "6d 23h"]
+  expect tab.count(css(".wire.proposed")) == 0
+}
+
+test "for anyone's news, a chat beats a note, which only goes one way" {
+  tab = open_pair()
+  tab.click("For anyone’s")
+  wait(1s)
+  expect tab.texts(css(".suggestions .title"))[0] == "A live chat, Ann ↔ Bo"
+  expect tab.texts(css(".gain"))[4..] == ["Worst wait still 6d 23h", "Average 3d 11h 1m → 2d 1h 8m"]
+}
+
+test "a suggestion reaches someone who was left out, and can't be added once it's out of date" {
+  tab = open_trio([one_way(0, :note, 1)])
+  wait(1s)
+  expect tab.texts(css(".gain")) == ["People never reached 1 → 0"]
+  expect tab.texts(css(".strip-row .worst")) == ["misses 1", "misses 2", "misses 2"]
+  tab.click("Add the note Ann → Cy")
+  expect tab.is_disabled("Add the note Ann → Cy")
+  wait(1s)
+  expect answer(tab) == "everyone knows 2d 9h later. That’s Monday 09:00 for Cy."
+  expect tab.is_visible("No single link would get this news to everyone any sooner.")
+}
