@@ -1,6 +1,7 @@
 // The diagram of who briefs whom. Its lines are SVG, and its people and links are buttons on top.
 import ../state/board
 import ../state/gesture
+import ../state/replay
 import ../state/what_if
 import ./person_node { PersonNode }
 import ./wires { LinkButton, LinkLine }
@@ -21,7 +22,7 @@ pub view Diagram() {
       for at, link in @team.links key at {
         <LinkLine link={link} wire={@stage.wire(@team, at)} class.lit={is_lit(at)}/>
       }
-      if what_if.previewed is some(link) {
+      if replay.now is none and what_if.previewed is some(link) {
         wire = @stage.proposed_wire(@team, link)
         <LinkLine link={link} wire={wire} class="proposed"/>
         <text class="proposal" x={wire.middle.x} y={wire.middle.y}>"?"</text>
@@ -38,4 +39,6 @@ pub view Diagram() {
   </div>
 }
 
-fn is_lit(link: Size) -> Bool { board.spread.story.any(step => step.link == link) }
+fn is_lit(link: Size) -> Bool {
+  board.spread.story.any(step => step.link == link and replay.has_passed(step.at))
+}

@@ -74,3 +74,7 @@
 .label .wait { background: var(--night-text); color: var(--night); font-size: 0.82em; font-weight: 700 }
 .label .never { background: #ffb4ab }
 .place { color: var(--night-muted); font-size: 0.82em }
+
+.person:not(.knows) .wait:not(.never) { visibility: hidden }
+.away .face { filter: brightness(0.6) }
+.moon { position: absolute; top: -0.5em; left: -0.6em; color: var(--night-muted) }

@@ -5,11 +5,15 @@ import ../heat
 import ../rules/team { Person }
 import ../state/board
 import ../state/gesture { Grip }
+import ../state/replay
 import ../words
 
 pub view PersonNode(stage: Stage, at: Size, person: Person) {
   live point = stage.point(person.spot)
   live wait = board.spread.heard[at].map(time => time - board.news.start)
+  live knows = board.spread.heard[at] is some(time) and replay.has_passed(time)
+  live working = person.working()
+  live is_away = replay.now is some(now) and not @working.has(now)
   live is_chosen = match gesture.current {
     :linking(from, tip) => at != from and stage.person_at(board.team, tip) == at
     else => board.selection == :person(at)
@@ -17,7 +21,8 @@ pub view PersonNode(stage: Stage, at: Size, person: Person) {
 
   <div
     class="person heat-{heat.level(@wait else 0)}"
-    class.knows={@wait is not none}
+    class.knows={@knows}
+    class.away={@is_away}
     class.source={at == board.source}
     style.left="{100.0 * @point.x / stage.width}%"
     style.top="{100.0 * @point.y / stage.height}%"
@@ -40,12 +45,19 @@ pub view PersonNode(stage: Stage, at: Size, person: Person) {
     >
       <Icon name={icons.plus}/>
     </GripButton>
+    if @is_away { <span class="moon"><Icon name={icons.moon}/></span> }
     <div class="label">
       <span class="wait" class.never={@wait is none}>
         if at == board.source { "has the news" } else { {@wait.map(words.delay) else "never"} }
       </span>
       <b>{person.name}</b>
-      <span class="place">"{person.city} {words.utc_offset(person.offset)}"</span>
+      <span class="place">
+        if replay.now is some(now) {
+          {words.moment(now + person.offset)}
+        } else {
+          "{person.city} {words.utc_offset(person.offset)}"
+        }
+      </span>
     </div>
   </div>
 }

@@ -16,5 +16,5 @@ header { justify-content: space-between; padding: 0.6rem 1rem }
 .route::before { content: ""; width: 1.2rem; border-top: 3px solid var(--news) }
 .suggested::before { border-color: var(--proposed) }
 
-.hint { margin: 0.5rem 1rem; color: var(--night-muted); font-size: 0.8rem }
+.hint { margin: 0 1rem 0.4rem; color: var(--night-muted); font-size: 0.8rem }
 .urgent { color: var(--chosen); font-weight: 700 }

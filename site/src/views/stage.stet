@@ -6,6 +6,7 @@ import ../state/edits
 import ../state/gesture
 import ./diagram { Diagram }
 import ./kind_icon { KindIcon }
+import ./replay_bar { ReplayBar }
 
 pub view StagePanel() {
   <section class="stage dark" aria-label="The team">
@@ -25,8 +26,8 @@ pub view StagePanel() {
         <Icon name={icons.user_plus}/>"Add person"
       </button>
     </header>
-    <Diagram/>
-    <Hint/>
+    <div><Diagram/><Hint/></div>
+    <ReplayBar/>
   </section>
 }
 
