@@ -94,3 +94,15 @@ fn Span.next(self, time: Int) -> Int {
   minute = time.floor_mod(week)
   if minute < @to { time + max(@from - minute, 0) } else { time + (week - minute + @from) }
 }
+
+// Returns the start and end of each unbroken run of the set's minutes, cut off at `from` and `to`.
+pub fn Weekly.between(self, from: Int, to: Int) -> List<(Int, Int)> {
+  var runs = List<(Int, Int)>(), end = from
+  while @next(end) is some(start) and start < to {
+    end = start
+    while end < to and @has(end) { end = @lasts_until(end) }
+    runs.push((start, min(end, to)))
+  }
+
+  runs
+}

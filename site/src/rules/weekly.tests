@@ -21,3 +21,9 @@ test "runs that only touch don't overlap" {
   expect Weekly.run(0, 60).overlap(Weekly.run(60, 60)).is_empty()
   expect Weekly.run(0, 61).overlap(Weekly.run(60, 60)).spans == [Span { from: 60, to: 61 }]
 }
+
+test "a run is whole across the end of the week, and is cut off at the limits" {
+  expect Weekly.run(-60, 120).between(30, 2 * week)
+    == [(30, 60), (week - 60, week + 60), (2 * week - 60, 2 * week)]
+  expect Weekly.run(0, week).between(-5, 3 * week) == [(-5, 3 * week)]
+}

@@ -18,3 +18,10 @@ header { justify-content: space-between; padding: 0.6rem 1rem }
 
 .hint { margin: 0 1rem 0.4rem; color: var(--night-muted); font-size: 0.8rem }
 .urgent { color: var(--chosen); font-weight: 700 }
+
+header > button { background: var(--night-text); color: var(--night); font-weight: 600 }
+.picture { display: block; margin: 0; padding: 0 }
+
+@media (max-width: 700px) {
+  .legend { order: 1; width: 100% }
+}

@@ -1,5 +1,6 @@
 // The dark panel that holds the diagram, with the controls around it.
 import icons { Icon }
+import widgets/tabs
 import ../rules/team { Kind }
 import ../state/board
 import ../state/edits
@@ -7,28 +8,56 @@ import ../state/gesture
 import ./diagram { Diagram }
 import ./kind_icon { KindIcon }
 import ./replay_bar { ReplayBar }
+import ./timeline { Timeline }
+
+table Picture | title: Str {
+  diagram     | "Diagram"
+  timeline    | "Timeline"
+}
 
 pub view StagePanel() {
+  var picture = Picture.diagram
+
+  fn show(chosen: Picture) {
+    @picture = chosen
+    gesture.cancel()
+  }
+
+  fn add_person() {
+    show(:diagram)
+    edits.add_person()
+    Window.focus("person-name")
+  }
+
   <section class="stage dark" aria-label="The team">
     <header>
-      <div class="legend">
-        for kind in Kind.all { <span><KindIcon kind={kind}/>{kind.label}</span> }
-        <span class="route">"the news’s route"</span>
-        <span class="route suggested">"suggested"</span>
-      </div>
-      <button
-        class="small"
-        on.click={
-          edits.add_person()
-          Window.focus("person-name")
-        }
+      <tabs.Tabs
+        id="pictures"
+        aria-label="Pictures"
+        items={Picture.all}
+        selected={@picture}
+        on.select={show(value)}
       >
+        view label(item) { {item.title} }
+      </tabs.Tabs>
+      if @picture == :diagram { <Legend/> }
+      <button class="small" on.click={add_person()}>
         <Icon name={icons.user_plus}/>"Add person"
       </button>
     </header>
-    <div><Diagram/><Hint/></div>
+    <tabs.Panel id="pictures" class="picture">
+      if @picture == :diagram { <Diagram/><Hint/> } else { <Timeline/> }
+    </tabs.Panel>
     <ReplayBar/>
   </section>
+}
+
+view Legend() {
+  <div class="legend">
+    for kind in Kind.all { <span><KindIcon kind={kind}/>{kind.label}</span> }
+    <span class="route">"the news’s route"</span>
+    <span class="route suggested">"suggested"</span>
+  </div>
 }
 
 view Hint() {
