@@ -1,5 +1,5 @@
-import widgets/dialog
 import widgets/shortcuts
+import widgets/toasts
 import widgets/tooltips
 import ./state/board
 import ./state/gesture
@@ -49,7 +49,7 @@ view Page() {
       <WeekPanel/>
       <Suggestions/>
     </main>
-    <dialog.ConfirmDialog/>
+    <toasts.ToastList/>
     <tooltips.Tooltips/>
   </div>
 }

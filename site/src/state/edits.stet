@@ -1,21 +1,23 @@
 // The changes that someone can make to the team. Each is one step for Undo.
-import widgets/dialog
 import ../geometry
 import ../rules/schedule { Offset }
 import ../rules/team { Link, Person, Team, moved_up }
 import ../samples { Sample }
 import ./board
 
+// A team that's waiting for permission to replace the one on the page.
+pub var offered: Team? = none
+
 // Only one team is saved, and Undo doesn't outlast a reload, so this asks before work is replaced.
-pub action replace_team(team: Team) {
-  skip if running
-
+pub fn offer_team(team: Team) {
+  @offered = team
   is_own_work = board.team != team and Sample.all.all(sample => sample.team() != board.team)
-  if is_own_work {
-    detail = "Undo can bring your team back, but only until you close or reload this page."
-    if not await dialog.confirm("Replace your team?", detail: detail, accept: "Replace") { return }
-  }
+  if not is_own_work { answer_offer(true) }
+}
 
+pub fn answer_offer(is_accepted: Bool) {
+  team = @offered.take() else return
+  if not is_accepted { return }
   board.change(team)
   board.select(:nothing)
   board.break_news(0, board.start)
@@ -23,7 +25,7 @@ pub action replace_team(team: Team) {
 
 pub fn start_new_team() {
   offset = Offset.of(Window.utc_offset_minutes()) else 0
-  replace_team(Team.of([Person { name: "Lead", offset }], []))
+  offer_team(Team.of([Person { name: "Lead", offset }], []))
 }
 
 pub fn add_person() {

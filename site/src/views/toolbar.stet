@@ -1,9 +1,11 @@
 // The buttons in the masthead.
 import icons { Icon }
+import widgets/dialog
 import widgets/menus
 import ../samples { Sample }
 import ../state/board
 import ../state/edits
+import ./share_button { ShareButton }
 
 pub view Toolbar() {
   <div class="row">
@@ -29,10 +31,28 @@ pub view Toolbar() {
       view label() { "Teams" <Icon name={icons.chevron_down}/> }
       <menus.MenuItem on.click={edits.start_new_team()}>"Start a new team"</menus.MenuItem>
       for sample in Sample.all {
-        <menus.MenuItem on.click={edits.replace_team(sample.team())}>
+        <menus.MenuItem on.click={edits.offer_team(sample.team())}>
           "Example: {sample.title}"
         </menus.MenuItem>
       }
     </menus.Menu>
+    <ShareButton/>
   </div>
+  if edits.offered is not none { <ReplaceQuestion/> }
+}
+
+// This isn't a `dialog.confirm`, because going to a shared team's address would dismiss that.
+view ReplaceQuestion() {
+  <dialog.AlertDialog
+    class="confirm"
+    aria-label="Replace your team?"
+    on.close={edits.answer_offer(false)}
+  >
+    <h2>"Replace your team?"</h2>
+    <p>"Undo can bring your team back, but only until you close or reload this page."</p>
+    <div class="confirm-buttons">
+      <button on.click={edits.answer_offer(false)}>"Cancel"</button>
+      <button class="primary" on.click={edits.answer_offer(true)}>"Replace"</button>
+    </div>
+  </dialog.AlertDialog>
 }

@@ -1,0 +1,21 @@
+// A team as text that can go in an address.
+import codec
+import json
+import ./rules/team { Team }
+
+// A shared team is saved as soon as it's opened, so a huge one could hang the page at every visit.
+const max_people = 60
+const max_code_size = 100_000
+
+// Returns none if the team is too large for `read` to accept.
+pub fn write(team: Team) -> Text? {
+  code = codec.base64_url(json.encode(team))
+  if read(code) is none { none } else { code }
+}
+
+pub fn read(code: Str) -> Team? {
+  if code.size > max_code_size { return none }
+  text = try (try codec.from_base64_exact(code, codec.base64_url_safe)).utf8()
+  team = try json.try_decode<Team>(text)
+  if team.people.size > max_people { none } else { team }
+}
