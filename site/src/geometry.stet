@@ -44,30 +44,41 @@ pub fn Stage.person_at(self, team: Team, point: Point) -> Size? {
 // A link is drawn as a curve through `middle`, where its button is.
 pub data Wire { from: Point, middle: Point, to: Point }
 
-const lane_width = 44.0
+// How far to the side a link may bow, with the straightest first.
+const bows = [0.0, 22.0, -22.0, 44.0, -44.0, 66.0, -66.0, 88.0, -88.0, 110.0, -110.0]
+const button_room = 36.0
+const face_room = 58.0
+const label_depth = 86.0
 
-// Several links between the same two people bow out in lanes of their own.
-pub fn Stage.wire(self, team: Team, at: Size) -> Wire {
-  link = team.links[at]
-  @wire_in_lane(team, link, count_alongside(team.links[..at], link))
+// Each link bows just enough to keep its button clear of the people and of the buttons before it.
+// So adding a link never moves the others.
+pub fn Stage.wires(self, team: Team) -> List<Wire> {
+  faces = team.people.map(person => @point(person.spot))
+  var wires = List<Wire>()
+  for link in team.links {
+    choices = bows.map(bow => Wire.bowed(faces[link.from], faces[link.to], bow))
+    clear = choices.first_where(wire => @has_room_at(wire.middle, faces, wires))
+    wires.push(clear else choices[0])
+  }
+
+  wires
 }
 
-// A link that's only suggested takes the next lane out, and leaves the others where they are.
-pub fn Stage.proposed_wire(self, team: Team, link: Link) -> Wire {
-  @wire_in_lane(team, link, count_alongside(team.links, link))
+fn Stage.has_room_at(self, point: Point, faces: [Point], wires: [Wire]) -> Bool {
+  edge = button_room / 2.0
+  if not (edge < point.x < @width - edge and edge < point.y < @height - edge) { return false }
+  faces.all(face => face.distance(point) >= face_room and not is_on_label(face, point))
+    and wires.all(wire => wire.middle.distance(point) >= button_room)
 }
 
-fn count_alongside(links: [Link], link: Link) -> Int {
-  links.count(other => other.touches(link.from) and other.touches(link.to))
+fn is_on_label(face: Point, point: Point) -> Bool {
+  (point.x - face.x).abs() < face_room and 0.0 < point.y - face.y < label_depth
 }
 
-fn Stage.wire_in_lane(self, team: Team, link: Link, lane: Int) -> Wire {
-  (from, to) = (@point(team.people[link.from].spot), @point(team.people[link.to].spot))
-  middle_lane = F64(count_alongside(team.links, link) - 1) / 2.0
-  side = if link.from < link.to { 1.0 } else { -1.0 }
-  bow = side * lane_width * (F64(lane) - middle_lane) / max(from.distance(to), 1.0)
-  x = (from.x + to.x) / 2.0 - (to.y - from.y) * bow
-  y = (from.y + to.y) / 2.0 + (to.x - from.x) * bow
+fn Wire.bowed(from: Point, to: Point, bow: F64) -> Wire {
+  share = bow / max(from.distance(to), 1.0)
+  x = (from.x + to.x) / 2.0 - (to.y - from.y) * share
+  y = (from.y + to.y) / 2.0 + (to.x - from.x) * share
   Wire { from, middle: Point { x, y }, to }
 }
 
@@ -82,7 +93,7 @@ pub fn Wire.degrees(self) -> F64 { (@to.y - @from.y).atan2(@to.x - @from.x).to_d
 // Returns a spot that's as far as can be from everyone, and from the buttons of their links.
 pub fn free_spot(team: Team) -> Spot {
   stage = Stage.wide
-  buttons = List.filled_by(team.links.size, at => stage.wire(team, at).middle)
+  buttons = stage.wires(team).map(wire => wire.middle)
   taken = team.people.map(person => stage.point(person.spot)) + buttons
   grid = List.filled_by(33, i => Spot { x: i / 3 * 100, y: i % 3 * 500 })
   roomiest = grid.max_by(spot => {

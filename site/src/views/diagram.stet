@@ -9,6 +9,8 @@ import ./wires { LinkButton, LinkLine }
 pub view Diagram() {
   live stage = gesture.stage
   live team = gesture.team
+  live proposed = if replay.now is none { what_if.previewed } else { none }
+  live wires = @stage.wires(if @proposed is some(link) { @team.with_link(link) } else { @team })
 
   <div
     class="diagram {@stage.name}"
@@ -20,10 +22,10 @@ pub view Diagram() {
   >
     <svg viewBox="0 0 {@stage.width} {@stage.height}" aria-hidden="true">
       for at, link in @team.links key at {
-        <LinkLine link={link} wire={@stage.wire(@team, at)} class.lit={is_lit(at)}/>
+        <LinkLine link={link} wire={@wires[at]} class.lit={is_lit(at)}/>
       }
-      if replay.now is none and what_if.previewed is some(link) {
-        wire = @stage.proposed_wire(@team, link)
+      if @proposed is some(link) {
+        wire = @wires[@team.links.size]
         <LinkLine link={link} wire={wire} class="proposed"/>
         <text class="proposal" x={wire.middle.x} y={wire.middle.y}>"?"</text>
       }
@@ -34,7 +36,13 @@ pub view Diagram() {
     </svg>
     for at, person in @team.people key at { <PersonNode stage={@stage} at={at} person={person}/> }
     for at, link in @team.links key at {
-      <LinkButton stage={@stage} team={@team} at={at} link={link} is_lit={is_lit(at)}/>
+      <LinkButton
+        stage={@stage}
+        middle={@wires[at].middle}
+        at={at}
+        link={link}
+        is_lit={is_lit(at)}
+      />
     }
   </div>
 }

@@ -1,6 +1,6 @@
 // How a link is drawn on the diagram.
-import ../geometry { Stage, Wire }
-import ../rules/team { Link, Team }
+import ../geometry { Point, Stage, Wire }
+import ../rules/team { Link }
 import ../state/board
 import ../words
 import ./kind_icon { KindIcon }
@@ -16,16 +16,14 @@ pub view LinkLine(link: Link, wire: Wire, ...g) {
   </g>
 }
 
-pub view LinkButton(stage: Stage, team: Team, at: Size, link: Link, is_lit: Bool) {
-  live middle = stage.wire(team, at).middle
-
+pub view LinkButton(stage: Stage, middle: Point, at: Size, link: Link, is_lit: Bool) {
   <button
     class="plain link-button"
     class.lit={is_lit}
     class.selected={board.selection == :link(at)}
-    style.left="{100.0 * @middle.x / stage.width}%"
-    style.top="{100.0 * @middle.y / stage.height}%"
-    aria-label="Edit the {words.link_name(team, link)}"
+    style.left="{100.0 * middle.x / stage.width}%"
+    style.top="{100.0 * middle.y / stage.height}%"
+    aria-label="Edit the {words.link_name(board.team, link)}"
     on.click={board.select(:link(at))}
   >
     <KindIcon kind={link.kind}/>
