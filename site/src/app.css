@@ -20,4 +20,22 @@ aside { display: grid }
 @media (max-width: 1050px) {
   .app { padding-inline: 0.75rem }
   main { grid-template-columns: minmax(0, 1fr) }
+
+  /* With no room beside the diagram, an editor is a sheet that the page scrolls behind. */
+  .editing {
+    position: fixed;
+    inset: auto 0 0 auto;
+    z-index: 5;
+    width: min(100%, 26rem);
+    max-height: 60dvh;
+    overflow-y: auto;
+    border-radius: 16px 16px 0 0;
+    background: var(--card);
+    box-shadow: 0 -4px 30px #0006;
+  }
+}
+
+@media (max-width: 700px) {
+  .masthead { flex-wrap: nowrap; gap: 0 }
+  h1 { font-size: 1.05rem; line-height: 1.1 }
 }

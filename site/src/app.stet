@@ -45,7 +45,7 @@ view Page() {
       }
       <Question/>
       <StagePanel/>
-      <aside><SidePanel/></aside>
+      <aside class.editing={board.selection != :nothing}><SidePanel/></aside>
       <WeekPanel/>
       <Suggestions/>
     </main>

@@ -1,4 +1,4 @@
-import test_tabs { open_tab }
+import test_tabs { css, open_tab, wait }
 import ./page_helpers { answer, arrivals, names, open_trio }
 
 with test_tabs
@@ -42,4 +42,26 @@ test "a saved team that can't be read is reported" {
   tab.store(:local, "team", `{"people":[],"links":[]}`)
   tab.reload()
   expect tab.is_visible(warning) and names(tab)[0] == "Maya"
+}
+
+test "on a phone, the page fits and an editor opens in view" {
+  tab = open_tab("/")
+  tab.resize(360, 740)
+  wait(1s)
+  expect not tab.overflows_horizontally(css("html"))
+  tab.tap("Edit Noah")
+  name = tab.bounding_box("Name")
+  expect name.y > 0.0 and name.y + name.height < 740.0
+  expect tab.is_focused(css("#editor"))
+}
+
+test "scrolling past the strip with a finger doesn't change the question, but a tap does" {
+  tab = open_tab("/")
+  row = css(`svg[aria-label="Priya’s week"]`)
+  tab.finger_down(row, 5040.0, 0.5)
+  tab.finger_move(row, 5040.0, -6.0)
+  tab.finger_up()
+  expect arrivals(tab).starts_with("Maya Fri 15:00")
+  tab.tap(row)
+  expect arrivals(tab).starts_with("Priya Thu 12:00")
 }

@@ -51,6 +51,12 @@ pub fn select(chosen: Selection) {
   @last_field = none
 }
 
+// The focus goes along, so that the keyboard needn't cross the whole diagram to reach the editor.
+pub fn open_editor(chosen: Selection) {
+  select(chosen)
+  Window.focus("editor")
+}
+
 // Every edit is saved by this. Edits in a row that are typed in the same `field` are undone as one.
 pub fn change(changed: Team, field: Text? = none) {
   if changed == @team { return }

@@ -102,7 +102,7 @@ pub fn click(person: Size, grip: Grip, event: PointerEvent) {
   } else if grip == :handle {
     @current = :choosing(person)
   } else {
-    board.select(:person(person))
+    board.open_editor(:person(person))
   }
 }
 

@@ -26,7 +26,7 @@ pub view LinkEditor(at: Size, link: Link) {
   live is_idle =
     board.network.channels.all(channel => channel.link != at or channel.open.is_empty())
 
-  <section class="panel" id="editor" aria-label="Link">
+  <section class="panel" id="editor" tabindex="-1" aria-label="Link">
     <header>
       <h2>{words.link_ends(board.team, link)}</h2>
       <button class="small" on.click={board.select(:nothing)}>"Done"</button>

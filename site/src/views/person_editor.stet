@@ -17,7 +17,7 @@ pub view PersonEditor(at: Size, person: Person) {
   live offsets =
     (usual_offsets.filter(offset => offset != person.offset) + [person.offset]).sorted()
 
-  <section class="panel" id="editor" aria-label="Person">
+  <section class="panel" id="editor" tabindex="-1" aria-label="Person">
     <header>
       <h2>{person.name}</h2>
       <button class="small" on.click={board.select(:nothing)}>"Done"</button>

@@ -8,7 +8,7 @@ import ../state/edits
 import ./share_button { ShareButton }
 
 pub view Toolbar() {
-  <div class="row">
+  <div class="toolbar">
     <button
       class="ghost icon"
       aria-label="Undo"

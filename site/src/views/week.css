@@ -45,8 +45,9 @@ rect { fill: var(--heat); shape-rendering: crispEdges }
 .scale span { width: 2.1rem; border-top: 0.5rem solid var(--heat) }
 
 @media (max-width: 700px) {
-  .strips { grid-template-columns: 2.5rem minmax(0, 1fr) auto auto; gap: 3px 0.3rem; font-size: 0.7rem }
+  .strips { grid-template-columns: 2.4rem minmax(0, 1fr) 3.4rem 3.6rem; gap: 3px 0.3rem; font-size: 0.66rem }
   .worst-times { grid-column: 1 / -1; order: 1; margin: 0.6rem 0 0 }
+  .week > header { display: grid; grid-template: auto 1.3rem / minmax(0, 1fr) }
   .average { display: none }
   small.name { visibility: hidden }
 }

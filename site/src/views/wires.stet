@@ -24,7 +24,7 @@ pub view LinkButton(stage: Stage, middle: Point, at: Size, link: Link, is_lit: B
     style.left="{100.0 * middle.x / stage.width}%"
     style.top="{100.0 * middle.y / stage.height}%"
     aria-label="Edit the {words.link_name(board.team, link)}"
-    on.click={board.select(:link(at))}
+    on.click={board.open_editor(:link(at))}
   >
     <KindIcon kind={link.kind}/>
   </button>

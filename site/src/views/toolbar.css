@@ -1,0 +1,1 @@
+.toolbar { display: flex; flex: none; align-items: center }
