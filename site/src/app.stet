@@ -3,6 +3,7 @@ import widgets/toasts
 import widgets/tooltips
 import ./state/board
 import ./state/gesture
+import ./views/help { Help }
 import ./views/journey { Journey }
 import ./views/link_editor { LinkEditor }
 import ./views/person_editor { PersonEditor }
@@ -49,6 +50,7 @@ view Page() {
       <WeekPanel/>
       <Suggestions/>
     </main>
+    <Help/>
     <toasts.ToastList/>
     <tooltips.Tooltips/>
   </div>

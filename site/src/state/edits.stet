@@ -5,6 +5,8 @@ import ../rules/team { Link, Person, Team, moved_up }
 import ../samples { Sample }
 import ./board
 
+pub const stand_in_name = "Colleague "
+
 // A team that's waiting for permission to replace the one on the page.
 pub var offered: Team? = none
 
@@ -30,8 +32,8 @@ pub fn start_new_team() {
 
 pub fn add_person() {
   var team = copy board.team, number = team.people.size + 1
-  while team.people.any(person => person.name == "Colleague {number}") { number += 1 }
-  team.add_person(Person { name: "Colleague {number}", spot: geometry.free_spot(team) })
+  while team.people.any(person => person.name == "{stand_in_name}{number}") { number += 1 }
+  team.add_person(Person { name: "{stand_in_name}{number}", spot: geometry.free_spot(team) })
   board.change(team)
   board.select(:person(team.people.size - 1))
 }

@@ -70,7 +70,8 @@ pub view PersonEditor(at: Size, person: Person) {
   </section>
 }
 
-// The field may be blank while it's being typed in, but a person always keeps a name.
+// The field may be blank while it's being typed in, but a person always keeps a name. A stand-in
+// name makes way as soon as the field has the focus.
 view NameField(name: Str, on.pick: Text) {
   var draft: Text? = none
 
@@ -85,6 +86,8 @@ view NameField(name: Str, on.pick: Text) {
         @draft = value
         if not value.is_blank() { on.pick(value.trim()) }
       }
+      placeholder={name}
+      on.focus={if name.starts_with(edits.stand_in_name) { @draft = "" }}
       on.blur={@draft = none}
     />
   </label>

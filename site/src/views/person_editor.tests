@@ -82,4 +82,6 @@ test "a new team begins with its lead, on this device's clock" {
   expect tab.is_disabled("Remove person")
   tab.click("Add person")
   expect names(tab) == ["Lead", "Colleague 2"] and tab.is_focused("Name")
+  for letter in ["j", "o"] { tab.press(letter) }
+  expect names(tab) == ["Lead", "jo"]
 }

@@ -3,7 +3,7 @@
   width: calc(56 * var(--unit));
   height: calc(56 * var(--unit));
   translate: -50% -50%;
-  font-size: calc(14.5 * var(--unit));
+  font-size: max(12.5px, calc(14.5 * var(--unit)));
 }
 
 .face {

@@ -9,7 +9,7 @@
 }
 
 button { width: 9rem; background: var(--news); color: var(--night); font-weight: 600 }
-input { flex: 1; accent-color: var(--news) }
+input { flex: 1; accent-color: var(--news); --ring: var(--news); --primary: var(--news) }
 .progress { width: 10.5rem; font-size: 0.85rem; font-variant-numeric: tabular-nums; text-align: end }
 
 @media (max-width: 700px) {

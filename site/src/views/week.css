@@ -1,3 +1,7 @@
+/* Green is kept for a gain, so the line for life without a link is gray. */
+.week { --compared: var(--success-mark) }
+.without { --compared: var(--input) }
+
 .worst-times { display: grid; grid-column: 3 / -1; gap: 0.4rem; margin-left: 0.5rem }
 .worst-times button { justify-content: start }
 .swatch { flex: none; width: 0.7rem; height: 0.7rem; border-radius: 50%; background: var(--heat) }
@@ -7,7 +11,7 @@
   display: inline-block;
   width: 1.6rem;
   margin-right: 0.4rem;
-  border-top: 3px solid var(--success-mark);
+  border-top: 3px solid var(--compared);
   vertical-align: middle;
 }
 

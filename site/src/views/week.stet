@@ -12,7 +12,7 @@ const worst_times_shown = 3
 pub view WeekPanel() {
   live strip = board.strips[board.source]
 
-  <section class="panel week">
+  <section class="panel week" class.without={what_if.comparison?.is_added == false}>
     <header>
       <h2>"How long {board.teller.name}’s news takes, all week"</h2>
       if what_if.comparison is some(comparison) { <Caption comparison={comparison}/> }

@@ -6,7 +6,7 @@ polygon { fill: var(--heat); shape-rendering: crispEdges }
 
 .compared {
   fill: none;
-  stroke: var(--success-mark);
+  stroke: var(--compared);
   stroke-width: 3;
   stroke-linejoin: round;
   vector-effect: non-scaling-stroke;
