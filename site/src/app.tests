@@ -1,5 +1,7 @@
 import test_tabs { css, open_tab, wait }
-import ./page_helpers { answer, arrivals, names, open_trio }
+import ./page_helpers { answer, arrivals, names, open_team, open_trio }
+import ./rules/helpers { two_way }
+import ./rules/team { Person, Spot, Team }
 
 with test_tabs
 
@@ -64,4 +66,32 @@ test "scrolling past the strip with a finger doesn't change the question, but a 
   expect arrivals(tab).starts_with("Maya Fri 15:00")
   tab.tap(row)
   expect arrivals(tab).starts_with("Priya Thu 12:00")
+}
+
+test "random use doesn't break the page" {
+  set_time_limit(120s)
+  tab = open_trio([])
+  tab.run_random_steps(100)
+}
+
+test "a team of thirty is answered" {
+  set_time_limit(120s)
+  people = List.filled_by(30, n => Person {
+    name: "Person {n}",
+    offset: (n - 15) * 30,
+    spot: Spot { x: n % 10 * 111, y: n / 10 * 500 },
+  })
+
+  tab = open_team(Team.of(people, List.filled_by(29, n => two_way(n, :chat, n + 1))))
+  wait(1s)
+
+  // Each day, the news gets as far east as the last person who hasn't yet gone home. On Friday
+  // that's Person 3, on Monday it's Person 18, and on Tuesday it's everyone.
+  expect answer(tab) == "everyone knows 3d 9h later. That’s Tuesday 14:30 for Person 29."
+
+  // Whenever two of them could chat, so can everyone between them, so only a note can help.
+  expect tab.texts(css(".suggestions .title")) == ["A note, Person 0 → Person 16"]
+
+  // What's left is the wait from when Person 29 leaves on Friday until Person 28 starts on Monday.
+  expect tab.texts(css(".gain"))[0] == "Worst wait 3d 9h → 2d 16h 30m"
 }

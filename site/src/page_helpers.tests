@@ -1,12 +1,14 @@
 import json
 import test_tabs { BrowserTab, css, open_tab }
 import ./rules/helpers { ann_bo_and_cy }
-import ./rules/team { Link }
+import ./rules/team { Link, Team }
 
 // Opens the page on a small team. The news is Ann's, and breaks on Friday at 15:00 in UTC.
-pub fn open_trio(links: [Link]) -> BrowserTab {
+pub fn open_trio(links: [Link]) -> BrowserTab { open_team(ann_bo_and_cy(links)) }
+
+pub fn open_team(team: Team) -> BrowserTab {
   tab = open_tab("/")
-  tab.store(:local, "team", json.encode(ann_bo_and_cy(links)))
+  tab.store(:local, "team", json.encode(team))
   tab.reload()
   tab
 }

@@ -1,6 +1,8 @@
 // Looks for the one new link of each kind that would help the most.
+import ./briefing { News }
 import ./meetings
 import ./network { Network }
+import ./spread { Spread }
 import ./strip { Strip, strips_of }
 import ./team { Kind, Link, Team }
 import ./weekly { week }
@@ -27,9 +29,16 @@ pub fn Advice.new(team: Team, sources: [Size]) -> Advice {
   var today = Score {}
   for source in sources { today.add(strips[source]) }
 
-  // Trying the slowest sources first shows soonest that a link is no use.
+  // Trying the slowest news first shows soonest that a link is no use.
   slowest_first = sources.sorted_by(source => (-strips[source].missed, -strips[source].worst()))
-  found = Kind.all.filter_map(kind => best_of_kind(team, kind, slowest_first, today))
+  trials = slowest_first.map(source => {
+    worst_time = strips[source].peaks().first()?.start else 0
+    News { source, start: worst_time - team.people[source].offset }
+  })
+
+  chat = best_of_kind(team, :chat, trials, today)
+  meeting = if chat is none { none } else { best_of_kind(team, :meeting, trials, today) }
+  found = [meeting, chat, best_of_kind(team, :note, trials, today)].filter_map(best => best)
   Advice { sources, today, suggestions: found.sorted_by(suggestion => suggestion.score) }
 }
 
@@ -39,7 +48,7 @@ fn Score.add(edit self, strip: Strip) {
   @total += strip.total()
 }
 
-fn best_of_kind(team: Team, kind: Kind, sources: [Size], today: Score) -> Suggestion? {
+fn best_of_kind(team: Team, kind: Kind, trials: [News], today: Score) -> Suggestion? {
   var best: Link? = none, score = today
   for from in 0..team.people.size {
     for to in 0..team.people.size {
@@ -47,9 +56,9 @@ fn best_of_kind(team: Team, kind: Kind, sources: [Size], today: Score) -> Sugges
 
       // No meeting can do more than a chat between the same two, so one try may rule them all out.
       chat = Link { from, to, kind: :chat, is_two_way: true }
-      if links.size > 1 and score_below(team.with_link(chat), sources, score) is none { continue }
+      if links.size > 1 and score_below(team.with_link(chat), trials, score) is none { continue }
       for link in links {
-        score = score_below(team.with_link(link), sources, score) else continue
+        score = score_below(team.with_link(link), trials, score) else continue
         best = link
       }
     }
@@ -67,11 +76,18 @@ fn candidates(team: Team, kind: Kind, from: Size, to: Size) -> List<Link> {
 }
 
 // Returns the team's score if that's better than `limit`, and gives up as soon as it can't be.
-fn score_below(team: Team, sources: [Size], limit: Score) -> Score? {
+// `trials` has one piece of news for each source that counts.
+fn score_below(team: Team, trials: [News], limit: Score) -> Score? {
   network = Network(team)
+
+  // One search from a time that's known to be bad is far cheaper than a whole strip.
+  if limit.missed == 0 and trials.any(news => Spread(network, news).wait(news) > limit.worst) {
+    return none
+  }
+
   var score = Score {}
-  for source in sources {
-    score.add(Strip(network, source, team.people[source].offset))
+  for news in trials {
+    score.add(Strip(network, news.source, team.people[news.source].offset))
     if score >= limit { return none }
   }
 

@@ -56,6 +56,9 @@ pub fn Spread.new(network: Network, news: News) -> Spread {
   Spread { heard, story }
 }
 
+// Returns how long the news takes to reach the last of those who ever hear it.
+pub fn Spread.wait(self, news: News) -> Int { (@story.last()?.at else news.start) - news.start }
+
 // Returns the people whom the news never reaches.
 pub fn Spread.missed(self) -> List<Size> {
   var people = List<Size>()

@@ -3,7 +3,7 @@ import ./briefing { Briefing, News }
 import ./network { Network, stays_open }
 import ./spread { Spread }
 import ./team { Team }
-import ./weekly { week }
+import ./weekly { day, week }
 
 // News that breaks from `from` up to `to` reaches its last hearer at `done`, or at once if that
 // time has passed. These times are on the clock of the person who has the news.
@@ -21,9 +21,10 @@ pub data Peak { key start: Int, wait: Int }
 pub fn Strip.new(network: Network, source: Size, offset: Int) -> Strip {
   var strip = Strip { stretches: [], missed: 0 }, from = 0
   while from < week {
-    spread = Spread(network, News { source, start: from - offset })
+    news = News { source, start: from - offset }
+    spread = Spread(network, news)
     to = route_closes(network, spread.story, week - offset) + offset
-    done = if spread.story.last() is some(last) { last.at + offset } else { from }
+    done = from + spread.wait(news)
     if edit strip.stretches.last() is some(previous) and previous.done == done {
       previous.to = to
     } else {
@@ -70,8 +71,14 @@ fn triangle(n: Int) -> Int { n * (n + 1) / 2 }
 
 pub fn Strip.average(self) -> Int { (@total() + week / 2) / week }
 
-// Returns the worst times for news to break, with the longest wait first.
+// Returns the worst times for news to break, at most one a day, with the longest wait first.
 pub fn Strip.peaks(self) -> List<Peak> {
   starts = @stretches.map(it => Peak { start: it.from, wait: it.wait_at(it.from) })
-  starts.filter(peak => peak.wait > @wait_at(peak.start - 1)).sorted_by(peak => -peak.wait)
+  jumps = starts.filter(peak => peak.wait > @wait_at(peak.start - 1))
+  var worst = List<Peak>()
+  for peak in jumps.sorted_by(jump => -jump.wait) {
+    if worst.all(other => other.start / day != peak.start / day) { worst.push(peak) }
+  }
+
+  worst
 }

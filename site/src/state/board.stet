@@ -36,9 +36,7 @@ pub live news = News { source: @source, start: @start - @teller.offset }
 pub live network = Network(@team)
 pub live spread = Spread(@network, @news)
 pub live strips = strips_of(@team)
-
-// How long the news takes to reach the last of those who ever hear it.
-pub live wait = (@spread.story.last()?.at else @news.start) - @news.start
+pub live wait = @spread.wait(@news)
 pub live missed = @spread.missed().map(at => @team.people[at].name)
 
 pub fn break_news(person: Size, local_time: Int) {

@@ -6,10 +6,10 @@ test "the worst time is just after Noah leaves on Wednesday, and pressing it fol
   tab = open_tab("/")
 
   // From 22:00 on Tuesday in UTC, Ingrid hears in time for Thursday's meeting. A day later she
-  // doesn't, and the news waits for Omar to meet Priya at 09:00 on Monday. The third time is
-  // when Luiza leaves for the weekend.
+  // doesn't, and the news waits for Omar to meet Priya at 09:00 on Monday. Friday at 12:00, when
+  // Luiza leaves, is worse than any time on Monday, but Friday is already listed.
   expect tab.texts(css(".worst-times button"))
-    == ["Wed 14:00 takes 4d 11h", "Fri 14:00 takes 3d 11h", "Fri 12:00 takes 2d 16h"]
+    == ["Wed 14:00 takes 4d 11h", "Fri 14:00 takes 3d 11h", "Mon 14:00 takes 1d 11h"]
   expect tab.texts(css(".current .worst")) == ["4d 11h"]
   tab.click("Wed 14:00 takes 4d 11h")
   expect tab.texts(css(".answer strong")) == ["4d 11h"]
