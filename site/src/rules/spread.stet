@@ -32,11 +32,11 @@ pub fn Spread.new(network: Network, news: News) -> Spread {
   var heard = List<Int?>.filled(network.size, none), story = List<Briefing>(), now = news.start
   heard[news.source] = now
   while next_briefing(network, heard, now) is some(step) {
-    invariant heard.size == network.size
     invariant every time in heard {
       if time is some(first) { first <= now }
     }
 
+    // The story so far is a possible one, and `heard` is just what it leads to.
     invariant could_happen(network.team, news, story)
     invariant every person: Size, time: Int {
       has_heard(heard, person, time) == knows(news, story, person, time)
@@ -47,7 +47,6 @@ pub fn Spread.new(network: Network, news: News) -> Spread {
     }
 
     prove has_heard(heard, step.from, step.at)
-    proof story_goes_on(network.team, news, story, step)
     now = step.at
     heard[step.to] = now
     story.push(step)
@@ -67,14 +66,6 @@ pub fn Spread.missed(self) -> List<Size> {
   }
 
   people
-}
-
-proof fn story_goes_on(team: Team, news: News, story: [Briefing], step: Briefing) {
-  require could_happen(team, news, story)
-  require is_allowed(team, step) and knows(news, story, step.from, step.at)
-  claim could_happen(team, news, story + [step])
-
-  prove every i in 0..=story.size { (story + [step])[..i] == story[..i] }
 }
 
 // Whether a briefing is still to come, and takes the news to someone who hasn't heard it.
