@@ -11,7 +11,7 @@ test "an example replaces your team only if you agree, and Undo brings yours bac
   for reply in ["Cancel", "Replace"] {
     expect names(tab) == ["Ann", "Bo", "Cy"]
     tab.click("Teams")
-    tab.click("Example: A desk that never closes")
+    tab.click("Example: Midweek and weekend crews")
     tab.click(reply)
   }
 
@@ -94,4 +94,11 @@ test "a team of thirty is answered" {
 
   // What's left is the wait from when Person 29 leaves on Friday until Person 28 starts on Monday.
   expect tab.texts(css(".gain"))[0] == "Worst wait 3d 9h → 2d 16h 30m"
+}
+
+test "editing goes on when the browser can't save" {
+  tab = open_trio([])
+  tab.set_storage_full(true)
+  tab.click("Add person")
+  expect names(tab) == ["Ann", "Bo", "Cy", "Colleague 4"]
 }

@@ -6,7 +6,7 @@ import ./rules/weekly { hour }
 pub table Sample  | title: Str {
   five_continents | "Five continents"
   head_office     | "Everything through head office"
-  support_desk    | "A desk that never closes"
+  support_desk    | "Midweek and weekend crews"
 }
 
 pub fn Sample.team(self) -> Team {

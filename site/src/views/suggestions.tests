@@ -60,6 +60,9 @@ test "a suggestion reaches someone who was left out, and can't be added once it'
   wait(1s)
   expect tab.texts(css(".gain")) == ["People never reached 1 → 0"]
   expect tab.texts(css(".strip-row .worst")) == ["misses 1", "misses 2", "misses 2"]
+  expect tab.texts(css(".week .caption")) == ["with a new note Ann → Cy, it reaches 1 more"]
+  expect tab.texts(css(".reading")) == ["Fri 15:00 · 0m, not to all"]
+  expect tab.count(css(".chart .compared")) == 0
   tab.click("Add the note Ann → Cy")
   expect tab.is_disabled("Add the note Ann → Cy")
   wait(1s)

@@ -6,7 +6,7 @@
 .worst-times button { justify-content: start }
 .swatch { flex: none; width: 0.7rem; height: 0.7rem; border-radius: 50%; background: var(--heat) }
 
-.caption::before {
+.has-line::before {
   content: "";
   display: inline-block;
   width: 1.6rem;

@@ -11,6 +11,7 @@ const worst_times_shown = 3
 
 pub view WeekPanel() {
   live strip = board.strips[board.source]
+  live other = what_if.comparison.map(it => it.strips[board.source])
 
   <section class="panel week" class.without={what_if.comparison?.is_added == false}>
     <header>
@@ -18,7 +19,11 @@ pub view WeekPanel() {
       if what_if.comparison is some(comparison) { <Caption comparison={comparison}/> }
     </header>
     <div class="strips">
-      <WeekChart strip={@strip} compared={what_if.comparison.map(it => it.strips[board.source])}/>
+      // Waits for different people can't be compared: reaching one more would look like a delay.
+      <WeekChart
+        strip={@strip}
+        compared={if @other?.missed == @strip.missed { @other } else { none }}
+      />
       <WorstTimes strip={@strip}/>
       <small class="name">"News from"</small>
       <div class="days">
@@ -38,7 +43,7 @@ pub view WeekPanel() {
 view Caption(comparison: Comparison) {
   live reached = board.strips[board.source].missed - comparison.strips[board.source].missed
 
-  <small class="caption">
+  <small class="caption" class.has-line={@reached == 0}>
     if comparison.is_added { "with a new " } else { "without the " }
     {words.link_name(board.team, comparison.link)}
     if @reached > 0 { ", it reaches {@reached} more" }

@@ -1,4 +1,4 @@
-import test_tabs { css, open_tab }
+import test_tabs { css, open_tab, wait }
 
 with test_tabs
 
@@ -29,4 +29,15 @@ test "dragging along someone's row picks them and a time, until the pointer is l
   tab.point_at(row, 9000.0, 0.5)
   expect tab.texts(css(".journey .who"))[0] == "Priya"
   expect tab.texts(css(".journey .when"))[0] == "Thu 12:00"
+}
+
+test "the marker is at the chosen time and its wait, against the scale" {
+  tab = open_tab("/")
+  wait(1s)
+  expect tab.texts(css(".gridline span")).filter(label => label != "")
+    == ["1d", "2d", "3d", "4d", "5d"]
+  (chart, dot) = (tab.bounding_box(css(".chart svg")), tab.bounding_box(css(".reading")))
+  hours_across = 168.0 * (dot.x + dot.width / 2.0 - chart.x) / chart.width
+  hours_down = 120.0 * (dot.y + dot.height / 2.0 - chart.y) / chart.height
+  expect (hours_across.round(), hours_down.round()) == (111.0, 120.0 - 82.0)
 }

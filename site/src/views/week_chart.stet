@@ -13,6 +13,7 @@ pub view WeekChart(strip: Strip, compared: Strip?) {
   live step = gridline_step(@highest)
   live top = (@highest / @step + 1) * @step
   live wait = strip.wait_at(board.start)
+  live caveat = if strip.missed > 0 { ", not to all" } else { "" }
 
   <div class="chart">
     for line in 0..=@top by @step {
@@ -40,11 +41,11 @@ pub view WeekChart(strip: Strip, compared: Strip?) {
       </svg>
       <div
         class="reading"
-        class.flipped={board.start > 5 * day}
+        class.flipped={board.start > week / 2}
         style.left="{percent(board.start, week)}%"
         style.bottom="{percent(@wait, @top)}%"
       >
-        <span>"{words.moment(board.start)} · {words.length(@wait)}"</span>
+        <span>"{words.moment(board.start)} · {words.length(@wait)}{@caveat}"</span>
       </div>
     </StartPicker>
   </div>

@@ -24,4 +24,4 @@
 }
 
 .link-button.lit { border-color: var(--news); color: var(--news) }
-.link-button.selected { outline: 3px solid var(--chosen); outline-offset: 2px }
+.link-button.selected { border-color: var(--chosen); background: var(--chosen); color: var(--night) }
