@@ -1,5 +1,6 @@
 import test_tabs { BrowserTab, css, open_tab }
 import ../page_helpers { arrivals, open_trio }
+import ../rules/helpers { one_way }
 
 with test_tabs
 
@@ -71,4 +72,11 @@ test "a link isn't drawn from someone whom Undo has just removed" {
   tab.press("ctrl+z")
   tab.click("Edit Bo")
   expect tab.count(css(".wire")) == 0 and tab.value("Name") == "Bo"
+}
+
+test "an arrow points at the person who is briefed" {
+  // Bo is level with Cy, and to the left.
+  tab = open_trio([one_way(1, :note, 2)])
+  expect tab.attribute(css(".wire:not(.proposed) g"), "transform")
+    == "translate(500 253.6) rotate(0)"
 }

@@ -74,7 +74,9 @@ view Midnights(axis: Axis, height: F64) {
   for number in (axis.from + @offset).floor_div(day)..=(axis.to + @offset).floor_div(day) {
     midnight = number * day - @offset
     (left, right) = (axis.x(max(midnight, axis.from)), axis.x(min(midnight + day, axis.to)))
-    if midnight >= axis.from { <path class="midnight" d="M{left} 4 V{height}"/> }
+    if midnight >= axis.from {
+      <line class="midnight" x1={left} x2={left} y1="4" y2={height}/>
+    }
     if right - left > 32.0 {
       <text class="day" x={(left + right) / 2.0} y="14">
         {words.short_day(number.floor_mod(7))}

@@ -4,7 +4,8 @@ import ../rules/helpers { one_way }
 
 with test_tabs
 
-// In this test, the drawing shows 82 hours from Friday 12:00 in UTC, in the 888 units after 96.
+// In these tests the news takes 66 hours, and the drawing has 8 more on each side. Those 82 hours
+// fill the 888 units after the names.
 fn hours_in(tab: BrowserTab, selector: Str, name: Str) -> F64? {
   x = try (try tab.attribute(css(selector), name)).to_float()
   ((x - 96.0) * 820.0 / 888.0).round() / 10.0
@@ -23,6 +24,17 @@ test "the timeline puts each shift and each arrival at its time" {
   expect hours_in(tab, `.timeline circle[cy="145"]`, "cx") == 74.0
   expect hours_in(tab, `.timeline rect[y="88"]`, "x") == 60.0
   expect hours_in(tab, `.timeline rect[y="134"]:first-of-type`, "x") == 2.0
+  expect tab.count(css(`.hop[d*=" 99 Q"][d$=" 145"]`)) == 1
+}
+
+test "the days begin at the teller's midnight" {
+  tab = open_trio([one_way(2, :note, 0)])
+  tab.type("Who has the news", "Cy")
+  tab.click("Edit Ann")
+  tab.click("Work on Friday")
+  tab.type("Work from", "00:00")
+  tab.click("Timeline")
+  expect hours_in(tab, ".timeline > .midnight:first-of-type", "x1") == 17.0
 }
 
 test "adding someone goes back to the diagram" {

@@ -29,6 +29,9 @@ test "dragging along someone's row picks them and a time, until the pointer is l
   tab.point_at(row, 9000.0, 0.5)
   expect tab.texts(css(".journey .who"))[0] == "Priya"
   expect tab.texts(css(".journey .when"))[0] == "Thu 12:00"
+
+  // Once her Thursday meeting with Ingrid is over, nothing goes west until Tuesday.
+  expect tab.texts(css(".worst-times button"))[0] == "Thu 15:30 takes 5d 7h"
 }
 
 test "the marker is at the chosen time and its wait, against the scale" {
