@@ -90,9 +90,18 @@ proof fn keeps_up(team: Team, news: News, begin: Int, heard: [Int?], story: [Bri
   claim every step in story { has_heard(heard, step.to, max(step.at, begin)) }
 
   if story.last() is some(last) {
+    // The story without its last briefing could happen too. Saying so makes this proof far quicker.
+    could_stop_early(team, news, story)
     keeps_up(team, news, begin, heard, story[..story.size - 1])
 
     // The last teller has heard by now, and so the last hearer can't have been left waiting.
     prove is_not_missed(team, heard, Briefing { ..last, at: max(last.at, begin) })
   }
+}
+
+proof fn could_stop_early(team: Team, news: News, story: [Briefing]) {
+  require could_happen(team, news, story) and story.size > 0
+  claim could_happen(team, news, story[..story.size - 1])
+
+  prove every i in 0..story.size { story[..story.size - 1][..i] == story[..i] }
 }
