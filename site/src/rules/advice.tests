@@ -32,15 +32,15 @@ fn plain_score(team: Team) -> Score {
 }
 
 test "the shortcuts lose no better link" (sketch: Sketch, kind: Kind) {
-  team = sketch.team()
+  (team, size) = (sketch.team(), sketch.size)
   var scores: List<Score> = [plain_score(team)]
-  for pair in 0..16 {
-    for link in candidates(team, kind, pair / 4, pair % 4) {
+  for pair in 0..size * size {
+    for link in candidates(team, kind, pair / size, pair % size) {
       scores.push(plain_score(team.with_link(link)))
     }
   }
 
-  advice = Advice(team, [0, 1, 2, 3])
+  advice = Advice(team, List.filled_by(size, person => person))
   found = advice.suggestions.first_where(suggestion => suggestion.link.kind == kind)
   expect (found?.score else advice.today) == scores.min()
   if found is some(best) { expect plain_score(team.with_link(best.link)) == best.score }

@@ -23,22 +23,37 @@ pub fn ann_bo_and_cy(links: [Link]) -> Team {
   Team.of([ann, bo, cy], links)
 }
 
-// The makings of a generated team of four.
-pub type OneOfFour = Int where 0 <= it < 4
-
+// The makings of a generated team, of one to eight people.
 pub data Sketch {
-  people: [(Offset, Schedule, Schedule?); 4],
-  links: [(OneOfFour, OneOfFour, Kind, Bool, Schedule); 7],
+  size: TeamSize,
+  links_each: LinksEach,
+  people: [PersonSketch; 8],
+  links: [(u8, u8, Kind, Bool, Schedule); 24],
 }
 
+type TeamSize = Int where 1 <= it <= 8
+type LinksEach = Int where 1 <= it <= 3
+type WholeHours = Int where -12 <= it <= 14
+
+// People in offices often start or stop at the same minute, which those with odd hours seldom do.
+pub type PersonSketch = office(WholeHours) | odd(Offset, Schedule, Schedule?)
+
+pub fn PersonSketch.person(self, name: Str = "Someone") -> Person {
+  match self {
+    :office(ahead) => Person { name, offset: ahead * 60 }
+    :odd(offset, only, none) => Person { name, offset, hours: [only] }
+    :odd(offset, first, some(second)) => Person { name, offset, hours: [first, second] }
+  }
+}
+
+// Turns any generated number into the position of someone in the team.
+pub fn Sketch.someone(self, pick: u8) -> Size { Int(pick) % @size }
+
 pub fn Sketch.team(self) -> Team {
-  people = @people.map(((offset, first, second)) => {
-    var hours: List<Schedule> = [first]
-    if second is some(block) { hours.push(block) }
-    Person { name: "Someone", offset, hours }
+  people = List.filled_by(@size, at => @people[at].person(name: "Person {at}"))
+  links = @links[..@size * @links_each].map(((from, to, kind, is_two_way, meets)) => {
+    Link { from: @someone(from), to: @someone(to), kind, is_two_way, meets }
   })
 
-  links =
-    @links.map(((from, to, kind, is_two_way, meets)) => Link { from, to, kind, is_two_way, meets })
-  Team.of(people, links.filter(link => link.fits(4)))
+  Team.of(people, links.filter(link => link.fits(@size)))
 }

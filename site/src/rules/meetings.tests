@@ -1,4 +1,4 @@
-import ./helpers { Sketch, ann_bo_and_cy, on_day, two_way }
+import ./helpers { PersonSketch, ann_bo_and_cy, on_day, two_way }
 import ./network { open_minutes }
 import ./weekly { hour }
 
@@ -10,18 +10,19 @@ test "the slots are at each end of the hours that two people share" {
   expect slots(people[0], people[2]).is_empty()
 }
 
-test "a meeting in any slot can carry news" (sketch: Sketch) {
-  team = sketch.team()
+test "a meeting in any slot can carry news" (host: PersonSketch, guest: PersonSketch) {
+  team = Team.of([host.person(), guest.person()], [])
   for slot in slots(team.people[0], team.people[1]) {
     expect not open_minutes(team, two_way(0, :meeting, 1, meets: slot), 0, 1).is_empty()
   }
 }
 
 test "a meeting that's turned round is still held at the same moments" (
-  sketch: Sketch,
+  host: PersonSketch,
+  guest: PersonSketch,
   meets: Schedule,
 ) {
-  team = sketch.team()
+  team = Team.of([host.person(), guest.person()], [])
   turned = reversed(team, two_way(0, :meeting, 1, meets: meets))
   (before, after) =
     (meets.in_utc(team.people[0].offset), turned.meets.in_utc(team.people[1].offset))

@@ -1,4 +1,4 @@
-import ./helpers { OneOfFour, Sketch, ann_bo_and_cy, on_day, one_way, two_way }
+import ./helpers { Sketch, ann_bo_and_cy, on_day, one_way, two_way }
 import ./schedule { Schedule }
 import ./team { Link }
 import ./weekly { day, hour, week }
@@ -75,11 +75,7 @@ fn live_through(team: Team, news: News) -> List<Int?> {
   times
 }
 
-test "the search agrees with living through every minute" (
-  sketch: Sketch,
-  source: OneOfFour,
-  start: i16,
-) {
-  (team, news) = (sketch.team(), News { source, start })
+test "the search agrees with living through every minute" (sketch: Sketch, teller: u8, start: i16) {
+  (team, news) = (sketch.team(), News { source: sketch.someone(teller), start })
   expect Spread(Network(team), news).heard == live_through(team, news)
 }

@@ -1,4 +1,4 @@
-import ./helpers { OneOfFour, Sketch, ann_bo_and_cy, one_way, two_way }
+import ./helpers { Sketch, ann_bo_and_cy, one_way, two_way }
 import ./weekly { day, hour }
 
 fn searched_wait(network: Network, source: Size, start: Int) -> Int {
@@ -21,9 +21,9 @@ test "someone with no links has no waits, and misses everyone" {
   expect strip.peaks().is_empty()
 }
 
-test "a strip agrees with a search from each minute" (sketch: Sketch, source: OneOfFour) {
+test "a strip agrees with a search from each minute" (sketch: Sketch, teller: u8) {
   set_time_limit(120s)
-  team = sketch.team()
+  (team, source) = (sketch.team(), sketch.someone(teller))
   (network, offset) = (Network(team), team.people[source].offset)
   strip = Strip(network, source, offset)
   waits = List.filled_by(week, minute => searched_wait(network, source, minute - offset))
