@@ -57,3 +57,37 @@ pub fn Sketch.team(self) -> Team {
 
   Team.of(people, links.filter(link => link.fits(@size)))
 }
+
+// These models share no code with the page. They look at one minute at a time.
+pub fn is_during(block: Schedule, local_time: Int) -> Bool {
+  length = (block.to - block.from + 1439) % 1440 + 1
+  began = local_time - (local_time - block.from).floor_mod(1440)
+  block.days[began.floor_div(1440).floor_mod(7)] and local_time < began + length
+}
+
+pub fn is_at_work(team: Team, who: Size, time: Int) -> Bool {
+  team.people[who].hours.any(block => is_during(block, time + team.people[who].offset))
+}
+
+// The first and last half hour of each stretch that both work, as README.md describes them.
+pub fn plain_slots(team: Team, host: Size, guest: Size) -> List<Schedule> {
+  both_work = List.filled_by(10_080, minute => {
+    time = minute - team.people[host].offset
+    is_at_work(team, host, time) and is_at_work(team, guest, time)
+  })
+
+  var found = List<Schedule>()
+  for start in 0..10_080 {
+    follows_a_break = not both_work[(start + 10_079) % 10_080]
+    begins_an_unbroken_week = start == 0 and not both_work.has(false)
+    if not both_work[start] or not (follows_a_break or begins_an_unbroken_week) { continue }
+    var end = start
+    while end < start + 10_080 and both_work[end % 10_080] { end += 1 }
+    found.push(slot_between(start, min(start + 30, end)))
+    if end - start > 30 { found.push(slot_between(end - 30, end)) }
+  }
+
+  found
+}
+
+fn slot_between(from: Int, to: Int) -> Schedule { on_day(from / 1440 % 7, from % 1440, to % 1440) }

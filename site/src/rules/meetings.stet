@@ -10,12 +10,10 @@ pub fn shared_hours(one: Person, other: Person) -> Weekly { one.working().overla
 // Returns the first and the last half hour of each stretch that both work, on the host's clock.
 pub fn slots(host: Person, guest: Person) -> List<Schedule> {
   var found = List<Schedule>()
-  for span in shared_hours(host, guest).spans {
-    length = min(span.to - span.from, meeting_length)
-    for start in [span.from, span.to - length] {
-      slot = once_a_week(start + host.offset, length)
-      if not found.has(slot) { found.push(slot) }
-    }
+  for (from, to) in shared_hours(host, guest).runs_in_week(-host.offset) {
+    length = min(to - from, meeting_length)
+    found.push(once_a_week(from + host.offset, length))
+    if from < to - length { found.push(once_a_week(to - length + host.offset, length)) }
   }
 
   found

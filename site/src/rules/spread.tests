@@ -1,5 +1,4 @@
-import ./helpers { Sketch, ann_bo_and_cy, on_day, one_way, two_way }
-import ./schedule { Schedule }
+import ./helpers { Sketch, ann_bo_and_cy, is_at_work, is_during, on_day, one_way, two_way }
 import ./team { Link }
 import ./weekly { day, hour, week }
 
@@ -38,16 +37,6 @@ test "a meeting is on its host's clock, and counts only while both are working" 
 }
 
 // This model shares no code with the search. It lives through each minute in turn.
-fn is_during(block: Schedule, local_time: Int) -> Bool {
-  length = (block.to - block.from + 1439) % 1440 + 1
-  began = local_time - (local_time - block.from).floor_mod(1440)
-  block.days[began.floor_div(1440).floor_mod(7)] and local_time < began + length
-}
-
-fn is_at_work(team: Team, who: Size, time: Int) -> Bool {
-  team.people[who].hours.any(block => is_during(block, time + team.people[who].offset))
-}
-
 fn tell(team: Team, link: Link, from: Size, to: Size, time: Int, edit times: List<Int?>) -> Bool {
   if times[from] is none or times[to] is not none or not is_at_work(team, to, time) { return false }
   if link.kind != :note and not is_at_work(team, from, time) { return false }

@@ -106,3 +106,12 @@ pub fn Weekly.between(self, from: Int, to: Int) -> List<(Int, Int)> {
 
   runs
 }
+
+// Returns the whole of each unbroken run that begins in the week from `start`. If the set has every
+// minute, that week is its one run.
+pub fn Weekly.runs_in_week(self, start: Int) -> List<(Int, Int)> {
+  (from, to) = (start - 1, start + 2 * week)
+  runs = @between(from, to)
+  if runs == [(from, to)] { return [(start, start + week)] }
+  runs.filter(run => start <= run.0 < start + week)
+}
