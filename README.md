@@ -61,7 +61,8 @@ Ctrl+Z undoes an edit, and Escape gives up a drag or closes an editor.
   from whom it's drawn.
 - Suggestions are ranked by how many people are reached, then by the worst wait, and then by the
   average over every minute of the week. Every possible note and chat is considered, but a meeting
-  only in the first or last half hour of a stretch that both work.
+  only in the first or last half hour of a stretch that both work. A suggested note goes both ways
+  only if one way between those two wouldn't do as well.
 - The search for suggestions runs in the background. With 15 people it took half a second. With 30,
   each on a different clock, it took a second for one person's news and 20 seconds for anyone's.
 

@@ -38,7 +38,9 @@ pub fn Advice.new(team: Team, sources: [Size]) -> Advice {
 
   chat = best_of_kind(team, :chat, trials, today)
   meeting = if chat is none { none } else { best_of_kind(team, :meeting, trials, today) }
-  found = [meeting, chat, best_of_kind(team, :note, trials, today)].filter_map(best => best)
+  note = best_of_kind(team, :note, trials, today)
+    .map(best => one_way_if_enough(team, best, trials, today))
+  found = [meeting, chat, note].filter_map(best => best)
   Advice { sources, today, suggestions: found.sorted_by(suggestion => suggestion.score) }
 }
 
@@ -51,7 +53,7 @@ fn Score.add(edit self, strip: Strip) {
 fn best_of_kind(team: Team, kind: Kind, trials: [News], today: Score) -> Suggestion? {
   var best: Link? = none, score = today
   for from in 0..team.people.size {
-    for to in 0..team.people.size {
+    for to in from + 1..team.people.size {
       links = candidates(team, kind, from, to)
 
       // No meeting can do more than a chat between the same two, so one try may rule them all out.
@@ -67,12 +69,23 @@ fn best_of_kind(team: Team, kind: Kind, trials: [News], today: Score) -> Suggest
   Suggestion { link: try best, score }
 }
 
-// A note goes one way. A chat or a meeting goes both, so each pair is only tried once.
+// Going one way is never better than going both, so each pair is only tried once.
 fn candidates(team: Team, kind: Kind, from: Size, to: Size) -> List<Link> {
-  link = Link { from, to, kind, is_two_way: kind != :note }
-  if from == to or (link.is_two_way and from > to) { return [] }
+  link = Link { from, to, kind, is_two_way: true }
   if kind != :meeting { return [link] }
   meetings.slots(team.people[from], team.people[to]).map(meets => Link { ..link, meets })
+}
+
+// A note that goes one way is less work, so it's preferred if it does just as well.
+fn one_way_if_enough(team: Team, found: Suggestion, trials: [News], today: Score) -> Suggestion {
+  forward = Link { ..found.link, is_two_way: false }
+  for link in [forward, Link { ..forward, from: forward.to, to: forward.from }] {
+    if score_below(team.with_link(link), trials, today) == found.score {
+      return Suggestion { ..found, link }
+    }
+  }
+
+  found
 }
 
 // Returns the team's score if that's better than `limit`, and gives up as soon as it can't be.

@@ -1,4 +1,5 @@
-import ./helpers { Sketch, ann_bo_and_cy, on_day, one_way, two_way }
+import ../samples { Sample }
+import ./helpers { Sketch, ann_bo_and_cy, on_day, one_way, plain_slots, two_way }
 import ./weekly { hour }
 
 test "reaching someone who is left out matters more than speed" {
@@ -16,32 +17,92 @@ test "a weekly meeting is bettered by a note, a chat, or a second meeting half a
   expect advice.suggestions[2].link.meets == on_day(3, 16 * hour + 30, 17 * hour)
 }
 
+test "a note goes both ways if that helps, and otherwise just the way that it's needed" {
+  team = ann_bo_and_cy([two_way(0, :chat, 1)])
+  expect Advice(team, [2]).suggestions.map(it => it.link) == [one_way(2, :note, 0)]
+  expect Advice(team, [0, 1, 2]).suggestions is [best]
+    and best.link.is_two_way
+    and best.score.missed == 0
+}
+
 test "nothing is suggested when nothing would help" {
   team = ann_bo_and_cy([one_way(0, :note, 1), one_way(0, :note, 2)])
   expect Advice(team, [0]).suggestions.is_empty()
 }
 
-fn plain_score(team: Team) -> Score {
-  strips = strips_of(team)
+// The people missed, the worst wait and the total. It isn't a Score, so that a change to the order
+// of that type's fields can't change the ranking here too.
+type Rank = (Int, Int, Int)
+
+fn rank_of(score: Score) -> Rank { (score.missed, score.worst, score.total) }
+
+fn plain_rank(team: Team, sources: [Size]) -> Rank {
+  network = Network(team)
+  strips = sources.map(source => Strip(network, source, team.people[source].offset))
   worst = strips.map(strip => strip.worst()).max() else 0
-  Score {
-    missed: strips.sum(strip => strip.missed),
-    worst,
-    total: strips.sum(strip => strip.total()),
-  }
+  (strips.sum(strip => strip.missed), worst, strips.sum(strip => strip.total()))
 }
 
-test "the shortcuts lose no better link" (sketch: Sketch, kind: Kind) {
-  (team, size) = (sketch.team(), sketch.size)
-  var scores: List<Score> = [plain_score(team)]
-  for pair in 0..size * size {
-    for link in candidates(team, kind, pair / size, pair % size) {
-      scores.push(plain_score(team.with_link(link)))
+// All the notes or chats that the editor can make, or all the meetings that README.md promises.
+fn possible_links(team: Team, kind: Kind) -> List<Link> {
+  var links = List<Link>()
+  for from in 0..team.people.size {
+    for to in 0..team.people.size {
+      if from == to { continue }
+      if kind == :meeting {
+        for meets in plain_slots(team, from, to) {
+          links.extend([
+            one_way(from, kind, to, meets: meets),
+            two_way(from, kind, to, meets: meets),
+          ])
+        }
+      } else {
+        links.extend([one_way(from, kind, to), two_way(from, kind, to)])
+      }
     }
   }
 
-  advice = Advice(team, List.filled_by(size, person => person))
-  found = advice.suggestions.first_where(suggestion => suggestion.link.kind == kind)
-  expect (found?.score else advice.today) == scores.min()
-  if found is some(best) { expect plain_score(team.with_link(best.link)) == best.score }
+  links
+}
+
+fn compare_with_trying_every_link(team: Team, sources: [Size]) {
+  (advice, today) = (Advice(team, sources), plain_rank(team, sources))
+  expect advice.sources == sources and rank_of(advice.today) == today
+  expect F64(advice.average(advice.today)) == (F64(today.2) / F64(sources.size * 10_080)).round()
+
+  ranks = advice.suggestions.map(suggestion => rank_of(suggestion.score))
+  expect ranks == ranks.sorted()
+
+  for kind in Kind.all {
+    tried =
+      possible_links(team, kind).map(link => (link, plain_rank(team.with_link(link), sources)))
+    best = tried.map(trial => trial.1).filter(rank => rank < today).min()
+    offered = advice.suggestions.filter(suggestion => suggestion.link.kind == kind)
+    expect offered.size == if best is none { 0 } else { 1 }
+    for suggestion in offered {
+      expect rank_of(suggestion.score) == best
+      expect tried.has((suggestion.link, rank_of(suggestion.score)))
+    }
+  }
+}
+
+fn everyone(team: Team) -> List<Size> { List.filled_by(team.people.size, person => person) }
+
+test "no link is better for one person's news" (sketch: Sketch, teller: u8) {
+  set_time_limit(120s)
+  compare_with_trying_every_link(sketch.team(), [sketch.someone(teller)])
+}
+
+test "no link is better for anyone's news" (sketch: Sketch) {
+  set_time_limit(120s)
+  compare_with_trying_every_link(sketch.team(), everyone(sketch.team()))
+}
+
+test "no link is better for any question about the examples" {
+  set_time_limit(120s)
+  for sample in Sample.all {
+    team = sample.team()
+    for source in everyone(team) { compare_with_trying_every_link(team, [source]) }
+    compare_with_trying_every_link(team, everyone(team))
+  }
 }

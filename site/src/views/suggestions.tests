@@ -1,6 +1,7 @@
 import test_tabs { BrowserTab, css, wait }
-import ../page_helpers { answer, open_trio }
+import ../page_helpers { answer, open_team, open_trio }
 import ../rules/helpers { on_day, one_way, two_way }
+import ../rules/team { Person, Team }
 import ../rules/weekly { hour }
 
 with test_tabs
@@ -47,12 +48,32 @@ test "the strip shows what the previewed link would do, and nothing changes unti
   expect tab.count(css(".wire.proposed")) == 0
 }
 
-test "for anyone's news, a chat beats a note, which only goes one way" {
+test "for anyone's news, the note goes both ways, and still beats a chat" {
   tab = open_pair()
   tab.click("For anyone’s")
   wait(1s)
-  expect tab.texts(css(".suggestions .title"))[0] == "A live chat, Ann ↔ Bo"
-  expect tab.texts(css(".gain"))[4..] == ["Worst wait still 6d 23h", "Average 3d 11h 1m → 2d 1h 8m"]
+  expect tab.texts(css(".suggestions .title"))
+    == ["A note, Ann ↔ Bo", "A live chat, Ann ↔ Bo", "A meeting, Ann ↔ Bo"]
+
+  // Bo's news has the same gaps as Ann's, so the figures for both are those for hers.
+  expect tab.texts(css(".gain"))[..2]
+    == ["Worst wait 6d 23h → 2d 16h", "Average 3d 11h 1m → 15h 15m"]
+  expect tab.texts(css(".strip-row .compared")) == ["2d 16h", "2d 16h"]
+}
+
+test "a link that only helps the average says that the worst wait stays" {
+  people = ["Ann", "Bo", "Cy", "Di"].map(name => Person { name })
+  meetings = [(1, 0), (2, 1), (3, 3)].map(((guest, weekday)) => {
+    two_way(0, :meeting, guest, meets: on_day(weekday, 14 * hour, 15 * hour))
+  })
+
+  tab = open_team(Team.of(people, meetings))
+  wait(1s)
+
+  // The wait falls from 167h after each meeting, for one day, two and then four. At best, a link
+  // lets Bo and Di share their two meetings.
+  expect tab.texts(css(".gain"))[..2]
+    == ["Worst wait still 6d 23h", "Average 5d 11h 1m → 3d 17h 52m"]
 }
 
 test "a suggestion reaches someone who was left out, and can't be added once it's out of date" {
