@@ -40,6 +40,12 @@ pub fn with_kind(team: Team, link: Link, kind: Kind) -> Link {
 
 // Swaps a link's ends. A meeting stays at the same moment, and so moves to its new host's clock.
 pub fn reversed(team: Team, link: Link) -> Link {
+  claim result == Link { ..link, from: link.to, to: link.from, meets: result.meets }
+  claim every time: Int {
+    result.meets.is_on(time + team.people[link.to].offset)
+      == link.meets.is_on(time + team.people[link.from].offset)
+  }
+
   start = link.meets.from + team.people[link.to].offset - team.people[link.from].offset
   var days = [false; 7]
   for weekday, is_on in link.meets.days {

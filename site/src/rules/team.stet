@@ -65,13 +65,32 @@ pub fn Team.of(take people: List<Person>, take links: List<Link>) -> Team {
   Team { people, links }
 }
 
-pub fn Team.add_person(edit self, take person: Person) { @people.push(person) }
+pub fn Team.add_person(edit self, take person: Person) {
+  claim @people == old @people + [old person] and @links == old @links
 
-pub fn Team.set_person(edit self, at: Size, take person: Person) { @people[at] = person }
+  @people.push(person)
+}
+
+pub fn Team.set_person(edit self, at: Size, take person: Person) {
+  require at < @people.size
+  claim @people == (old @people).with_item_at(at, old person) and @links == old @links
+
+  @people[at] = person
+}
 
 // Removes someone along with their links. The other links go on joining the same people.
 pub fn Team.remove_person(edit self, gone: Size) {
   require gone < @people.size and @people.size > 1
+  spec others = (old @links).filter(link => link.from != gone and link.to != gone)
+  claim @people == (old @people).without(gone)
+  claim @links.size == others.size
+  claim every i, link in @links { link.is_renumbered(others[i], gone) }
+
+  // Nobody finds a link of theirs going to someone else.
+  claim every i, link in @links {
+    @people[link.from] == (old @people)[others[i].from]
+      and @people[link.to] == (old @people)[others[i].to]
+  }
 
   var kept = List<Link>()
   for link in @links {
@@ -83,6 +102,13 @@ pub fn Team.remove_person(edit self, gone: Size) {
   _ = @people.remove(gone)
 }
 
+// Whether putting someone back at the position `gone` would make this link what it `was`.
+spec fn Link.is_renumbered(self, was: Link, gone: Size) -> Bool {
+  was.from == (if @from < gone { @from } else { @from + 1 })
+    and was.to == (if @to < gone { @to } else { @to + 1 })
+    and was == Link { ..self, from: was.from, to: was.to }
+}
+
 // Returns a person's position after the one at `gone` has been removed.
 pub fn moved_up(person: Size, gone: Size) -> Size {
   if person > gone { person - 1 } else { person }
@@ -90,16 +116,21 @@ pub fn moved_up(person: Size, gone: Size) -> Size {
 
 pub fn Team.with_link(self, link: Link) -> Team {
   require link.fits(@people.size)
+  claim result.people == @people and result.links == @links + [link]
 
   Team { people: @people, links: @links + [link] }
 }
 
 pub fn Team.without_link(self, at: Size) -> Team {
+  require at < @links.size
+  claim result.people == @people and result.links == @links.without(at)
+
   Team { people: @people, links: @links[..at] + @links[at + 1..] }
 }
 
 pub fn Team.set_link(edit self, at: Size, link: Link) {
-  require link.fits(@people.size)
+  require at < @links.size and link.fits(@people.size)
+  claim @people == old @people and @links == (old @links).with_item_at(at, link)
 
   @links[at] = link
 }
