@@ -1,7 +1,7 @@
 // What the page promises its users, proved of the search in spread.stet.
 import ./briefing { Briefing, News, could_happen, is_allowed, knows }
 import ./network { Network, stays_open }
-import ./spread { Spread, has_heard, is_not_missed }
+import ./spread { Spread, ends_at, has_heard, is_not_missed }
 import ./strip { route_closes }
 import ./team { Link, Team }
 
@@ -30,6 +30,15 @@ pub proof fn nothing_is_sooner(team: Team, news: News, story: [Briefing], person
 
   follows_start(team, news, story)
   keeps_up(team, news, news.start, Spread(Network(team), news).heard, story)
+}
+
+// The wait in the page's answer lasts until the last person hears, and no longer.
+pub proof fn the_wait_is_for_everyone(team: Team, news: News) {
+  require news.source < team.people.size
+  claim ends_at(
+    Spread(Network(team), news).heard,
+    news.start + Spread(Network(team), news).wait(news),
+  )
 }
 
 // Whoever had heard by some time still has once a link is added.

@@ -60,6 +60,7 @@ fn Weekly.within(self, limit: Span) -> Weekly {
 
 // Returns the first minute of the set that isn't before `time`.
 pub fn Weekly.next(self, time: Int) -> Int? {
+  claim (result is none) == @is_empty()
   claim if result is some(first) { first >= time and @has(first) }
   claim every later: Int {
     if later >= time and @has(later) { result is some(first) and first <= later }
