@@ -1,5 +1,5 @@
 // The scale of colors for waits, which the diagram, the lists and the strip all share.
-import ./rules/strip { Stretch, Strip }
+import ./rules/strip { Stretch }
 import ./rules/weekly { day, hour }
 
 // The shortest wait of each level. Level n is drawn by the class heat-n.
@@ -12,9 +12,9 @@ expect [0, 239, 240, day, 30 * day].map(level) == [0, 0, 1, 3, 6]
 // A part of a strip that's all one color. Its wait falls steadily from `first` to `last`.
 pub data Band { key from: Int, to: Int, first: Int, last: Int, level: Int }
 
-pub fn bands(strip: Strip) -> List<Band> {
+pub fn bands(stretches: [Stretch]) -> List<Band> {
   var found = List<Band>()
-  for stretch in strip.stretches {
+  for stretch in stretches {
     var from = stretch.from
     while from < stretch.to {
       crossings = floors.map(floor => stretch.done - floor).filter(time => time > from)
@@ -29,8 +29,7 @@ pub fn bands(strip: Strip) -> List<Band> {
 }
 
 test "a stretch is cut wherever its wait falls to another level, and where it reaches zero" {
-  strip = Strip { stretches: [Stretch { from: 0, to: 600, done: 300 }], missed: 0 }
-  expect bands(strip) == [
+  expect bands([Stretch { from: 0, to: 600, done: 300 }]) == [
     Band { from: 0, to: 60, first: 300, last: 240, level: 1 },
     Band { from: 60, to: 300, first: 240, last: 0, level: 0 },
     Band { from: 300, to: 600, first: 0, last: 0, level: 0 },

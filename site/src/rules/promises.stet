@@ -2,7 +2,9 @@
 import ./briefing { Briefing, News, could_happen, is_allowed, knows }
 import ./network { Network, stays_open }
 import ./spread { Spread, ends_at, has_heard, is_not_missed }
-import ./strip { route_closes }
+import ./strip { Strip, route_closes, strips_of }
+import ./weekly { week }
+import ./lemmas { follows_start, keeps_up, reads_right, same_route }
 import ./team { Link, Team }
 
 // Nobody is briefed outside their own hours, and nobody gives live news outside theirs.
@@ -71,46 +73,16 @@ pub proof fn one_search_serves(
 
   late_news = News { ..news, start: later }
   (early, late) = (Spread(Network(team), news), Spread(Network(team), late_news))
-  if has_heard(late.heard, person, time) {
-    nobody_hears_too_soon(team, late_news, person, time)
-    nothing_is_sooner(team, news, late.story, person, time)
-  } else {
-    keeps_up(team, news, later, late.heard, early.story)
-  }
+  same_route(team, news, early, later, late)
 }
 
-proof fn follows_start(team: Team, news: News, story: [Briefing]) {
-  require could_happen(team, news, story)
-  claim every step in story { news.start <= step.at }
+// For each person and each minute of the week, the strip shows what a search from then would find.
+pub proof fn the_strip_is_true(team: Team, news: News, minute: Int, strip: Strip, found: Spread) {
+  require news.source < team.people.size
+  require minute == news.start + team.people[news.source].offset and 0 <= minute < week
+  require strip == strips_of(team)[news.source] and found == Spread(Network(team), news)
+  claim strip.wait_at(minute) == found.wait(news)
+  claim strip.missed == found.missed().size
 
-  if story.size > 0 { follows_start(team, news, story[..story.size - 1]) }
-}
-
-// Times that miss no chance keep up with any story, one briefing after another. If they begin later
-// than it does, but its links are still open then, they catch up at once.
-proof fn keeps_up(team: Team, news: News, begin: Int, heard: [Int?], story: [Briefing]) {
-  require has_heard(heard, news.source, begin)
-  require every step in story {
-    is_allowed(team, Briefing { ..step, at: max(step.at, begin) })
-  }
-
-  require every step: Briefing { is_not_missed(team, heard, step) }
-  require could_happen(team, news, story)
-  claim every step in story { has_heard(heard, step.to, max(step.at, begin)) }
-
-  if story.last() is some(last) {
-    // The story without its last briefing could happen too. Saying so makes this proof far quicker.
-    could_stop_early(team, news, story)
-    keeps_up(team, news, begin, heard, story[..story.size - 1])
-
-    // The last teller has heard by now, and so the last hearer can't have been left waiting.
-    prove is_not_missed(team, heard, Briefing { ..last, at: max(last.at, begin) })
-  }
-}
-
-proof fn could_stop_early(team: Team, news: News, story: [Briefing]) {
-  require could_happen(team, news, story) and story.size > 0
-  claim could_happen(team, news, story[..story.size - 1])
-
-  prove every i in 0..story.size { story[..story.size - 1][..i] == story[..i] }
+  reads_right(team, strip, team.people[news.source].offset, minute, news, found)
 }

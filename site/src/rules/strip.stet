@@ -1,45 +1,105 @@
 // How long one person's news takes to get round, for each minute of the week at which it may break.
 import ./briefing { Briefing, News }
 import ./network { Network, stays_open }
-import ./spread { Spread }
+import ./spread { Spread, ends_at }
+import ./schedule { Offset }
+import ./lemmas
 import ./team { Team }
 import ./weekly { day, week }
 
 // News that breaks from `from` up to `to` reaches its last hearer at `done`, or at once if that
 // time has passed. These times are on the clock of the person who has the news.
-pub data Stretch { from: Int, to: Int, done: Int }
+pub data Stretch { from: Int, to: Int, done: Int } where from <= done
 
 pub fn Stretch.wait_at(self, start: Int) -> Int { max(@done - start, 0) }
 
-// The stretches cover the week in order. The waits leave out the `missed` people who never hear.
-pub data Strip { stretches: List<Stretch>, missed: Int }
+// The waits leave out the `missed` people who never hear.
+pub type Strip { pub readonly stretches: List<Stretch>, pub readonly missed: Int }
+  claim cover(@stretches, week)
+
+// Whether the stretches run in order from 0 up to `end`, with no gap or overlap.
+spec fn cover(stretches: [Stretch], end: Int) -> Bool {
+  (stretches.last()?.to else 0) == end and every i, stretch in stretches {
+    0 <= stretch.from < stretch.to <= end
+      and stretch.from == (if i == 0 { 0 } else { stretches[i - 1].to })
+      and every before in 0..i { stretches[before].to <= stretch.from }
+  }
+}
+
+// Whether the stretch has the true wait for each of its minutes, on a clock at `offset`.
+pub spec fn Stretch.is_right(self, team: Team, source: Size, offset: Int) -> Bool {
+  every news: News, spread: Spread {
+    if news.source == source
+        and @from <= news.start + offset < @to
+        and spread.is_right(team, news) {
+      ends_at(spread.heard, max(@done - offset, news.start))
+    }
+  }
+}
+
+// Whether the source's news misses this many people, whenever it breaks.
+pub spec fn always_misses(team: Team, source: Size, missed: Int) -> Bool {
+  every news: News, spread: Spread {
+    if news.source == source and spread.is_right(team, news) {
+      spread.heard.count(time => time is none) == missed
+    }
+  }
+}
+
+pub spec fn Strip.is_right(self, team: Team, source: Size, offset: Int) -> Bool {
+  always_misses(team, source, @missed)
+    and every stretch in @stretches { stretch.is_right(team, source, offset) }
+}
 
 // A minute at which the wait jumps up, because a chance to pass the news on has just gone.
 pub data Peak { key start: Int, wait: Int }
 
 // One search answers for a whole stretch, so a week takes about ten of them and not 10,080.
-pub fn Strip.new(network: Network, source: Size, offset: Int) -> Strip {
-  var strip = Strip { stretches: [], missed: 0 }, from = 0
+pub fn Strip.new(network: Network, source: Size, offset: Offset) -> Strip {
+  claim terminates
+  claim result.is_right(network.team, source, offset)
+
+  var stretches = List<Stretch>(), missed = 0, from = 0
   while from < week {
-    news = News { source, start: from - offset }
-    spread = Spread(network, news)
-    to = route_closes(network, spread.story, week - offset) + offset
-    done = from + spread.wait(news)
-    if edit strip.stretches.last() is some(previous) and previous.done == done {
-      previous.to = to
+    decreases week - from
+    invariant 0 <= from <= week and cover(stretches, from)
+    invariant every stretch in stretches { stretch.is_right(network.team, source, offset) }
+    invariant from == 0 or always_misses(network.team, source, missed)
+
+    (next, unreached) = stretch_from(network, source, offset, from)
+    if edit stretches.last() is some(previous) and previous.done == next.done {
+      previous.to = next.to
     } else {
-      strip.stretches.push(Stretch { from, to, done })
+      stretches.push(next)
     }
 
-    strip.missed = spread.heard.count(time => time is none)
-    from = to
+    (from, missed) = (next.to, unreached)
   }
 
-  strip
+  Strip { stretches, missed }
 }
 
-// Returns a strip for each person.
+// Searches once. Returns the stretch that this answers for, and how many people never hear.
+fn stretch_from(network: Network, source: Size, offset: Offset, from: Int) -> (Stretch, Int) {
+  require 0 <= from < week
+  claim from == result.0.from and from < result.0.to <= week
+  claim result.0.is_right(network.team, source, offset)
+  claim always_misses(network.team, source, result.1)
+
+  news = News { source, start: from - offset }
+  spread = Spread(network, news)
+  to = route_closes(network, spread.story, week - offset) + offset
+  stretch = Stretch { from, to, done: from + spread.wait(news) }
+  proof lemmas.follows_start(network.team, news, spread.story)
+  proof lemmas.one_search_is_enough(network.team, news, spread, offset, stretch)
+  (stretch, spread.heard.count(time => time is none))
+}
+
+// Returns a strip for each person, on their own clock.
 pub fn strips_of(team: Team) -> List<Strip> {
+  claim result.size == team.people.size
+  claim every source, strip in result { strip.is_right(team, source, team.people[source].offset) }
+
   network = Network(team)
   List.filled_by(team.people.size, source => Strip(network, source, team.people[source].offset))
 }
@@ -48,6 +108,7 @@ pub fn strips_of(team: Team) -> List<Strip> {
 // Until then, later news can take the same route, as `one_search_serves` in promises.stet proves.
 pub fn route_closes(network: Network, story: [Briefing], limit: Int) -> Int {
   claim every step in story { stays_open(network.team, step, result) }
+  claim result == limit or (result < limit and any step in story { step.at < result })
 
   var closes = limit
   for step in story { closes = min(closes, network.open_until(step)) }
@@ -55,6 +116,8 @@ pub fn route_closes(network: Network, story: [Briefing], limit: Int) -> Int {
 }
 
 pub fn Strip.wait_at(self, start: Int) -> Int {
+  claim never panics
+
   minute = start.floor_mod(week)
   stretch = @stretches.first_where(it => minute < it.to) else panic("a strip covers the week")
   stretch.wait_at(minute)

@@ -78,7 +78,7 @@ view StripRow(at: Size, strip: Strip) {
     </button>
     <StartPicker source={at}>
       <svg viewBox="0 0 {week} 1" preserveAspectRatio="none" role="img" aria-label="{@name}’s week">
-        for band in heat.bands(strip) {
+        for band in heat.bands(strip.stretches) {
           <rect class="heat-{band.level}" x={band.from} width={band.to - band.from} height="1"/>
         }
       </svg>

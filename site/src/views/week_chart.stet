@@ -30,7 +30,7 @@ pub view WeekChart(strip: Strip, compared: Strip?) {
         role="img"
         aria-label="The wait through the week"
       >
-        for band in heat.bands(strip) {
+        for band in heat.bands(strip.stretches) {
           <polygon class="heat-{band.level}" points={corners(band)}/>
         }
         if compared is some(other) {

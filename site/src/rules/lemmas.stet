@@ -1,0 +1,172 @@
+// Steps that the proofs in promises.stet and strip.stet share.
+import ./briefing { Briefing, News, could_happen, is_allowed }
+import ./network { stays_open }
+import ./spread { Spread, ends_at, ever_hears, has_heard, is_not_cut_off, is_not_missed }
+import ./strip { Stretch, Strip, always_misses }
+import ./team { Team }
+import ./weekly { week }
+
+// A strip whose stretches are right gives the right wait when it's asked about one minute.
+pub proof fn reads_right(
+  team: Team,
+  strip: Strip,
+  offset: Int,
+  minute: Int,
+  news: News,
+  spread: Spread,
+) {
+  require strip.is_right(team, news.source, offset) and spread.is_right(team, news)
+  require 0 <= minute < week and minute == news.start + offset
+  claim ends_at(spread.heard, news.start + strip.wait_at(minute))
+  claim strip.missed == spread.heard.count(time => time is none)
+}
+
+// A search from the first minute of a stretch answers for all of it, if its route stays open.
+pub proof fn one_search_is_enough(
+  team: Team,
+  news: News,
+  spread: Spread,
+  offset: Int,
+  stretch: Stretch,
+) {
+  require spread.is_right(team, news) and stretch.from == news.start + offset
+  require ends_at(spread.heard, stretch.done - offset)
+  require every step in spread.story { stays_open(team, step, stretch.to - offset) }
+  claim stretch.is_right(team, news.source, offset)
+  claim always_misses(team, news.source, spread.heard.count(time => time is none))
+
+  prove every later: News, late: Spread {
+    if later.source == news.source
+        and stretch.from <= later.start + offset < stretch.to
+        and late.is_right(team, later) {
+      ends_at(late.heard, max(stretch.done - offset, later.start))
+    }
+  } by {
+    same_route(team, news, spread, later.start, late)
+    same_end(spread.heard, stretch.done - offset, later.start, late.heard)
+  }
+
+  prove every other_news: News, other: Spread {
+    if other_news.source == news.source and other.is_right(team, other_news) {
+      other.heard.count(time => time is none) == spread.heard.count(time => time is none)
+    }
+  } by {
+    same_people(team, news, spread, other_news, other)
+  }
+}
+
+// While a route stays open, later news arrives when the earlier did, or at once if that has passed.
+pub proof fn same_route(team: Team, news: News, early: Spread, later: Int, late: Spread) {
+  require early.is_right(team, news) and late.is_right(team, News { ..news, start: later })
+  require news.start <= later
+  require every step in early.story { stays_open(team, step, later + 1) }
+  claim every person: Size, time: Int {
+    has_heard(late.heard, person, time) == (later <= time and has_heard(early.heard, person, time))
+  }
+
+  follows_start(team, News { ..news, start: later }, late.story)
+  keeps_up(team, news, news.start, early.heard, late.story)
+  keeps_up(team, news, later, late.heard, early.story)
+}
+
+// So the same people hear, and the last of them does so at the same time, or at once.
+proof fn same_end(early: [Int?], end: Int, later: Int, late: [Int?]) {
+  require ends_at(early, end) and early.size == late.size
+  require every person: Size, time: Int {
+    has_heard(late, person, time) == (later <= time and has_heard(early, person, time))
+  }
+
+  claim ends_at(late, max(end, later))
+
+  prove every person in 0..late.size {
+    if early[person] is some(first) {
+      late[person] is some(second) and second == max(first, later)
+    } else {
+      late[person] is none
+    }
+  } by {
+    if early[person] is some(first) { prove has_heard(late, person, max(first, later)) }
+    if late[person] is some(second) { prove has_heard(late, person, second) }
+  }
+}
+
+// Who hears in the end doesn't depend on when the news breaks.
+proof fn same_people(team: Team, news: News, one: Spread, other_news: News, other: Spread) {
+  require one.is_right(team, news) and other.is_right(team, other_news)
+  require news.source == other_news.source
+  claim one.heard.count(time => time is none) == other.heard.count(time => time is none)
+
+  hears_too(team, news, one, other_news, other)
+  hears_too(team, other_news, other, news, one)
+  same_count(one.heard, other.heard)
+}
+
+proof fn hears_too(team: Team, news: News, one: Spread, other_news: News, other: Spread) {
+  require one.is_right(team, news) and other.is_right(team, other_news)
+  require news.source == other_news.source
+  claim every person, time in one.heard { time is none or ever_hears(other.heard, person) }
+
+  prove has_heard(other.heard, news.source, other_news.start)
+
+  gets_there(team, news, other.heard, one.story)
+  prove every person, time in one.heard { time is none or ever_hears(other.heard, person) } by {
+    if time is some(first) { prove has_heard(one.heard, person, first) }
+  }
+}
+
+proof fn same_count(one: [Int?], other: [Int?]) {
+  require one.size == other.size
+  require every i in 0..one.size { (one[i] is none) == (other[i] is none) }
+  claim one.count(time => time is none) == other.count(time => time is none)
+
+  if one.size > 0 { same_count(one[..one.size - 1], other[..other.size - 1]) }
+}
+
+// Times that cut nobody off reach all whom a story does, one briefing after another.
+proof fn gets_there(team: Team, news: News, heard: [Int?], story: [Briefing]) {
+  require ever_hears(heard, news.source) and could_happen(team, news, story)
+  require every step: Briefing { is_not_cut_off(team, heard, step) }
+  claim every step in story { ever_hears(heard, step.to) }
+
+  if story.last() is some(last) {
+    could_stop_early(team, news, story)
+    gets_there(team, news, heard, story[..story.size - 1])
+    prove is_not_cut_off(team, heard, last)
+  }
+}
+
+pub proof fn follows_start(team: Team, news: News, story: [Briefing]) {
+  require could_happen(team, news, story)
+  claim every step in story { news.start <= step.at }
+
+  if story.size > 0 { follows_start(team, news, story[..story.size - 1]) }
+}
+
+// Times that miss no chance keep up with any story, one briefing after another. If they begin later
+// than it does, but its links are still open then, they catch up at once.
+pub proof fn keeps_up(team: Team, news: News, begin: Int, heard: [Int?], story: [Briefing]) {
+  require has_heard(heard, news.source, begin)
+  require every step in story {
+    is_allowed(team, Briefing { ..step, at: max(step.at, begin) })
+  }
+
+  require every step: Briefing { is_not_missed(team, heard, step) }
+  require could_happen(team, news, story)
+  claim every step in story { has_heard(heard, step.to, max(step.at, begin)) }
+
+  if story.last() is some(last) {
+    // The story without its last briefing could happen too. Saying so makes this proof far quicker.
+    could_stop_early(team, news, story)
+    keeps_up(team, news, begin, heard, story[..story.size - 1])
+
+    // The last teller has heard by now, and so the last hearer can't have been left waiting.
+    prove is_not_missed(team, heard, Briefing { ..last, at: max(last.at, begin) })
+  }
+}
+
+proof fn could_stop_early(team: Team, news: News, story: [Briefing]) {
+  require could_happen(team, news, story) and story.size > 0
+  claim could_happen(team, news, story[..story.size - 1])
+
+  prove every i in 0..story.size { story[..story.size - 1][..i] == story[..i] }
+}
