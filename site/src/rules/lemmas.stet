@@ -1,8 +1,8 @@
-// Steps that the proofs in promises.stet and strip.stet share.
+// The longer steps of the proofs in promises.stet and strip.stet.
 import ./briefing { Briefing, News, could_happen, is_allowed }
 import ./network { stays_open }
 import ./spread { Spread, ends_at, ever_hears, has_heard, is_not_cut_off, is_not_missed }
-import ./strip { Stretch, Strip, always_misses }
+import ./strip { Stretch, Strip, always_misses, cover, jumps_at, sum_of_waits, wait_in }
 import ./team { Team }
 import ./weekly { week }
 
@@ -169,4 +169,38 @@ proof fn could_stop_early(team: Team, news: News, story: [Briefing]) {
   claim could_happen(team, news, story[..story.size - 1])
 
   prove every i in 0..story.size { story[..story.size - 1][..i] == story[..i] }
+}
+
+pub spec fn sum_up_to(n: Int) -> Int {
+  claim if n >= 0 { 2 * result == n * (n + 1) }
+
+  if n <= 0 { 0 } else { sum_up_to(n - 1) + n }
+}
+
+// The wait falls by one each minute, so a stretch's waits are the difference of two triangles.
+pub proof fn adds_up(stretches: [Stretch], i: Int, end: Int) {
+  require cover(stretches, week) and 0 <= i < stretches.size
+
+  spec it = stretches[i]
+
+  require it.from <= end <= it.to
+  decreases end
+
+  claim sum_of_waits(stretches, end) - sum_of_waits(stretches, it.from)
+    == sum_up_to(it.done - it.from) - sum_up_to(max(it.done - end, 0))
+
+  if end > it.from {
+    adds_up(stretches, i, end - 1)
+    prove wait_in(stretches, end - 1) == max(it.done - end + 1, 0)
+    prove sum_of_waits(stretches, end)
+      == sum_of_waits(stretches, end - 1) + wait_in(stretches, end - 1)
+  }
+}
+
+// Inside a stretch the wait only falls, so it can only jump where one begins.
+pub proof fn begins_a_stretch(stretches: [Stretch], minute: Int) {
+  require cover(stretches, week) and 0 <= minute < week and jumps_at(stretches, minute)
+  claim any it in stretches {
+    it.from == minute and it.done - it.from == wait_in(stretches, minute)
+  }
 }

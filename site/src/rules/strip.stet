@@ -18,7 +18,7 @@ pub type Strip { pub readonly stretches: List<Stretch>, pub readonly missed: Int
   claim cover(@stretches, week)
 
 // Whether the stretches run in order from 0 up to `end`, with no gap or overlap.
-spec fn cover(stretches: [Stretch], end: Int) -> Bool {
+pub spec fn cover(stretches: [Stretch], end: Int) -> Bool {
   (stretches.last()?.to else 0) == end and every i, stretch in stretches {
     0 <= stretch.from < stretch.to <= end
       and stretch.from == (if i == 0 { 0 } else { stretches[i - 1].to })
@@ -115,31 +115,129 @@ pub fn route_closes(network: Network, story: [Briefing], limit: Int) -> Int {
   closes
 }
 
+// The wait from a minute of the week, in the stretch that has it.
+pub spec fn wait_in(stretches: [Stretch], minute: Int) -> Int {
+  stretch = stretches.first_where(it => it.from <= minute < it.to) else return 0
+  max(stretch.done - minute, 0)
+}
+
+// The sum of the waits from each minute before `end`.
+pub spec fn sum_of_waits(stretches: [Stretch], end: Int) -> Int {
+  range_list(0, end).sum(minute => wait_in(stretches, minute))
+}
+
 pub fn Strip.wait_at(self, start: Int) -> Int {
   claim never panics
+  claim result == wait_in(@stretches, start.floor_mod(week))
 
   minute = start.floor_mod(week)
   stretch = @stretches.first_where(it => minute < it.to) else panic("a strip covers the week")
   stretch.wait_at(minute)
 }
 
-pub fn Strip.worst(self) -> Int { @stretches.map(it => it.wait_at(it.from)).max() else 0 }
+pub fn Strip.worst(self) -> Int {
+  claim every minute in 0..week { wait_in(@stretches, minute) <= result }
+  claim any minute in 0..week { wait_in(@stretches, minute) == result }
+
+  prove every it in @stretches { wait_in(@stretches, it.from) == it.done - it.from }
+  @stretches.map(it => it.wait_at(it.from)).max() else 0
+}
 
 // Returns the sum of the waits from every minute of the week.
 pub fn Strip.total(self) -> Int {
-  @stretches.sum(it => triangle(it.wait_at(it.from)) - triangle(it.wait_at(it.to)))
+  claim result == sum_of_waits(@stretches, week)
+
+  var total = 0
+  for i, it in @stretches {
+    invariant total == sum_of_waits(@stretches, if i == 0 { 0 } else { @stretches[i - 1].to })
+
+    proof lemmas.adds_up(@stretches, i, it.to)
+    total += triangle(it.wait_at(it.from)) - triangle(it.wait_at(it.to))
+  }
+
+  total
 }
 
-fn triangle(n: Int) -> Int { n * (n + 1) / 2 }
+fn triangle(n: Int) -> Int {
+  require n >= 0
+  claim result == lemmas.sum_up_to(n)
 
-pub fn Strip.average(self) -> Int { (@total() + week / 2) / week }
+  n * (n + 1) / 2
+}
+
+pub fn Strip.average(self) -> Int {
+  // It's right to the nearest minute.
+  claim -week < 2 * (result * week - sum_of_waits(@stretches, week)) <= week
+
+  (@total() + week / 2) / week
+}
+
+// Whether news that breaks at this minute waits longer than it would have a minute sooner.
+pub spec fn jumps_at(stretches: [Stretch], minute: Int) -> Bool {
+  wait_in(stretches, minute) > wait_in(stretches, (minute - 1).floor_mod(week))
+}
+
+// Whether one of the peaks is on the same day as `start`, and waits at least this long.
+spec fn has_as_bad(peaks: [Peak], start: Int, wait: Int) -> Bool {
+  any peak in peaks { peak.start / day == start / day and peak.wait >= wait }
+}
+
+// Whether the longest waits come first, and no day comes twice.
+spec fn is_ranked(peaks: [Peak]) -> Bool {
+  every i, peak in peaks {
+    every before in 0..i {
+      peaks[before].wait >= peak.wait and peaks[before].start / day != peak.start / day
+    }
+  }
+}
 
 // Returns the worst times for news to break, at most one a day, with the longest wait first.
 pub fn Strip.peaks(self) -> List<Peak> {
+  claim every peak in result {
+    0 <= peak.start < week
+      and peak.wait == wait_in(@stretches, peak.start)
+      and jumps_at(@stretches, peak.start)
+  }
+
+  claim is_ranked(result)
+
+  // No jump is left out, unless one that's as bad is listed for that day.
+  claim every minute in 0..week {
+    if jumps_at(@stretches, minute) { has_as_bad(result, minute, wait_in(@stretches, minute)) }
+  }
+
   starts = @stretches.map(it => Peak { start: it.from, wait: it.wait_at(it.from) })
   jumps = starts.filter(peak => peak.wait > @wait_at(peak.start - 1))
+  prove every minute in 0..week {
+    if jumps_at(@stretches, minute) {
+      any peak in jumps {
+        peak.start == minute and peak.wait == wait_in(@stretches, minute)
+      }
+    }
+  } by {
+    lemmas.begins_a_stretch(@stretches, minute)
+    prove any peak in starts {
+      peak.start == minute and peak.wait == wait_in(@stretches, minute)
+    }
+  }
+
+  worst_of_each_day(jumps)
+}
+
+fn worst_of_each_day(jumps: [Peak]) -> List<Peak> {
+  claim is_ranked(result) and every peak in result { jumps.has(peak) }
+  claim every jump in jumps { has_as_bad(result, jump.start, jump.wait) }
+
+  longest_first = jumps.sorted_by(jump => -jump.wait)
   var worst = List<Peak>()
-  for peak in jumps.sorted_by(jump => -jump.wait) {
+  for i, peak in longest_first {
+    invariant every seen in longest_first[..i] { has_as_bad(worst, seen.start, seen.wait) }
+    invariant is_ranked(worst)
+    invariant every kept in worst {
+      jumps.has(kept)
+        and every next in i..longest_first.size { kept.wait >= longest_first[next].wait }
+    }
+
     if worst.all(other => other.start / day != peak.start / day) { worst.push(peak) }
   }
 
