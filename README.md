@@ -23,7 +23,11 @@ only been tried in Chromium.
 - **One more link** offers the best note, chat and weekly meeting that it can find, and the strip
   shows the difference. While you edit a link, the strip shows the week without it.
 
-The team is saved in the browser. *Share* copies an address that holds it, for up to 60 people.
+The team is saved in the browser. *Share* copies an address that holds it, for up to 60 people and
+100,000 characters after `#team=`. A person takes about 200 of those and a link about 180, so 32
+people with a link between every two fit, or 60 with 400 links. With 35 who are all linked, *Share*
+says that the team is too large.
+
 Ctrl+Z undoes an edit, and Escape gives up a drag or closes an editor.
 
 ## The rules

@@ -9,6 +9,8 @@ const max_code_size = 100_000
 
 // Returns none if the team is too large for `read` to accept.
 pub fn write(team: Team) -> Text? {
+  claim if result is some(shared) { read(shared) == team }
+
   code = codec.base64_url(json.encode(team))
   if read(code) is none { none } else { code }
 }

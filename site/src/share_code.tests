@@ -1,5 +1,5 @@
-import ./rules/helpers { Sketch }
-import ./rules/team { Person }
+import ./rules/helpers { Sketch, two_way }
+import ./rules/team { Link, Person }
 
 test "a team reads back" (sketch: Sketch) {
   expect write(sketch.team()) is some(code) and read(code) == sketch.team()
@@ -8,4 +8,31 @@ test "a team reads back" (sketch: Sketch) {
 test "a team that's too large isn't shared" {
   expect write(Team.of(List.filled(60, Person { name: "Zoë" }), [])) is not none
   expect write(Team.of(List.filled(61, Person { name: "Zoë" }), [])) is none
+}
+
+fn all_linked(size: Size) -> Team {
+  var links = List<Link>()
+  for to in 0..size {
+    for from in 0..to { links.push(two_way(from, :chat, to)) }
+  }
+
+  Team.of(List.filled(size, Person { name: "Zoë" }), links)
+}
+
+test "links count toward the length of an address, as README.md says" {
+  expect write(all_linked(32)) is not none
+  expect write(all_linked(35)) is none
+
+  crowd = all_linked(60)
+  expect write(Team.of(crowd.people, crowd.links[..400])) is not none
+}
+
+fn with_name_of(letters: Size) -> Team { Team.of([Person { name: "x".repeat(letters) }], []) }
+
+test "a code may have 100,000 characters, and no more" {
+  // Four characters hold three bytes.
+  room = 75_000 - json.encode(with_name_of(0)).size
+  (largest, too_large) = (with_name_of(room), with_name_of(room + 1))
+  expect write(largest) is some(code) and code.size == 100_000 and read(code) == largest
+  expect write(too_large) is none and read(codec.base64_url(json.encode(too_large))) is none
 }

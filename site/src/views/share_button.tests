@@ -1,5 +1,6 @@
 import test_tabs { open_tab }
-import ../page_helpers { names, open_trio }
+import ../page_helpers { names, open_team, open_trio }
+import ../rules/team { Person, Team }
 import ../samples { Sample }
 
 with test_tabs
@@ -25,4 +26,10 @@ test "a shared team doesn't replace your own unless you agree, and a damaged one
   tab.visit("/#team={code.first_bytes(200)}")
   expect tab.is_visible("That address doesn’t hold a whole team. It may have been cut short.")
   expect names(tab) == ["Ann", "Bo", "Cy"]
+}
+
+test "a team whose address would be too long is refused, and nothing is copied" {
+  tab = open_team(Team.of([Person { name: "Ann", city: "x".repeat(75_000) }], []))
+  tab.click("Share")
+  expect tab.is_visible("This team is too large to share.") and tab.copied() is none
 }
