@@ -1,3 +1,4 @@
+import ./briefing { News }
 import ./schedule { Offset, Schedule, TimeOfDay, unscheduled }
 import ./team { Kind, Link, Person, Spot, Team }
 
@@ -59,14 +60,41 @@ pub fn Sketch.team(self) -> Team {
 }
 
 // These models share no code with the page. They look at one minute at a time.
-pub fn is_during(block: Schedule, local_time: Int) -> Bool {
+fn is_during(block: Schedule, local_time: Int) -> Bool {
   length = (block.to - block.from + 1439) % 1440 + 1
   began = local_time - (local_time - block.from).floor_mod(1440)
   block.days[began.floor_div(1440).floor_mod(7)] and local_time < began + length
 }
 
-pub fn is_at_work(team: Team, who: Size, time: Int) -> Bool {
+fn is_at_work(team: Team, who: Size, time: Int) -> Bool {
   team.people[who].hours.any(block => is_during(block, time + team.people[who].offset))
+}
+
+fn tell(team: Team, link: Link, from: Size, to: Size, time: Int, edit times: List<Int?>) -> Bool {
+  if times[from] is none or times[to] is not none or not is_at_work(team, to, time) { return false }
+  if link.kind != :note and not is_at_work(team, from, time) { return false }
+  host_time = time + team.people[link.from].offset
+  if link.kind == :meeting and not is_during(link.meets, host_time) { return false }
+  times[to] = time
+  true
+}
+
+pub fn live_through(team: Team, news: News) -> List<Int?> {
+  var times = List<Int?>.filled(team.people.size, none), time = news.start, last_told = news.start
+  times[news.source] = time
+  while time <= last_told + 10_080 {
+    var has_told = false
+    for link in team.links {
+      if tell(team, link, link.from, link.to, time, edit times) { has_told = true }
+      if link.is_two_way and tell(team, link, link.to, link.from, time, edit times) {
+        has_told = true
+      }
+    }
+
+    if has_told { last_told = time } else { time += 1 }
+  }
+
+  times
 }
 
 // The first and last half hour of each stretch that both work, as README.md describes them.

@@ -1,4 +1,4 @@
-import ./helpers { Sketch, ann_bo_and_cy, is_at_work, is_during, on_day, one_way, two_way }
+import ./helpers { Sketch, ann_bo_and_cy, live_through, on_day, one_way, two_way }
 import ./team { Link }
 import ./weekly { day, hour, week }
 
@@ -34,34 +34,6 @@ test "a meeting is on its host's clock, and counts only while both are working" 
   early = on_day(1, 8 * hour, 10 * hour)
   expect heard([two_way(1, :meeting, 0, meets: early)], 0, 0)[1] == day + 14 * hour
   expect heard([two_way(0, :meeting, 1, meets: early)], 0, 0)[1] is none
-}
-
-// This model shares no code with the search. It lives through each minute in turn.
-fn tell(team: Team, link: Link, from: Size, to: Size, time: Int, edit times: List<Int?>) -> Bool {
-  if times[from] is none or times[to] is not none or not is_at_work(team, to, time) { return false }
-  if link.kind != :note and not is_at_work(team, from, time) { return false }
-  host_time = time + team.people[link.from].offset
-  if link.kind == :meeting and not is_during(link.meets, host_time) { return false }
-  times[to] = time
-  true
-}
-
-fn live_through(team: Team, news: News) -> List<Int?> {
-  var times = List<Int?>.filled(team.people.size, none), time = news.start, last_told = news.start
-  times[news.source] = time
-  while time <= last_told + week {
-    var has_told = false
-    for link in team.links {
-      if tell(team, link, link.from, link.to, time, edit times) { has_told = true }
-      if link.is_two_way and tell(team, link, link.to, link.from, time, edit times) {
-        has_told = true
-      }
-    }
-
-    if has_told { last_told = time } else { time += 1 }
-  }
-
-  times
 }
 
 test "the search agrees with living through every minute" (sketch: Sketch, teller: u8, start: i16) {
