@@ -98,7 +98,6 @@ proof fn same_people(team: Team, news: News, one: Spread, other_news: News, othe
 
   hears_too(team, news, one, other_news, other)
   hears_too(team, other_news, other, news, one)
-  same_count(one.heard, other.heard)
 }
 
 proof fn hears_too(team: Team, news: News, one: Spread, other_news: News, other: Spread) {
@@ -114,25 +113,13 @@ proof fn hears_too(team: Team, news: News, one: Spread, other_news: News, other:
   }
 }
 
-proof fn same_count(one: [Int?], other: [Int?]) {
-  require one.size == other.size
-  require every i in 0..one.size { (one[i] is none) == (other[i] is none) }
-  claim one.count(time => time is none) == other.count(time => time is none)
-
-  if one.size > 0 { same_count(one[..one.size - 1], other[..other.size - 1]) }
-}
-
 // Times that cut nobody off reach all whom a story does, one briefing after another.
 proof fn gets_there(team: Team, news: News, heard: [Int?], story: [Briefing]) {
   require ever_hears(heard, news.source) and could_happen(team, news, story)
   require every step: Briefing { is_not_cut_off(team, heard, step) }
   claim every step in story { ever_hears(heard, step.to) }
 
-  if story.last() is some(last) {
-    could_stop_early(team, news, story)
-    gets_there(team, news, heard, story[..story.size - 1])
-    prove is_not_cut_off(team, heard, last)
-  }
+  if story.last() is some(last) { gets_there(team, news, heard, story[..story.size - 1]) }
 }
 
 pub proof fn follows_start(team: Team, news: News, story: [Briefing]) {
@@ -167,8 +154,6 @@ pub proof fn keeps_up(team: Team, news: News, begin: Int, heard: [Int?], story: 
 proof fn could_stop_early(team: Team, news: News, story: [Briefing]) {
   require could_happen(team, news, story) and story.size > 0
   claim could_happen(team, news, story[..story.size - 1])
-
-  prove every i in 0..story.size { story[..story.size - 1][..i] == story[..i] }
 }
 
 pub spec fn sum_up_to(n: Int) -> Int {
@@ -192,8 +177,6 @@ pub proof fn adds_up(stretches: [Stretch], i: Int, end: Int) {
   if end > it.from {
     adds_up(stretches, i, end - 1)
     prove wait_in(stretches, end - 1) == max(it.done - end + 1, 0)
-    prove sum_of_waits(stretches, end)
-      == sum_of_waits(stretches, end - 1) + wait_in(stretches, end - 1)
   }
 }
 

@@ -63,8 +63,10 @@ pub fn Strip.new(network: Network, source: Size, offset: Offset) -> Strip {
   while from < week {
     decreases week - from
     invariant 0 <= from <= week and cover(stretches, from)
-    invariant every stretch in stretches { stretch.is_right(network.team, source, offset) }
     invariant from == 0 or always_misses(network.team, source, missed)
+
+    // Two right stretches whose news ends at the same time are still right once they're joined.
+    invariant every stretch in stretches { stretch.is_right(network.team, source, offset) }
 
     (next, unreached) = stretch_from(network, source, offset, from)
     if edit stretches.last() is some(previous) and previous.done == next.done {
@@ -216,9 +218,6 @@ pub fn Strip.peaks(self) -> List<Peak> {
     }
   } by {
     lemmas.begins_a_stretch(@stretches, minute)
-    prove any peak in starts {
-      peak.start == minute and peak.wait == wait_in(@stretches, minute)
-    }
   }
 
   worst_of_each_day(jumps)
@@ -232,7 +231,6 @@ fn worst_of_each_day(jumps: [Peak]) -> List<Peak> {
   var worst = List<Peak>()
   for i, peak in longest_first {
     invariant every seen in longest_first[..i] { has_as_bad(worst, seen.start, seen.wait) }
-    invariant is_ranked(worst)
     invariant every kept in worst {
       jumps.has(kept)
         and every next in i..longest_first.size { kept.wait >= longest_first[next].wait }
