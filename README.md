@@ -33,9 +33,10 @@ Ctrl+Z undoes an edit, and Escape gives up a drag or closes an editor.
 ## The rules
 
 [briefing.stet](site/src/rules/briefing.stet) states how news passes, and
-[promises.stet](site/src/rules/promises.stet) has most of what's proved from that.
+[promises.stet](site/src/rules/promises.stet) has the main things that are proved from that. The
+other claims are beside their code.
 
-**Proved,** for every team, person and starting minute, whenever the search returns:
+**Proved,** for every team, person and starting minute:
 
 - Live news passes only while both people are working, and at a meeting only while that's on. A note
   is read only in its reader's hours. That covers offsets, and shifts that run past midnight.
@@ -43,16 +44,41 @@ Ctrl+Z undoes an edit, and Escape gives up a drag or closes an editor.
   allow, and no others reach that person sooner. If the answer is "never", none reach them at all.
 - Nobody hears news before it breaks.
 - Adding a link never makes anyone hear later.
-- The shortcut behind the strip is sound: news that breaks later, while the same route is still open,
-  reaches each person at the same time as before, or at once if that has passed.
+- The route has each hearer once, in order, at their arrival time. The wait lasts until the last of
+  them hears.
+- The strip covers the week with no gap or overlap. At each minute, its wait and its count of the
+  people missed are those that a search from that minute finds.
+- A strip's worst wait is the longest of those waits, and its average is their mean, to the nearest
+  minute.
+- The worst times to start are minutes at which the wait jumps up. Each day that has a jump gives its
+  worst one, and the longest waits come first.
+- The search for arrivals ends, and so does building a strip.
+
+**Proved** of editing and sharing:
+
+- Removing a person removes just them and their links, and removing a link just that link. Every
+  other link keeps its kind, direction and times, and joins the same people.
+- Adding or changing a person or a link changes nothing else in the team.
+- Swapping a meeting's ends keeps it at the same moments.
+- If a team gets a code for sharing, that reads back as the same team. This holds because it's
+  checked on every call. That a team within the limits does get one is only tested.
+
+**Where the proofs stop:**
+
+- They're about the functions' answers, and not about what the page passes to them or draws.
+- They cover calls that return. Indexes, overflow and each `require`, such as that a new link joins
+  two people in the team, are checked at run time wherever they aren't proved.
+- They take briefing.stet, `Person.is_working` and `Schedule.is_on` as what the rules mean. To check
+  those, the search is tested against a separate model that lives through every minute.
 
 **Only tested:**
 
-- That the search ends. It's also compared with a model that lives through every minute.
-- Building the strip from that shortcut, with its worst and average waits. These are compared with a
-  search from each of the week's 10,080 minutes.
-- Which links are suggested, and their figures.
-- All that's drawn or written on the page, and editing, Undo, saving and sharing.
+- Which links are suggested, their order and their figures, including their averages. For one
+  person's news and for anyone's, these are compared with trying every note and chat, and every
+  meeting time described below. That's done on the examples, and on generated teams of one to eight.
+- All that's drawn or written on the page, and its controls, Undo and saving. Generated runs of
+  removals, Undo, Redo and reloads are compared with a model that knows people by name.
+- The limits on sharing, and that a damaged saved or shared team is refused.
 
 ## Where the brief was silent
 
