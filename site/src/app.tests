@@ -24,6 +24,19 @@ test "an example replaces your team only if you agree, and Undo brings yours bac
   expect names(tab)[0] == "Rosa"
 }
 
+test "a replaced team can be had back after an edit in another tab has cleared Undo" {
+  (tab, other) = (open_trio([]), open_tab("/"))
+  tab.click("Teams")
+  tab.click("Example: Five continents")
+  tab.click("Replace")
+  other.click("Add person")
+  expect tab.is_disabled("Undo")
+  tab.click("Teams")
+  tab.click("Bring back Ann’s team of 3")
+  tab.click("Replace")
+  expect names(tab) == ["Ann", "Bo", "Cy"]
+}
+
 test "another tab's smaller team is followed, and can't be undone from here" {
   (tab, other) = (open_trio([]), open_tab("/"))
   tab.click("Teams")
