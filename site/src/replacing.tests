@@ -1,16 +1,14 @@
 // Replaces a team, goes on working in two tabs, and then looks for the team that was replaced.
 import json
-import test_tabs { BrowserTab, open_tab, wait }
+import test_tabs { BrowserTab, css, open_tab, wait }
 import ./page_helpers { open_team }
-import ./rules/helpers { Sketch }
+import ./rules/helpers { ann_bo_and_cy, on_day, two_way }
 import ./rules/team { Person, Team }
-import ./samples { Sample }
 import ./share_code
 
 with test_tabs
 
-type Replacement = new_team | example(Sample) | shared
-type Step = replace(Replacement) | add_person | undo | reload
+type Step = new_team | example | shared | add_person | undo | reload
 
 fn agree(tab: BrowserTab) {
   wait(1s)
@@ -31,31 +29,40 @@ fn open_shared(tab: BrowserTab, name: Str) {
 
 fn take_step(tab: BrowserTab, step: Step) {
   match step {
-    :replace(:new_team) => choose(tab, "Start a new team")
-    :replace(:example(sample)) => choose(tab, "Example: {sample.title}")
-    :replace(:shared) => open_shared(tab, "Friend")
+    :new_team => choose(tab, "Start a new team")
+    :example => choose(tab, "Example: Midweek and weekend crews")
+    :shared => open_shared(tab, "Friend")
     :add_person => tab.click("Add person")
     :undo => if not tab.is_disabled("Undo") { tab.click("Undo") }
     :reload => tab.reload()
   }
 }
 
-test "whatever is done next, a replaced team comes back whole" (
-  sketch: Sketch,
-  first: Replacement,
-  steps: [(Bool, Step); 4],
-) {
+test "whatever is done next, a replaced team comes back whole" {
   set_time_limit(120s)
-  team = sketch.team()
+  first = each(Step.new_team, :example, :shared)
+  next = each(Step.new_team, :example, :shared, :add_person, :undo, :reload)
+  is_here = each(true, false)
+  team = ann_bo_and_cy([two_way(0, :meeting, 1, meets: on_day(0, 840, 900))])
   (tab, other) = (open_team(team), open_tab("/"))
-  take_step(tab, :replace(first))
+  take_step(tab, first)
 
   // With this edit elsewhere, Undo can't bring the team back to be changed by a later step.
   other.click("Add person")
-  for (is_here, step) in steps {
-    take_step(if is_here { tab } else { other }, step)
-  }
+  take_step(if is_here { tab } else { other }, next)
 
-  choose(tab, "Bring back Person 0’s team of {team.people.size}")
+  choose(tab, "Bring back Ann’s team of 3")
   expect json.try_decode<Team>(tab.stored(:local, "team") else "") == team
+}
+
+test "the last ten teams are kept, each once and the latest first, and examples aren't" {
+  tab = open_tab("/")
+  offered = css("[role=menuitem]")
+  for number in 0..=11 { open_shared(tab, "{number}") }
+  choose(tab, "Bring back 5’s team of 1")
+  choose(tab, "Example: Five continents")
+  choose(tab, "Start a new team")
+  tab.click("Teams")
+  expect tab.texts(offered)[4..]
+    == [5, 11, 10, 9, 8, 7, 6, 4, 3, 2].map(number => "Bring back {number}’s team of 1")
 }

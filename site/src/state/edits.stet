@@ -1,4 +1,5 @@
 // The changes that someone can make to the team. Each is one step for Undo.
+import storage
 import ../geometry
 import ../rules/schedule { Offset }
 import ../rules/team { Link, Person, Team, moved_up }
@@ -7,19 +8,37 @@ import ./board
 
 pub const stand_in_name = "Colleague "
 
+pub const max_replaced = 10
+
+// Undo is cleared by a reload or by another tab, so replaced teams are saved too, the latest first.
+live shelf = storage.slot("replaced_teams", List<Team>())
+
+pub live replaced = @shelf.value
+
 // A team that's waiting for permission to replace the one on the page.
 pub var offered: Team? = none
 
-// Only one team is saved, and Undo doesn't outlast a reload, so this asks before work is replaced.
 pub fn offer_team(team: Team) {
   @offered = team
-  is_own_work = board.team != team and Sample.all.all(sample => sample.team() != board.team)
-  if not is_own_work { answer_offer(true) }
+  if not replaces_own_work(team) { answer_offer(true) }
+}
+
+fn replaces_own_work(team: Team) -> Bool {
+  board.team != team and Sample.all.all(sample => sample.team() != board.team)
+}
+
+fn shelve(team: Team) {
+  @shelf.change(teams => {
+    teams.retain(other => other != team)
+    teams.insert(0, team)
+    teams.truncate(max_replaced)
+  })
 }
 
 pub fn answer_offer(is_accepted: Bool) {
   team = @offered.take() else return
   if not is_accepted { return }
+  if replaces_own_work(team) { shelve(board.team) }
   board.change(team)
   board.select(:nothing)
   board.break_news(0, board.start)

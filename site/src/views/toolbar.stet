@@ -35,6 +35,11 @@ pub view Toolbar() {
           "Example: {sample.title}"
         </menus.MenuItem>
       }
+      for at, team in edits.replaced key at {
+        <menus.MenuItem on.click={edits.offer_team(team)}>
+          "Bring back {team.people[0].name}’s team of {team.people.size}"
+        </menus.MenuItem>
+      }
     </menus.Menu>
     <ShareButton/>
   </div>
@@ -49,7 +54,7 @@ view ReplaceQuestion() {
     on.close={edits.answer_offer(false)}
   >
     <h2>"Replace your team?"</h2>
-    <p>"Undo can bring your team back, but only until you close or reload this page."</p>
+    <p>"You can bring it back under Teams, which keeps the last {edits.max_replaced} that you replaced."</p>
     <div class="confirm-buttons">
       <button on.click={edits.answer_offer(false)}>"Cancel"</button>
       <button class="primary" on.click={edits.answer_offer(true)}>"Replace"</button>
