@@ -90,3 +90,16 @@ test "a suggestion reaches someone who was left out, and can't be added once it'
   expect answer(tab) == "everyone knows 2d 9h later. That’s Monday 09:00 for Cy."
   expect tab.is_visible("No single link would get this news to everyone any sooner.")
 }
+
+test "a link that changes the worst wait isn't called the same because someone is never reached" {
+  people = [Person { name: "Ann" }, Person { name: "Bo" }, Person { name: "On leave", hours: [] }]
+  tab = open_team(Team.of(people, [
+    two_way(0, :meeting, 1, meets: on_day(0, 14 * hour, 15 * hour)),
+  ]))
+  wait(1s)
+  expect tab.texts(css(".gain"))[0] == "Worst wait 6d 23h → 2d 16h"
+  expect tab.texts(css(".strip-row .worst")) == ["misses 1", "misses 1", "misses 2"]
+  expect tab.texts(css(".strip-row .compared")) == ["quicker", "quicker", "same"]
+  tab.click("Add the live chat Ann ↔ Bo")
+  expect tab.texts(css(".strip-row .compared")) == ["slower", "slower", "same"]
+}

@@ -54,7 +54,9 @@ view ReplaceQuestion() {
     on.close={edits.answer_offer(false)}
   >
     <h2>"Replace your team?"</h2>
-    <p>"You can bring it back under Teams, which keeps the last {edits.max_replaced} that you replaced."</p>
+    <p>
+      "You can bring it back under Teams, which keeps the last {edits.max_replaced} that you replaced."
+    </p>
     <div class="confirm-buttons">
       <button on.click={edits.answer_offer(false)}>"Cancel"</button>
       <button class="primary" on.click={edits.answer_offer(true)}>"Replace"</button>
