@@ -1,5 +1,6 @@
 // How times, lengths of time and links are written on the page.
 import ./rules/schedule { Schedule, TimeOfDay }
+import ./rules/strip { Strip }
 import ./rules/team { Link, Team }
 import ./rules/weekly { day, hour, week }
 
@@ -33,6 +34,17 @@ pub fn length(minutes: Int) -> Text {
 
 pub fn delay(minutes: Int) -> Text {
   if minutes == 0 { "at once" } else { "+{length(minutes)}" }
+}
+
+pub fn worst(strip: Strip) -> Text {
+  if strip.missed > 0 { "misses {strip.missed}" } else { length(strip.worst()) }
+}
+
+// Returns what a strip's worst would become if it were `other`, or none if that's no change.
+pub fn changed_worst(strip: Strip, other: Strip) -> Text? {
+  claim (result is none) == (other.missed == strip.missed and other.worst() == strip.worst())
+
+  if worst(other) == worst(strip) { none } else { worst(other) }
 }
 
 pub fn utc_offset(offset: Int) -> Text {

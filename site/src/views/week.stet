@@ -86,20 +86,15 @@ view StripRow(at: Size, strip: Strip) {
     <span class="figure average">
       if strip.missed > 0 { "–" } else { {words.length(strip.average())} }
     </span>
-    <span class="figure worst" class.danger={strip.missed > 0}>{worst_of(strip)}</span>
+    <span class="figure worst" class.danger={strip.missed > 0}>{words.worst(strip)}</span>
     if what_if.comparison is some(comparison) {
-      other = worst_of(comparison.strips[at])
-      if other == worst_of(strip) {
-        <span class="figure compared muted">"same"</span>
+      if words.changed_worst(strip, comparison.strips[at]) is some(change) {
+        <span class="figure compared" class.success={comparison.is_added}>{change}</span>
       } else {
-        <span class="figure compared" class.success={comparison.is_added}>{other}</span>
+        <span class="figure compared muted">"same"</span>
       }
     }
   </div>
-}
-
-fn worst_of(strip: Strip) -> Text {
-  if strip.missed > 0 { "misses {strip.missed}" } else { words.length(strip.worst()) }
 }
 
 view Legend() {
