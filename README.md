@@ -51,6 +51,8 @@ other claims are beside their code.
   people missed are those that a search from that minute finds.
 - A strip's worst wait is the longest of those waits, and its average is their mean, to the nearest
   minute.
+- A row of the strip says "same" only if the link changes neither its worst wait nor how many people
+  are missed.
 - The worst times to start are minutes at which the wait jumps up. Each day that has a jump gives its
   worst one, and the longest waits come first.
 - The search for arrivals ends, and so does building a strip.

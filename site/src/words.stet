@@ -44,7 +44,12 @@ pub fn worst(strip: Strip) -> Text {
 pub fn changed_worst(strip: Strip, other: Strip) -> Text? {
   claim (result is none) == (other.missed == strip.missed and other.worst() == strip.worst())
 
-  if worst(other) == worst(strip) { none } else { worst(other) }
+  if other.missed != strip.missed { return worst(other) }
+  if other.worst() == strip.worst() { return none }
+  if other.missed == 0 { return worst(other) }
+
+  // Beside "misses 1", a length of time would read as though everyone were now reached.
+  if other.worst() < strip.worst() { "quicker" } else { "slower" }
 }
 
 pub fn utc_offset(offset: Int) -> Text {
