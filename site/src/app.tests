@@ -50,6 +50,24 @@ test "another tab's smaller team is followed, and can't be undone from here" {
   expect tab.is_disabled("Undo")
 }
 
+test "the news stays with its teller when another tab removes someone else" {
+  (tab, other) = (open_trio([]), open_tab("/"))
+  tab.type("Who has the news", "Bo")
+  other.click("Edit Ann")
+  other.click("Remove person")
+  expect arrivals(tab) == "Bo Fri 15:00, Cy never"
+}
+
+test "once another tab has removed the teller, a newcomer isn't handed the news" {
+  (tab, other) = (open_trio([]), open_tab("/"))
+  tab.type("Who has the news", "Cy")
+  other.click("Edit Cy")
+  other.click("Remove person")
+  tab.click("Add person")
+  tab.click("Done")
+  expect arrivals(tab) == "Ann Fri 15:00, Bo never, Colleague 3 never"
+}
+
 test "a saved team that can't be read is reported" {
   tab = open_tab("/")
   warning = "Your saved team couldn’t be read, so this is an example."
