@@ -1,17 +1,29 @@
 // Edits a generated team on the page, and compares what's shown with a model that knows people by
 // their names, where the page knows them by their positions.
+import json
 import test_tabs { BrowserTab, css }
+import ./geometry { free_spot }
 import ./page_helpers { arrivals, names, open_team }
 import ./rules/briefing { News }
 import ./rules/helpers { Sketch, live_through }
 import ./rules/schedule { TimeOfDay }
-import ./rules/team { Link, Person, Team }
+import ./rules/team { Link, Person, Spot, Team }
 import ./rules/weekly { day, hour }
 import ./words
 
 with test_tabs
 
-type Step = ask(u8, TimeOfDay) | remove_person(u8) | remove_link(u8) | undo | redo | reload
+type Step =
+  | ask(u8, TimeOfDay)
+  | remove_person(u8)
+  | remove_link(u8)
+  | undo
+  | redo
+  | reload
+  | elsewhere(u8, Edit)
+
+// What another tab does to one person.
+type Edit = remove | rename | move(Spot) | add_colleague
 
 data NamedLink { from: Text, to: Text, link: Link }
 data Drawing { people: List<Person>, links: List<NamedLink>, teller: Text }
@@ -24,11 +36,16 @@ data Model {
 }
 
 fn Drawing.of(team: Team) -> Drawing {
+  people = List.filled_by(team.people.size, at => Person {
+    ..team.people[at],
+    spot: Spot { x: at * 100, y: 500 },
+  })
+
   links = team.links.map(link => {
     NamedLink { from: team.people[link.from].name, to: team.people[link.to].name, link }
   })
 
-  Drawing { people: team.people, links, teller: team.people[0].name }
+  Drawing { people, links, teller: team.people[0].name }
 }
 
 fn Drawing.position(self, name: Str) -> Size {
@@ -38,6 +55,21 @@ fn Drawing.position(self, name: Str) -> Size {
 fn Drawing.team(self) -> Team {
   links = @links.map(it => Link { ..it.link, from: @position(it.from), to: @position(it.to) })
   Team.of(@people, links)
+}
+
+fn Drawing.remove(edit self, at: Size) {
+  gone = @people.remove(at).name
+  @links.retain(link => link.from != gone and link.to != gone)
+  if @teller == gone { @teller = @people[0].name }
+}
+
+fn Drawing.rename(edit self, at: Size, name: Str) {
+  was = replace(edit @people[at].name, name)
+  if @teller == was { @teller = name }
+  for edit link in @links {
+    if link.from == was { link.from = name }
+    if link.to == was { link.to = name }
+  }
 }
 
 fn Model.begin_edit(edit self) {
@@ -54,11 +86,10 @@ fn Model.take_step(edit self, tab: BrowserTab, step: Step) {
     }
     :remove_person(pick) => if @now.people.size > 1 {
       @begin_edit()
-      gone = @now.people.remove(Int(pick) % @now.people.size).name
-      @now.links.retain(link => link.from != gone and link.to != gone)
-      if @now.teller == gone { @now.teller = @now.people[0].name }
-      tab.click("Edit {gone}")
+      at = Int(pick) % @now.people.size
+      tab.click("Edit {@now.people[at].name}")
       tab.click("Remove person")
+      @now.remove(at)
     }
     :remove_link(pick) => if @now.links.size > 0 {
       @begin_edit()
@@ -79,6 +110,20 @@ fn Model.take_step(edit self, tab: BrowserTab, step: Step) {
     :reload => {
       self = Model { now: Drawing { ..@now, teller: @now.people[0].name } }
       tab.reload()
+    }
+    :elsewhere(pick, change) => {
+      (at, before) = (Int(pick) % @now.people.size, @now.team())
+      new_name = "{@now.people.map(person => person.name).max() else ""}+"
+      match change {
+        :remove => if @now.people.size > 1 { @now.remove(at) }
+        :rename => @now.rename(at, new_name)
+        :move(spot) => @now.people[at].spot = spot
+        :add_colleague => @now.people.push(Person { name: new_name, spot: free_spot(before) })
+      }
+
+      if @now.team() == before { return }
+      self = Model { now: @now, time: @time }
+      tab.store(:local, "team", json.encode(@now.team()))
     }
   }
 }
@@ -109,9 +154,8 @@ fn Model.compare(self, tab: BrowserTab) {
 
 test "the page agrees with the model after each edit" (sketch: Sketch, steps: [Step; 8]) {
   set_time_limit(120s)
-  team = sketch.team()
-  tab = open_team(team)
-  var model = Model { now: Drawing.of(team) }
+  var model = Model { now: Drawing.of(sketch.team()) }
+  tab = open_team(model.now.team())
   for step in steps {
     model.take_step(tab, step)
     model.compare(tab)
