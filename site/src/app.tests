@@ -68,6 +68,15 @@ test "once another tab has removed the teller, a newcomer isn't handed the news"
   expect arrivals(tab) == "Ann Fri 15:00, Bo never, Colleague 3 never"
 }
 
+test "the teller is found again after this tab's own edits and another's" {
+  (tab, other) = (open_trio([]), open_tab("/"))
+  tab.click("Add person")
+  tab.click("Start the news here")
+  other.click("Edit Ann")
+  other.click("Remove person")
+  expect arrivals(tab) == "Colleague 4 Fri 15:00, Bo never, Cy never"
+}
+
 test "a saved team that can't be read is reported" {
   tab = open_tab("/")
   warning = "Your saved team couldn’t be read, so this is an example."

@@ -114,6 +114,16 @@ pub fn moved_up(person: Size, gone: Size) -> Size {
   if person > gone { person - 1 } else { person }
 }
 
+// Finds someone from an earlier version of the team. People have no ids, but an edit changes just
+// one thing, so a person who has been edited still has either their name or their spot.
+pub fn Team.find_again(self, earlier: Team, at: Size) -> Size? {
+  was = earlier.people[at]
+  if @people.find(was) is some(found) { return found }
+  @people.find_where(person => {
+    not earlier.people.has(person) and (person.name == was.name or person.spot == was.spot)
+  })
+}
+
 pub fn Team.with_link(self, link: Link) -> Team {
   require link.fits(@people.size)
   claim result.people == @people and result.links == @links + [link]

@@ -19,6 +19,9 @@ var history = undo.History<Snapshot>.new(max_steps: 200)
 var last_field: Text? = none
 var chosen_source: Size = 0
 
+// The team that `chosen_source` is a position in, which lags behind when another tab saves.
+var last_seen = copy @saved.value
+
 pub var selection = Selection.nothing
 
 // The minute of the week at which the news breaks, on its teller's clock.
@@ -60,7 +63,7 @@ pub fn change(changed: Team, field: Text? = none) {
   if changed == @team { return }
   if field is none or field != @last_field { @history.record(snapshot()) }
   @last_field = field
-  @saved.set(changed)
+  save(changed)
 }
 
 pub fn step_back() {
@@ -73,12 +76,17 @@ pub fn step_forward() {
   if @history.redo(edit state) { restore(state) }
 }
 
+fn save(changed: Team) {
+  @saved.set(changed)
+  @last_seen = changed
+}
+
 fn snapshot() -> Snapshot {
   Snapshot { team: @team, source: @source, selection: @selection }
 }
 
 fn restore(state: Snapshot) {
-  @saved.set(state.team)
+  save(state.team)
   @chosen_source = state.source
   select(state.selection)
 }
@@ -86,5 +94,7 @@ fn restore(state: Snapshot) {
 // Once another tab has changed the team, Undo would erase its work, and positions may have moved.
 fn start_afresh() {
   @history.clear()
+  @chosen_source = @team.find_again(@last_seen, @chosen_source) else 0
+  @last_seen = @team
   select(:nothing)
 }
