@@ -1,5 +1,5 @@
 import ../samples { Sample }
-import ./helpers { Sketch, ann_bo_and_cy, on_day, one_way, plain_slots, two_way }
+import ./helpers { Sketch, ann_bo_and_cy, crowd, on_day, one_way, plain_slots, two_way }
 import ./weekly { hour }
 
 test "reaching someone who is left out matters more than speed" {
@@ -105,4 +105,18 @@ test "no link is better for any question about the examples" {
     for source in everyone(team) { compare_with_trying_every_link(team, [source]) }
     compare_with_trying_every_link(team, everyone(team))
   }
+}
+
+// The time limit is what this tests. Checking the figures keeps a quick but wrong answer out.
+fn advise_quickly(team: Team) {
+  advice = Advice(team, everyone(team))
+  expect not advice.suggestions.is_empty()
+  for suggestion in advice.suggestions {
+    expect rank_of(suggestion.score) == plain_rank(team.with_link(suggestion.link), everyone(team))
+  }
+}
+
+test "32 people with 496 links don't wait minutes for suggestions" {
+  set_time_limit(120s)
+  advise_quickly(crowd(32, 496, 1))
 }

@@ -1,5 +1,7 @@
+import random
 import ./briefing { News }
-import ./schedule { Offset, Schedule, TimeOfDay, unscheduled }
+import ./meetings
+import ./schedule { Offset, Schedule, TimeOfDay, unscheduled, weekdays }
 import ./team { Kind, Link, Person, Spot, Team }
 
 pub fn one_way(from: Size, kind: Kind, to: Size, meets: Schedule = unscheduled) -> Link {
@@ -57,6 +59,27 @@ pub fn Sketch.team(self) -> Team {
   })
 
   Team.of(people, links.filter(link => link.fits(@size)))
+}
+
+// A large team in offices round the world. Those who overlap chat or meet, and the rest leave notes.
+pub fn crowd(size: Size, link_count: Size, seed: u8) -> Team {
+  var rng = random.new(seed)
+  people = List.filled_by(size, at => {
+    from = 480 + 30 * rng.below(5)
+    hours = Schedule { days: weekdays, from, to: from + 480 }
+    Person { name: "Person {at}", offset: (rng.below(19) - 8) * 60, hours: [hours] }
+  })
+
+  links = List.filled_by(link_count, at => {
+    from = at % size
+    to = (from + 1 + rng.below(size - 1)) % size
+    slots = meetings.slots(people[from], people[to])
+    if slots.is_empty() { return two_way(from, :note, to) }
+    if rng.below(2) == 0 { return two_way(from, :chat, to) }
+    two_way(from, :meeting, to, meets: slots[rng.below(slots.size)])
+  })
+
+  Team.of(people, links)
 }
 
 // These models share no code with the page. They look at one minute at a time.
