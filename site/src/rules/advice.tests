@@ -120,3 +120,8 @@ test "32 people with 496 links don't wait minutes for suggestions" {
   set_time_limit(120s)
   advise_quickly(crowd(32, 496, 1))
 }
+
+test "nor do the most people that can be shared, however they're linked" {
+  set_time_limit(120s)
+  advise_quickly(crowd(60, each(30, 100, 400), 2))
+}
