@@ -1,5 +1,6 @@
 import ../samples { Sample }
 import ./helpers { Sketch, ann_bo_and_cy, crowd, on_day, one_way, plain_slots, two_way }
+import ./strip { Strip }
 import ./weekly { hour }
 
 test "reaching someone who is left out matters more than speed" {

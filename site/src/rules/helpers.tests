@@ -61,7 +61,8 @@ pub fn Sketch.team(self) -> Team {
   Team.of(people, links.filter(link => link.fits(@size)))
 }
 
-// A large team in offices round the world. Those who overlap chat or meet, and the rest leave notes.
+// A large team in offices round the world. Those who overlap chat or meet, and the rest leave
+// notes.
 pub fn crowd(size: Size, link_count: Size, seed: u8) -> Team {
   var rng = random.new(seed)
   people = List.filled_by(size, at => {

@@ -13,6 +13,9 @@ pub data Stretch { from: Int, to: Int, done: Int } where from <= done
 
 pub fn Stretch.wait_at(self, start: Int) -> Int { max(@done - start, 0) }
 
+// Returns the sum of the waits from each of the stretch's minutes.
+pub fn Stretch.total(self) -> Int { triangle(@wait_at(@from)) - triangle(@wait_at(@to)) }
+
 // The waits leave out the `missed` people who never hear.
 pub type Strip { pub readonly stretches: List<Stretch>, pub readonly missed: Int }
   claim cover(@stretches, week)
@@ -154,7 +157,7 @@ pub fn Strip.total(self) -> Int {
     invariant total == sum_of_waits(@stretches, if i == 0 { 0 } else { @stretches[i - 1].to })
 
     proof lemmas.adds_up(@stretches, i, it.to)
-    total += triangle(it.wait_at(it.from)) - triangle(it.wait_at(it.to))
+    total += it.total()
   }
 
   total

@@ -1,0 +1,26 @@
+import ./helpers { Sketch }
+import ./schedule { Schedule }
+import ./strip { strips_of }
+import ./team { Kind }
+
+test "a link's score is what adding it and searching again would give" (
+  sketch: Sketch,
+  ends: (u8, u8),
+  kind: Kind,
+  is_two_way: Bool,
+  meets: Schedule,
+) {
+  team = sketch.team()
+  outlook = Outlook(Network(team))
+  link = Link { from: sketch.someone(ends.0), to: sketch.someone(ends.1), kind, is_two_way, meets }
+  (ways, changed) = if link.fits(team.people.size) {
+    (crossings(team, link), team.with_link(link))
+  } else {
+    (List<Crossing>(), team)
+  }
+
+  for source, strip in strips_of(changed) {
+    expect outlook.score(source, ways)
+      == Score { missed: strip.missed, worst: strip.worst(), total: strip.total() }
+  }
+}
