@@ -10,36 +10,44 @@ pub fn Channel.carries(self, step: Briefing) -> Bool {
   @link == step.link and @from == step.from and @to == step.to and @open.has(step.at)
 }
 
+// `outgoing` has the channels from each person.
 pub type Network {
   pub readonly team: ProofOnly<Team>,
   pub readonly size: Size,
-  pub readonly channels: List<Channel>,
+  pub readonly outgoing: List<List<Channel>>,
 }
-  claim @size == @team.people.size
-  claim every channel in @channels { channel.from < @size and channel.to < @size }
+  claim @size == @team.people.size and @outgoing.size == @size
+  claim every person, channels in @outgoing {
+    every channel in channels { channel.from == person and channel.to < @size }
+  }
   // The channels carry all the briefings that the rules allow, and no others.
   claim every step: Briefing {
-    is_allowed(@team, step) == any channel in @channels { channel.carries(step) }
+    is_allowed(@team, step)
+      == (step.from < @size and any channel in @outgoing[step.from] { channel.carries(step) })
   }
 
 pub fn Network.new(team: Team) -> Network {
   claim result.team == team
 
-  var channels = List<Channel>()
-  for at, link in team.links {
-    (from, to) = (link.from, link.to)
-    channels.push(Channel { link: at, from, to, open: open_minutes(team, link, from, to) })
-    if link.is_two_way {
-      channels.push(Channel {
-        link: at,
-        from: to,
-        to: from,
-        open: open_minutes(team, link, to, from),
-      })
-    }
+  outgoing = List.filled_by(team.people.size, person => channels_from(team, person))
+  Network { team: proof_only(team), size: team.people.size, outgoing }
+}
+
+fn channels_from(team: Team, from: Size) -> List<Channel> {
+  claim every channel in result { channel.from == from and channel.to < team.people.size }
+  claim every step: Briefing {
+    (step.from == from and is_allowed(team, step))
+      == any channel in result { channel.carries(step) }
   }
 
-  Network { team: proof_only(team), size: team.people.size, channels }
+  var channels = List<Channel>()
+  for at, link in team.links {
+    if link.from != from and not (link.is_two_way and link.to == from) { continue }
+    to = if link.from == from { link.to } else { link.from }
+    channels.push(Channel { link: at, from, to, open: open_minutes(team, link, from, to) })
+  }
+
+  channels
 }
 
 // Returns the minutes at which the link takes news from one of its ends to the other.
@@ -64,7 +72,7 @@ pub spec fn stays_open(team: Team, step: Briefing, until: Int) -> Bool {
 pub fn Network.open_until(self, step: Briefing) -> Int {
   claim result > step.at and stays_open(@team, step, result)
 
-  for channel in @channels {
+  for channel in @outgoing[step.from] {
     if channel.carries(step) { return channel.open.lasts_until(step.at) }
   }
 

@@ -65,8 +65,10 @@ pub fn Spread.new(network: Network, news: News) -> Spread {
   claim lists_arrivals(news, result.story, result.heard)
 
   var heard = List<Int?>.filled(network.size, none), story = List<Briefing>(), now = news.start
+  var chances = List<Briefing?>.filled(network.size, none)
   heard[news.source] = now
-  while next_briefing(network, heard, now) is some(step) {
+  add_chances(network, heard, news.source, now, edit chances)
+  while soonest(chances) is some(step) {
     decreases heard.count(time => time is none)
     invariant ends_at(heard, now) and now == (story.last()?.at else news.start)
     invariant lists_arrivals(news, story, heard) and heard[news.source] == news.start
@@ -77,14 +79,16 @@ pub fn Spread.new(network: Network, news: News) -> Spread {
       has_heard(heard, person, time) == knows(news, story, person, time)
     }
 
-    invariant every past: Briefing {
-      if past.at < now { is_not_missed(network.team, heard, past) }
-    }
+    // Nobody has heard later than they could have, and the rest each have their soonest chance.
+    invariant chances.size == network.size and are_real(network.team, heard, now, chances)
+    invariant every other: Briefing { is_covered(network.team, heard, chances, other) }
 
     prove has_heard(heard, step.from, step.at)
     now = step.at
     heard[step.to] = now
     story.push(step)
+    chances[step.to] = none
+    add_chances(network, heard, step.to, now, edit chances)
   }
 
   Spread { heard, story }
@@ -106,49 +110,81 @@ pub fn Spread.missed(self) -> List<Size> {
   people
 }
 
-// Whether a briefing is still to come, and takes the news to someone who hasn't heard it.
-spec fn is_fresh(heard: [Int?], now: Int, step: Briefing) -> Bool {
-  if step.from >= heard.size or step.to >= heard.size { return false }
-  step.at >= now and heard[step.from] is not none and heard[step.to] is none
+// Whether each chance is a briefing that's still to come, from one who knows to one who doesn't.
+spec fn are_real(team: Team, heard: [Int?], now: Int, chances: [Briefing?]) -> Bool {
+  every person, chance in chances {
+    if chance is some(step) {
+      step.to == person
+        and step.at >= now
+        and is_allowed(team, step)
+        and has_heard(heard, step.from, step.at)
+        and not ever_hears(heard, person)
+    }
+  }
 }
 
-fn next_briefing(network: Network, heard: [Int?], now: Int) -> Briefing? {
-  proved require heard.size == network.size
-  claim if result is some(step) {
-    is_allowed(network.team, step) and is_fresh(heard, now, step)
+// Whether a briefing that someone could give is no sooner than its hearer's time, or their chance.
+spec fn is_covered(team: Team, heard: [Int?], chances: [Briefing?], step: Briefing) -> Bool {
+  if not is_allowed(team, step) or not ever_hears(heard, step.from) { return true }
+  if ever_hears(heard, step.to) { return is_not_missed(team, heard, step) }
+  step.to < chances.size
+    and chances[step.to] is some(chance)
+    and (chance.at <= step.at or not has_heard(heard, step.from, step.at))
+}
+
+// Of two briefings in the same minute, the one over the link that was drawn first is taken first.
+fn is_before(step: Briefing, other: Briefing?) -> Bool {
+  rival = other else return true
+  step.at < rival.at or (step.at == rival.at and step.link < rival.link)
+}
+
+fn soonest(chances: [Briefing?]) -> Briefing? {
+  claim result is none or chances.has(result)
+  claim every chance in chances {
+    if chance is some(step) { result is some(first) and first.at <= step.at }
   }
 
-  claim every step: Briefing {
-    if is_allowed(network.team, step) and is_fresh(heard, now, step) {
-      result is some(first) and first.at <= step.at
+  var first: Briefing? = none
+  for chance in chances {
+    if chance is some(step) and is_before(step, first) { first = step }
+  }
+
+  first
+}
+
+// Adds the chances that come from `teller`, who has just heard.
+fn add_chances(
+  network: Network,
+  heard: [Int?],
+  teller: Size,
+  now: Int,
+  edit chances: List<Briefing?>,
+) {
+  proved require heard.size == network.size and chances.size == network.size
+  proved require teller < network.size and heard[teller] == now and ends_at(heard, now)
+  proved require are_real(network.team, heard, now, chances)
+  proved require every step: Briefing {
+    step.from == teller or is_covered(network.team, heard, chances, step)
+  }
+
+  claim chances.size == network.size and are_real(network.team, heard, now, chances)
+  claim every step: Briefing { is_covered(network.team, heard, chances, step) }
+
+  for i, channel in network.outgoing[teller] {
+    invariant chances.size == network.size and are_real(network.team, heard, now, chances)
+    invariant every step: Briefing {
+      step.from == teller or is_covered(network.team, heard, chances, step)
     }
-  }
 
-  claim if result is none {
-    every step: Briefing { is_not_cut_off(network.team, heard, step) }
-  }
-
-  var soonest: Briefing? = none
-  for i, channel in network.channels {
-    invariant every seen in network.channels[..i] {
-      if soonest is none and ever_hears(heard, seen.from) and not seen.open.is_empty() {
-        ever_hears(heard, seen.to)
-      }
-    }
-
-    invariant every seen in network.channels[..i] {
+    invariant every seen in network.outgoing[teller][..i] {
       every step: Briefing {
-        if seen.carries(step) and is_fresh(heard, now, step) {
-          soonest is some(first) and first.at <= step.at
-        }
+        if seen.carries(step) { is_covered(network.team, heard, chances, step) }
       }
     }
 
-    if heard[channel.from] is none or heard[channel.to] is not none { continue }
+    if heard[channel.to] is not none { continue }
     at = channel.open.next(now) else continue
-    if soonest is some(best) and best.at <= at { continue }
-    soonest = Briefing { link: channel.link, from: channel.from, to: channel.to, at }
+    step = Briefing { link: channel.link, from: teller, to: channel.to, at }
+    if is_before(step, chances[step.to]) { chances[step.to] = step }
   }
-
-  soonest
 }
