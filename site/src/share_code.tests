@@ -1,4 +1,5 @@
 import ./rules/helpers { Sketch, two_way }
+import ./rules/schedule { Schedule }
 import ./rules/team { Link, Person }
 
 test "a team reads back" (sketch: Sketch) {
@@ -35,4 +36,16 @@ test "a code may have 100,000 characters, and no more" {
   (largest, too_large) = (with_name_of(room), with_name_of(room + 1))
   expect write(largest) is some(code) and code.size == 100_000 and read(code) == largest
   expect write(too_large) is none and read(codec.base64_url(json.encode(too_large))) is none
+}
+
+// Anyone can make an address, without the page's checks.
+fn forged(team: Team) -> Text { codec.base64_url(json.encode(team)) }
+
+test "a short address that would hang the page is refused" {
+  hours = List.filled_by(200, n => Schedule { days: [true; 7], from: n, to: 1400 - n })
+  team =
+    Team.of(List.filled(2, Person { name: "Zoë", hours }), List.filled(200, two_way(0, :chat, 1)))
+  expect forged(team).size < max_code_size
+  is_refused = read(forged(team)) is none
+  expect is_refused
 }
