@@ -1,5 +1,6 @@
-import ./rules/helpers { Sketch, two_way }
+import ./rules/helpers { Sketch, crowd, two_way }
 import ./rules/schedule { Schedule }
+import ./rules/strip { strips_of }
 import ./rules/team { Link, Person }
 
 test "a team reads back" (sketch: Sketch) {
@@ -48,4 +49,51 @@ test "a short address that would hang the page is refused" {
   expect forged(team).size < max_code_size
   is_refused = read(forged(team)) is none
   expect is_refused
+}
+
+// The blocks either lie one inside another, or are short and apart. Everyone's end at different
+// times.
+fn in_pieces(size: Size, blocks: Size, link_count: Size, is_nested: Bool) -> Team {
+  people = List.filled_by(size, at => {
+    hours = List.filled_by(blocks, n => {
+      (from, to) = if is_nested {
+        (600 - n, 700 + n)
+      } else {
+        (n * (1440 / blocks), (n + 1) * (1440 / blocks) - 2)
+      }
+
+      Schedule { days: [true; 7], from, to }
+    })
+
+    Person { name: "Zoë", offset: at, hours }
+  })
+
+  links = List.filled_by(
+    link_count,
+    n => two_way(n % size, :chat, (n + 1 + n / size % (size - 1)) % size),
+  )
+  Team.of(people, links)
+}
+
+test "any team that gets through is drawn in good time" {
+  set_time_limit(30s)
+  size = each(2, 10, 60)
+  (blocks, links) = each((60, 300), (120, 60), (120, 300), (240, 60), (420, 300), (640, 170))
+  team = in_pieces(size, blocks / size, links, each(true, false))
+  expect forged(team).size < max_code_size
+  if read(forged(team)) is some(opened) { expect strips_of(opened).size == size }
+}
+
+test "a large team on split shifts can still be shared" {
+  team = crowd(60, 300, 3)
+  people = team.people.map(person => {
+    usual = person.hours[0]
+    evening = Schedule { ..usual, from: usual.to + 125, to: usual.to + 235 }
+    Person {
+      ..person,
+      hours: [Schedule { ..usual, to: 12 * 60 }, Schedule { ..usual, from: 13 * 60 }, evening],
+    }
+  })
+
+  expect write(Team.of(people, team.links)) is not none
 }
