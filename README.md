@@ -26,7 +26,11 @@ only been tried in Chromium.
 The team is saved in the browser. *Share* copies an address that holds it, for up to 60 people and
 100,000 characters after `#team=`. A person takes about 200 of those and a link about 180, so 32
 people with a link between every two fit, or 60 with 400 links. With 35 who are all linked, *Share*
-says that the team is too large. When a new team, an example or a shared team replaces yours, the
+says that the team is too large. It says so too if people's hours are in so many blocks that drawing
+the week could freeze the page, and such an address won't open. 60 people with three blocks each and
+300 links are fine.
+
+When a new team, an example or a shared team replaces yours, the
 *Teams* menu can bring it back. That keeps the last 10.
 
 Ctrl+Z undoes an edit, and Escape gives up a drag or closes an editor.

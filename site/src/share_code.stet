@@ -2,6 +2,7 @@
 import codec
 import json
 import ./rules/team { Team }
+import ./rules/workload
 
 // A shared team is saved as soon as it's opened, so a huge one could hang the page at every visit.
 const max_people = 60
@@ -19,5 +20,5 @@ pub fn read(code: Str) -> Team? {
   if code.size > max_code_size { return none }
   text = try (try codec.from_base64_exact(code, codec.base64_url_safe)).utf8()
   team = try json.try_decode<Team>(text)
-  if team.people.size > max_people { none } else { team }
+  if team.people.size <= max_people and workload.is_bearable(team) { team } else { none }
 }

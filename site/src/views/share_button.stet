@@ -20,7 +20,7 @@ pub view ShareButton() {
       edits.offer_team(team)
     } else {
       toasts.show(
-        "That address doesn’t hold a whole team. It may have been cut short.",
+        "That address doesn’t hold a team that this page can open. It may have been cut short.",
         kind: :error,
       )
     }

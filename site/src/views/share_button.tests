@@ -24,7 +24,9 @@ test "a shared team doesn't replace your own unless you agree, and a damaged one
   expect tab.is_visible("Replace your team?")
   tab.click("Cancel")
   tab.visit("/#team={code.first_bytes(200)}")
-  expect tab.is_visible("That address doesn’t hold a whole team. It may have been cut short.")
+  expect tab.is_visible(
+    "That address doesn’t hold a team that this page can open. It may have been cut short."
+  )
   expect names(tab) == ["Ann", "Bo", "Cy"]
 }
 

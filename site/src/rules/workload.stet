@@ -1,0 +1,29 @@
+// Tells, without doing the work, whether a team's strips would keep the page busy for too long.
+import ./network { Network }
+import ./team { Person, Team }
+
+// Either of these takes a browser a few seconds at most.
+const max_comparisons = 3_000_000
+const max_search_steps = 1_500_000_000
+
+pub fn is_bearable(team: Team) -> Bool {
+  // To find when a link is open, each stretch of one end's hours is compared with the other's.
+  comparisons = team.links.sum(link => most_spans(team.people[link.from]) * most_spans(team.people[link.to]))
+  if comparisons > max_comparisons { return false }
+
+  var spans = 0, closing_times = Set<Int>()
+  for channels in Network(team).outgoing {
+    for channel in channels {
+      spans += channel.open.spans.size
+      for span in channel.open.spans { closing_times.add(span.to) }
+    }
+  }
+
+  // Each person's strip may need a new search whenever a link closes.
+  size = team.people.size
+  searches = size * (closing_times.size + 1)
+  searches * (spans + size * size) <= max_search_steps
+}
+
+// A block of hours has a span for each day, and one more if it runs over the end of the week.
+fn most_spans(person: Person) -> Int { 8 * max(person.hours.size, 1) }
