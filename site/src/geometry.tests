@@ -54,3 +54,27 @@ test "the 34th person isn't put on top of someone" {
   people = added_one_by_one(34, []).people
   expect least_gap(people.map(person => Stage.wide.point(person.spot))) >= face_shows
 }
+
+type TeamSize = Int where 2 <= it <= 30
+
+test "every link can be pressed, with up to three between any two people" (
+  stage: Stage,
+  size: TeamSize,
+  picks: [(u8, u8); 45],
+) {
+  var ends = List<(Size, Size)>()
+  for (one, other) in picks {
+    (from, to) = (Int(one) % size, Int(other) % size)
+    if from != to and ends.count(it => it == (from, to) or it == (to, from)) < 3 {
+      ends.push((from, to))
+    }
+  }
+
+  wires = stage.wires(added_one_by_one(size, ends))
+  expect least_gap(wires.map(wire => wire.middle)) >= button_shows
+}
+
+test "and so can each of 60 people" (stage: Stage) {
+  people = added_one_by_one(60, []).people
+  expect least_gap(people.map(person => stage.point(person.spot))) >= face_shows
+}
