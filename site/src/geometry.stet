@@ -48,25 +48,39 @@ pub data Wire { from: Point, middle: Point, to: Point }
 const bows = [0.0, 22.0, -22.0, 44.0, -44.0, 66.0, -66.0, 88.0, -88.0, 110.0, -110.0]
 const button_room = 36.0
 const face_room = 58.0
+const face_radius = 28
 const label_depth = 86.0
 
 // Each link bows just enough to keep its button clear of the people and of the buttons before it.
-// So adding a link never moves the others.
+// So adding a link never moves the others. If it can't keep clear, it goes where it covers least.
 pub fn Stage.wires(self, team: Team) -> List<Wire> {
   faces = team.people.map(person => @point(person.spot))
-  var wires = List<Wire>()
+  var wires = List<Wire>(), taken = copy faces
   for link in team.links {
-    choices = bows.map(bow => Wire.bowed(faces[link.from], faces[link.to], bow))
-    clear = choices.first_where(wire => @has_room_at(wire.middle, faces, wires))
-    wires.push(clear else choices[0])
+    choices = bows
+      .map(bow => Wire.bowed(faces[link.from], faces[link.to], bow))
+      .filter(wire => @has_inside(wire.middle))
+    chosen = choices.first_where(wire => is_clear(wire.middle, faces, wires))
+      else choices.max_by(wire => room_at(wire.middle, taken))
+      else panic("a straight link is inside the diagram")
+    wires.push(chosen)
+    taken.push(chosen.middle)
   }
 
   wires
 }
 
-fn Stage.has_room_at(self, point: Point, faces: [Point], wires: [Wire]) -> Bool {
+fn Stage.has_inside(self, point: Point) -> Bool {
   edge = button_room / 2.0
-  if not (edge < point.x < @width - edge and edge < point.y < @height - edge) { return false }
+  edge < point.x < @width - edge and edge < point.y < @height - edge
+}
+
+// Returns the distance to the nearest point that's taken.
+fn room_at(point: Point, taken: [Point]) -> Int {
+  taken.map(other => other.distance(point).to_int_clamped(0, 1000)).min() else 1000
+}
+
+fn is_clear(point: Point, faces: [Point], wires: [Wire]) -> Bool {
   faces.all(face => face.distance(point) >= face_room and not is_on_label(face, point))
     and wires.all(wire => wire.middle.distance(point) >= button_room)
 }
@@ -95,10 +109,17 @@ pub fn free_spot(team: Team) -> Spot {
   stage = Stage.wide
   buttons = stage.wires(team).map(wire => wire.middle)
   taken = team.people.map(person => stage.point(person.spot)) + buttons
-  grid = List.filled_by(33, i => Spot { x: i / 3 * 100, y: i % 3 * 500 })
-  roomiest = grid.max_by(spot => {
-    taken.map(point => point.distance(stage.point(spot)).to_int_clamped(0, 1000)).min() else 0
+
+  // Three rows leave room for the labels. Once those are full, people go in between.
+  spot = roomiest(11, 3, taken)
+  if room_at(stage.point(spot), taken) >= face_radius { spot } else { roomiest(21, 5, taken) }
+}
+
+fn roomiest(columns: Size, rows: Size, taken: [Point]) -> Spot {
+  grid = List.filled_by(columns * rows, i => Spot {
+    x: i / rows * 1000 / (columns - 1),
+    y: i % rows * 1000 / (rows - 1),
   })
 
-  roomiest else panic("the grid has spots")
+  grid.max_by(spot => room_at(Stage.wide.point(spot), taken)) else panic("the grid has spots")
 }
