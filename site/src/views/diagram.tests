@@ -80,3 +80,10 @@ test "an arrow points at the person who is briefed" {
   expect tab.attribute(css(".wire:not(.proposed) g"), "transform")
     == "translate(500 253.6) rotate(0)"
 }
+
+test "someone can be moved with the keyboard" {
+  tab = open_trio([])
+  before = tab.attribute(css(".person.source"), "style")
+  tab.press_in("Edit Ann", "right")
+  expect tab.attribute(css(".person.source"), "style") != before
+}
