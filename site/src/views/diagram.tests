@@ -1,4 +1,4 @@
-import test_tabs { BrowserTab, css, open_tab }
+import test_tabs { BrowserTab, css, open_tab, wait }
 import ../page_helpers { arrivals, open_trio }
 import ../rules/helpers { one_way }
 
@@ -86,4 +86,22 @@ test "someone can be moved with the keyboard" {
   before = tab.attribute(css(".person.source"), "style")
   tab.press_in("Edit Ann", "right")
   expect tab.attribute(css(".person.source"), "style") != before
+}
+
+test "each arrow moves a person its way on either layout, and a run of them is one saved edit" {
+  tab = open_trio([])
+  tab.resize(each(1280, 390), 1400)
+  wait(1s)
+  (key, across, down) =
+    each(("left", -1.0, 0.0), ("right", 1.0, 0.0), ("up", 0.0, -1.0), ("down", 0.0, 1.0))
+  before = tab.bounding_box("Edit Ann")
+  for _ in 0..2 { tab.press_in("Edit Ann", key) }
+  after = tab.bounding_box("Edit Ann")
+  expect (after.x - before.x).round().clamp(-1.0, 1.0) == across
+  expect (after.y - before.y).round().clamp(-1.0, 1.0) == down
+  tab.press("ctrl+z")
+  expect tab.bounding_box("Edit Ann") == before and tab.is_disabled("Undo")
+  tab.press("ctrl+shift+z")
+  tab.reload()
+  expect tab.bounding_box("Edit Ann") == after
 }
