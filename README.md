@@ -33,7 +33,8 @@ the week could freeze the page, and such an address won't open. 60 people with t
 When a new team, an example or a shared team replaces yours, the
 *Teams* menu can bring it back. That keeps the last 10.
 
-Ctrl+Z undoes an edit, and Escape gives up a drag or closes an editor.
+Ctrl+Z undoes an edit, and Escape gives up a drag or closes an editor. The arrow keys move the person
+who has the focus.
 
 ## The rules
 

@@ -1,4 +1,4 @@
-// What the pointer is doing on the diagram: moving someone, or drawing a link from them.
+// What the pointer or the keys are doing on the diagram: moving someone, or drawing a link.
 import ../geometry { Point, Stage }
 import ../rules/meetings
 import ../rules/team { Person, Team }
@@ -7,6 +7,9 @@ import ./edits
 
 // A press that strays by fewer pixels than this is still a click.
 const click_slack = 5.0
+
+// How far an arrow key moves someone, in the drawing's units.
+const nudge_distance = 15.0
 
 pub type Grip = face | handle
 
@@ -104,6 +107,21 @@ pub fn click(person: Size, grip: Grip, event: PointerEvent) {
   } else {
     board.open_editor(:person(person))
   }
+}
+
+pub fn nudge(person: Size, event: KeyEvent) {
+  if event.alt or event.ctrl or event.meta { return }
+  var point = @stage.point(board.team.people[person].spot)
+  match event.key {
+    "ArrowLeft" => point.x -= nudge_distance
+    "ArrowRight" => point.x += nudge_distance
+    "ArrowUp" => point.y -= nudge_distance
+    "ArrowDown" => point.y += nudge_distance
+    else => return
+  }
+
+  event.prevent_default()
+  board.change(moved(person, point), field: "spot of {person}")
 }
 
 fn join(from: Size, to: Size) {

@@ -33,6 +33,7 @@ pub view PersonNode(stage: Stage, at: Size, person: Person) {
       class="plain face"
       class.selected={@is_chosen}
       aria-label="Edit {person.name}"
+      on.keydown={gesture.nudge(at, event)}
     >
       {words.initial(person.name)}
     </GripButton>
