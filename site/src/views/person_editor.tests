@@ -85,3 +85,11 @@ test "a new team begins with its lead, on this device's clock" {
   for letter in ["j", "o"] { tab.press(letter) }
   expect names(tab) == ["Lead", "jo"]
 }
+
+test "Ctrl+Z undoes a time while the focus is still in its field" {
+  tab = open_trio(chain)
+  tab.click("Edit Cy")
+  tab.type("Work from", "08:07")
+  tab.press_in("Work from", "ctrl+z")
+  expect tab.value("Work from") == "09:00"
+}
