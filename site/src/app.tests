@@ -142,3 +142,30 @@ test "editing goes on when the browser can't save" {
   tab.click("Add person")
   expect names(tab) == ["Ann", "Bo", "Cy", "Colleague 4"]
 }
+
+// Names and cities are left out, since the browser has its own Undo for text.
+test "the keys undo and redo an edit from whichever control made it" {
+  tab = open_trio([two_way(0, :meeting, 1)])
+  (person, link) = ("Edit Ann", "Edit the meeting Ann ↔ Bo")
+  (editor, control, typed) = each(
+    (person, "Clock", "UTC+1"),
+    (person, "Work on Sunday", ""),
+    (person, "Work from", "08:00"),
+    (person, "Work until", "18:00"),
+    (link, "note", ""),
+    (link, "Bo briefs Ann too", ""),
+    (link, "Meet from", "08:00"),
+    (link, "Meet until", "18:00"),
+    (link, "Swap ends", ""),
+  )
+
+  before = tab.stored(:local, "team")
+  tab.click(editor)
+  if typed == "" { tab.click(control) } else { tab.type(control, typed) }
+  after = tab.stored(:local, "team")
+  expect after != before
+  tab.press_in(control, "ctrl+z")
+  expect tab.stored(:local, "team") == before
+  tab.press_in(control, "ctrl+shift+z")
+  expect tab.stored(:local, "team") == after
+}
