@@ -1,8 +1,7 @@
-import widgets/shortcuts
 import widgets/toasts
 import widgets/tooltips
 import ./state/board
-import ./state/gesture
+import ./state/keys
 import ./views/help { Help }
 import ./views/journey { Journey }
 import ./views/link_editor { LinkEditor }
@@ -13,29 +12,8 @@ import ./views/suggestions { Suggestions }
 import ./views/toolbar { Toolbar }
 import ./views/week { WeekPanel }
 
-type Shortcut = undo | redo | close
-
-const commands = [
-  shortcuts.Command { id: Shortcut.undo, label: "Undo", keys: "mod+z" },
-  shortcuts.Command { id: Shortcut.redo, label: "Redo", keys: "mod+shift+z" },
-  shortcuts.Command { id: Shortcut.close, label: "Stop or close", keys: "escape" },
-]
-
-fn run(shortcut: Shortcut) {
-  match shortcut {
-    :undo => board.step_back()
-    :redo => board.step_forward()
-    :close => if gesture.current == :idle { board.select(:nothing) } else { gesture.cancel() }
-  }
-}
-
 view Page() {
-  var listener = shortcuts.Listener()
-
-  <div
-    class="app"
-    on.keydown={if @listener.press(event, commands) is some(shortcut) { run(shortcut) }}
-  >
+  <div class="app" on.keydown={keys.press(event)}>
     <header class="masthead">
       <h1>"News Across Time Zones"</h1>
       <Toolbar/>

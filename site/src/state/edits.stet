@@ -77,10 +77,10 @@ pub fn add_link(link: Link) {
   board.select(:link(board.team.links.size - 1))
 }
 
-pub fn set_link(at: Size, link: Link) {
+pub fn set_link(at: Size, link: Link, field: Text? = none) {
   var team = copy board.team
   team.set_link(at, link)
-  board.change(team)
+  board.change(team, field: field)
 }
 
 pub fn remove_link(at: Size) {

@@ -1,5 +1,6 @@
 // The fields that the editors share.
 import ../rules/schedule { Schedule, TimeOfDay }
+import ../state/keys
 import ../words
 
 // Reports each whole time that's entered. One that's half typed stays until the person leaves it.
@@ -14,15 +15,17 @@ pub view TimeField(label: Str, time: TimeOfDay, on.pick: TimeOfDay) {
       @draft = none
       if words.read_clock(value) is some(entered) { on.pick(entered) } else { @draft = value }
     }
+    on.keydown={keys.press_in_time_field(event)}
     on.blur={@draft = none}
   />
 }
 
-pub view ScheduleFields(label: Str, block: Schedule, on.pick: Schedule) {
+// A time passes through others as it's typed, so it comes with its field's name, to be undone as one.
+pub view ScheduleFields(label: Str, block: Schedule, on.pick: (Schedule, Text?)) {
   fn toggle(weekday: Int) {
     var days = block.days
     days[weekday] = not days[weekday]
-    on.pick(Schedule { ..block, days })
+    on.pick((Schedule { ..block, days }, none))
   }
 
   <div class="schedule" role="group" aria-label={label}>
@@ -41,13 +44,13 @@ pub view ScheduleFields(label: Str, block: Schedule, on.pick: Schedule) {
       <TimeField
         label="{label} from"
         time={block.from}
-        on.pick={on.pick(Schedule { ..block, from: value })}
+        on.pick={on.pick((Schedule { ..block, from: value }, "{label} from"))}
       />
       "to"
       <TimeField
         label="{label} until"
         time={block.to}
-        on.pick={on.pick(Schedule { ..block, to: value })}
+        on.pick={on.pick((Schedule { ..block, to: value }, "{label} until"))}
       />
     </div>
     if block.to <= block.from { <small class="muted">"This ends on the next day."</small> }

@@ -56,7 +56,7 @@ pub view LinkEditor(at: Size, link: Link) {
       <ScheduleFields
         label="Meet"
         block={link.meets}
-        on.pick={edits.set_link(at, Link { ..link, meets: value })}
+        on.pick={edits.set_link(at, Link { ..link, meets: value.0 }, field: value.1)}
       />
       <small>"For {@guest.name}, that’s {words.hours(@turned.meets)}."</small>
     }

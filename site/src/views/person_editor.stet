@@ -49,7 +49,7 @@ pub view PersonEditor(at: Size, person: Person) {
     </label>
     <WorkingWeek
       hours={person.hours}
-      on.pick={edits.set_person(at, Person { ..person, hours: value })}
+      on.pick={edits.set_person(at, Person { ..person, hours: value.0 }, field: value.1)}
     />
     <footer class="row">
       <button
@@ -93,26 +93,26 @@ view NameField(name: Str, on.pick: Text) {
   </label>
 }
 
-view WorkingWeek(hours: List<Schedule>, on.pick: List<Schedule>) {
+view WorkingWeek(hours: List<Schedule>, on.pick: (List<Schedule>, Text?)) {
   <h3>"Working week, on their own clock"</h3>
   for i, block in hours key i {
     label: Text = if i == 0 { "Work" } else { "Extra hours {i}" }
     <ScheduleFields
       label={label}
       block={block}
-      on.pick={on.pick(hours[..i] + [value] + hours[i + 1..])}
+      on.pick={on.pick((hours[..i] + [value.0] + hours[i + 1..], value.1))}
     />
     if i > 0 {
       <button
         class="link"
         aria-label="Remove extra hours {i}"
-        on.click={on.pick(hours[..i] + hours[i + 1..])}
+        on.click={on.pick((hours[..i] + hours[i + 1..], none))}
       >
         "Remove extra hours"
       </button>
     }
   }
-  <button class="link" on.click={on.pick(hours + [evenings])}>
+  <button class="link" on.click={on.pick((hours + [evenings], none))}>
     "Add other hours, such as evenings or a half day"
   </button>
   if not hours.any(block => block.days.has(true)) {
