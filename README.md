@@ -11,6 +11,16 @@ only been tried in Chromium.
     stet prove
     stet release        # writes the site to site/dist
 
+## Questions for the owner
+
+- **Should a meeting be suggested in the middle of the day?** Only the first and last half hour of
+  shared hours are tried. With Monday meetings of A to B at 11:00, B to C at 09:00 and C to D at
+  14:00, the suggested one leaves a worst wait of 7d 4h 30m. B and C at noon would leave 7d 2h 30m.
+- **May a note be written outside its writer's hours?** It may now, so news that breaks on a Saturday
+  is passed on that day by someone who isn't at work.
+- **Should a suggested note ever go both ways?** It does now, when one way wouldn't do as well.
+- **Should clocks follow summer time?** They don't, so an offset has to be changed by hand.
+
 ## Using it
 
 - **Ask** who has the news and when, in the sentence at the top. The diagram lights its route, the
@@ -84,8 +94,13 @@ other claims are beside their code.
 - Which links are suggested, their order and their figures, including their averages. For one
   person's news and for anyone's, these are compared with trying every note and chat, and every
   meeting time described below. That's done on the examples, and on generated teams of one to eight.
+  For teams of up to 60, the figures and the time taken are tested.
 - All that's drawn or written on the page, and its controls, Undo and saving. Generated runs of
-  removals, Undo, Redo and reloads are compared with a model that knows people by name.
+  removals, Undo, Redo, reloads and another tab's edits are compared with a model that knows people
+  by name.
+- That a replaced team can be brought back.
+- That no link's button hides another's, with up to 30 people, 45 links and three between any two. In
+  a denser diagram one may, until a person is moved.
 - The limits on sharing, and that a damaged saved or shared team is refused.
 
 ## Where the brief was silent
@@ -95,14 +110,15 @@ other claims are beside their code.
 - Telling takes no time, so news can cross several open links in one minute. A meeting of several
   people is drawn as links from its host at the same time.
 - Hours include their first minute and not their end: someone who works until 17:00 has gone at 17:00.
+- An edit in another tab shows at once, and clears this tab's Undo.
 - Clocks are fixed offsets from UTC, with no summer time. A meeting is on the clock of the person
   from whom it's drawn.
 - Suggestions are ranked by how many people are reached, then by the worst wait, and then by the
   average over every minute of the week. Every possible note and chat is considered, but a meeting
   only in the first or last half hour of a stretch that both work. A suggested note goes both ways
   only if one way between those two wouldn't do as well.
-- The search for suggestions runs in the background. With 15 people it took half a second. With 30,
-  each on a different clock, it took a second for one person's news and 20 seconds for anyone's.
+- The search for suggestions runs in the background. With 60 people and 400 links it took about a
+  second, and so did drawing the page after an edit. With 30 and 60, each took a tenth of a second.
 
 ## The code
 

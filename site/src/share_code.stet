@@ -8,7 +8,7 @@ import ./rules/workload
 const max_people = 60
 const max_code_size = 100_000
 
-// Returns none if the team is too large for `read` to accept.
+// Returns none if the team is too large or too slow for `read` to accept.
 pub fn write(team: Team) -> Text? {
   claim if result is some(shared) { read(shared) == team }
 

@@ -70,6 +70,8 @@ pub fn Spread.new(network: Network, news: News) -> Spread {
   add_chances(network, heard, news.source, now, edit chances)
   while soonest(chances) is some(step) {
     decreases heard.count(time => time is none)
+
+    // The clock is at the latest briefing, so whoever hears next is no earlier than anyone so far.
     invariant ends_at(heard, now) and now == (story.last()?.at else news.start)
     invariant lists_arrivals(news, story, heard) and heard[news.source] == news.start
 

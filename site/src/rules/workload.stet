@@ -8,7 +8,8 @@ const max_search_steps = 1_500_000_000
 
 pub fn is_bearable(team: Team) -> Bool {
   // To find when a link is open, each stretch of one end's hours is compared with the other's.
-  comparisons = team.links.sum(link => most_spans(team.people[link.from]) * most_spans(team.people[link.to]))
+  comparisons =
+    team.links.sum(link => most_spans(team.people[link.from]) * most_spans(team.people[link.to]))
   if comparisons > max_comparisons { return false }
 
   var spans = 0, closing_times = Set<Int>()

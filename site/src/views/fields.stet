@@ -20,7 +20,8 @@ pub view TimeField(label: Str, time: TimeOfDay, on.pick: TimeOfDay) {
   />
 }
 
-// A time passes through others as it's typed, so it comes with its field's name, to be undone as one.
+// A time passes through others as it's typed, so it comes with its field's name, to be undone as
+// one.
 pub view ScheduleFields(label: Str, block: Schedule, on.pick: (Schedule, Text?)) {
   fn toggle(weekday: Int) {
     var days = block.days
