@@ -13,13 +13,8 @@ only been tried in Chromium.
 
 ## Questions for the owner
 
-- **Should a meeting be suggested in the middle of the day?** Only the first and last half hour of
-  shared hours are tried. With Monday meetings of A to B at 11:00, B to C at 09:00 and C to D at
-  14:00, the suggested one leaves a worst wait of 7d 4h 30m. B and C at noon would leave 7d 2h 30m.
-- **May a note be written outside its writer's hours?** It may now, so news that breaks on a Saturday
-  is passed on that day by someone who isn't at work.
-- **Should a suggested note ever go both ways?** It does now, when one way wouldn't do as well.
-- **Should clocks follow summer time?** They don't, so an offset has to be changed by hand.
+- **Should "let this listener speak" be suggested too?** The fourth card only offers someone who isn't
+  in the group yet, since the ticket says "added".
 
 ## Using it
 
@@ -28,10 +23,15 @@ only been tried in Chromium.
 - **Draw your team.** Press a person to set their clock and working week. Drag their **+** to someone
   else, or press one and then the other, to link them. Press a link to make it a meeting, a live chat
   or a note, going one way or both.
+- **Add a group** for a team meeting, a group chat or a written channel. It begins with the person who
+  has the news. Press its hub to name it, tick its members, choose its kind or remove it.
 - **Read the weekly strip** for the wait from every starting time, with a row for each person on
   their own clock. Press or drag on it to try a time.
-- **One more link** offers the best note, chat and weekly meeting that it can find, and the strip
-  shows the difference. While you edit a link, the strip shows the week without it.
+- **One more link** offers the best note, chat and weekly meeting that it can find, and the best person
+  to add to a group. The strip shows the difference. While you edit a link or a group, the strip shows
+  the week without it.
+
+A wait of a week or more has its whole weeks after the time, as in "Monday 14:00 (+1 week)".
 
 The team is saved in the browser. *Share* copies an address that holds it, for up to 60 people and
 100,000 characters after `#team=`. A person takes about 200 of those and a link about 180, so 32
@@ -45,6 +45,20 @@ When a new team, an example or a shared team replaces yours, the
 
 Ctrl+Z undoes an edit, and Escape gives up a drag or closes an editor. The arrow keys move the person
 who has the focus.
+
+## Groups
+
+- In a **meeting**, news passes between any two members who are both working while it's on. Its days
+  and times are on the clock of its host, a member who needn't be there.
+- In a **live chat**, news passes between any two members who are both working.
+- In a **channel**, news is posted at once, and each member reads it in their own hours.
+- A member who **listens only** hears from the group, and tells nobody through it.
+- A group's last member can't be unticked. A person who is removed leaves every group, and an empty
+  group goes.
+- When the host leaves, the first remaining member in the team's order becomes host. A meeting stays
+  at the same moments when its host changes, but moves when its host's offset does.
+- Groups are saved, shared, undone and brought back with their team. One that names someone outside
+  the team, or whose host isn't a member, makes the team a damaged one.
 
 ## The rules
 
@@ -105,10 +119,13 @@ other claims are beside their code.
 
 ## Where the brief was silent
 
+The owner has settled four of these as they stand: notes outside their writer's hours, no summer time,
+suggested meetings at the ends of shared hours, and suggested notes that go both ways.
+
 - A note is left the moment its writer knows, even outside their hours, since the brief limits only
   its reader. That matters only for the person with whom the news starts.
-- Telling takes no time, so news can cross several open links in one minute. A meeting of several
-  people is drawn as links from its host at the same time.
+- Telling takes no time, so news can cross several open links and groups in one minute.
+- A new group is a live chat. Made a meeting, it's first on Monday to Friday at 09:00–09:30.
 - Hours include their first minute and not their end: someone who works until 17:00 has gone at 17:00.
 - An edit in another tab shows at once, and clears this tab's Undo.
 - Clocks are fixed offsets from UTC, with no summer time. A meeting is on the clock of the person
@@ -116,7 +133,8 @@ other claims are beside their code.
 - Suggestions are ranked by how many people are reached, then by the worst wait, and then by the
   average over every minute of the week. Every possible note and chat is considered, but a meeting
   only in the first or last half hour of a stretch that both work. A suggested note goes both ways
-  only if one way between those two wouldn't do as well.
+  only if one way between those two wouldn't do as well. Among people to add to a group, ties go to
+  the earlier group, and then the earlier person.
 - The search for suggestions runs in the background. With 60 people and 400 links it took about a
   second, and so did drawing the page after an edit. With 30 and 60, each took a tenth of a second.
 
