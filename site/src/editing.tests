@@ -141,12 +141,12 @@ fn Model.compare(self, tab: BrowserTab) {
   }
 
   source = @now.position(@now.teller)
-  heard = live_through(team, News { source, start: 4 * day + @time - team.people[source].offset })
+  start = 4 * day + @time - team.people[source].offset
+  heard = live_through(team, News { source, start })
   var expected = List<Text>()
   for at, person in team.people {
-    expected.push(
-      "{person.name} {heard[at].map(time => words.moment(time + person.offset)) else "never"}"
-    )
+    when = heard[at].map(time => words.moment(time + person.offset) + words.whole_weeks(time - start))
+    expected.push("{person.name} {when else "never"}")
   }
 
   expect arrivals(tab).split_text(", ").list().sorted().join(", ") == expected.sorted().join(", ")

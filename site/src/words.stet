@@ -25,6 +25,11 @@ pub fn moment(time: Int) -> Text { "{short_day(weekday_of(time))} {clock(time)}"
 
 pub fn long_moment(time: Int) -> Text { "{day_names[weekday_of(time)]} {clock(time)}" }
 
+// Follows a day and a time, which would otherwise read as the coming one after a long wait.
+pub fn whole_weeks(wait: Int) -> Text {
+  if wait < week { "" } else { " (+{(wait / week).with_noun("week", "weeks")})" }
+}
+
 // Writes a length of time exactly, as in "3d 4h 30m".
 pub fn length(minutes: Int) -> Text {
   parts = [(minutes / day, "d"), (minutes % day / hour, "h"), (minutes % hour, "m")]

@@ -1,6 +1,10 @@
 expect moment(-1) == "Sun 23:59"
 expect long_moment(week + day + 65) == "Tuesday 01:05"
 expect length(3 * day + 30) == "3d 30m"
+
+expect [week - 1, week, 2 * week - 1, 2 * week].map(whole_weeks)
+  == ["", " (+1 week)", " (+1 week)", " (+2 weeks)"]
+
 expect length(61) == "1h 1m"
 expect delay(0) == "at once"
 expect utc_offset(-210) == "UTC−3:30"

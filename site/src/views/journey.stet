@@ -37,7 +37,7 @@ view Arrival(person: Person, at: Int, how: Str) {
       {words.initial(person.name)}
     </span>
     <b class="who">{person.name}</b>
-    <b class="when">{words.moment(at + person.offset)}</b>
+    <b class="when">"{words.moment(at + person.offset)}{words.whole_weeks(@wait)}"</b>
     <small class="how">{how}</small>
     <small class="delay">{words.delay(@wait)}</small>
   </li>

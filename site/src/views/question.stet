@@ -46,8 +46,9 @@ view Answer() {
     "it " <strong>"never"</strong> " reaches {words.listed(board.missed)}."
   } else if board.wait > 0 and board.spread.story.last() is some(last) {
     hearer = board.team.people[last.to]
+    when = words.long_moment(last.at + hearer.offset) + words.whole_weeks(board.wait)
     "everyone knows " <strong>{words.length(board.wait)}</strong> " later. "
-    <small>"That’s {words.long_moment(last.at + hearer.offset)} for {hearer.name}."</small>
+    <small>"That’s {when} for {hearer.name}."</small>
   } else {
     "everyone knows " <strong>"at once"</strong> "."
   }

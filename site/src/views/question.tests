@@ -1,4 +1,8 @@
 import test_tabs { css, open_tab }
+import ../page_helpers { answer, arrivals, open_team }
+import ../rules/helpers { on_day, two_way }
+import ../rules/team { Person, Team }
+import ../rules/weekly { hour }
 
 with test_tabs
 
@@ -28,4 +32,16 @@ test "the answer follows the person, the day and the minute" {
   tab.press("enter")
   expect tab.texts(css(".answer"))
     == ["everyone knows 2d 7h later. That’s Thursday 09:00 for Maya."]
+}
+
+test "a wait of a week or more says how many whole weeks it takes" {
+  people = ["Ann", "Bo", "Cy", "Di"].map(name => Person { name })
+  meetings = [(0, 14), (1, 11), (2, 9)].map(((host, start)) => {
+    two_way(host, :meeting, host + 1, meets: on_day(0, start * hour, (start + 1) * hour))
+  })
+
+  tab = open_team(Team.of(people, meetings))
+  expect arrivals(tab)
+    == "Ann Fri 15:00, Bo Mon 14:00, Cy Mon 11:00 (+1 week), Di Mon 09:00 (+2 weeks)"
+  expect answer(tab) == "everyone knows 16d 18h later. That’s Monday 09:00 (+2 weeks) for Di."
 }
