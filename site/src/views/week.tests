@@ -39,8 +39,22 @@ test "the marker is at the chosen time and its wait, against the scale" {
   wait(1s)
   expect tab.texts(css(".gridline span")).filter(label => label != "")
     == ["1d", "2d", "3d", "4d", "5d"]
-  (chart, dot) = (tab.bounding_box(css(".chart svg")), tab.bounding_box(css(".reading")))
+  (chart, dot) = (tab.bounding_box(css(".chart svg")), tab.bounding_box(css(".point")))
   hours_across = 168.0 * (dot.x + dot.width / 2.0 - chart.x) / chart.width
   hours_down = 120.0 * (dot.y + dot.height / 2.0 - chart.y) / chart.height
   expect (hours_across.round(), hours_down.round()) == (111.0, 120.0 - 82.0)
+}
+
+test "the label is clear of the chart's lines and of the heading, whenever the news breaks" {
+  tab = open_tab("/")
+  tab.resize(each(1280, 390), 900)
+  wait(1s)
+  expect tab.texts(css(".reading")) == ["Fri 15:00 · 3d 10h"]
+  for (weekday, time) in [("Friday", "15:00"), ("Monday", "00:00"), ("Sunday", "23:59")] {
+    tab.type("Day the news breaks", weekday)
+    tab.type("Time the news breaks", time)
+    (label, chart) = (tab.bounding_box(css(".reading")), tab.bounding_box(css(".chart svg")))
+    expect not label.overlaps(chart) and not label.overlaps(tab.bounding_box(css(".week header")))
+    expect chart.x <= label.x and label.x + label.width <= chart.x + chart.width + 1.0
+  }
 }

@@ -1,4 +1,4 @@
-.chart { position: relative; grid-column: 2; margin-top: 0.5rem }
+.chart { position: relative; grid-column: 2; margin-top: 1.6rem }
 
 svg { display: block; width: 100%; height: 9.5rem }
 polygon { fill: var(--heat); shape-rendering: crispEdges }
@@ -26,10 +26,10 @@ polygon { fill: var(--heat); shape-rendering: crispEdges }
   pointer-events: none;
 }
 
-.marker, .reading { position: absolute; z-index: 1; pointer-events: none }
+.marker, .point, .reading { position: absolute; z-index: 1; pointer-events: none }
 .marker { inset-block: -2px; width: 2px; translate: -50%; background: var(--foreground) }
 
-.reading {
+.point {
   width: 11px;
   height: 11px;
   translate: -50% 50%;
@@ -37,10 +37,8 @@ polygon { fill: var(--heat); shape-rendering: crispEdges }
   background: var(--foreground);
 }
 
-.reading span {
-  position: absolute;
-  bottom: 2px;
-  left: 14px;
+.reading {
+  bottom: calc(100% + 2px);
   padding: 0.1rem 0.5rem;
   border-radius: 1rem;
   background: var(--foreground);
@@ -48,5 +46,3 @@ polygon { fill: var(--heat); shape-rendering: crispEdges }
   font-weight: 600;
   white-space: nowrap;
 }
-
-.flipped span { right: 14px; left: auto }

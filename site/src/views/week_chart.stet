@@ -39,13 +39,12 @@ pub view WeekChart(strip: Strip, compared: Strip?) {
           <polyline class="compared" points={outline(other)}/>
         }
       </svg>
-      <div
-        class="reading"
-        class.flipped={board.start > week / 2}
-        style.left="{percent(board.start, week)}%"
-        style.bottom="{percent(@wait, @top)}%"
-      >
-        <span>"{words.moment(board.start)} · {words.length(@wait)}{@caveat}"</span>
+      across = percent(board.start, week)
+      <div class="point" style.left="{across}%" style.bottom="{percent(@wait, @top)}%"></div>
+
+      // The label is above the chart, where no line goes. It slides so as to stay within both ends.
+      <div class="reading" style.left="{across}%" style.translate="{-across}%">
+        "{words.moment(board.start)} · {words.length(@wait)}{@caveat}"
       </div>
     </StartPicker>
   </div>
