@@ -17,6 +17,9 @@ main { display: grid; grid-template-columns: minmax(0, 1fr) 22.5rem; gap: 1rem }
 .alert { grid-column: 1 / -1; margin: 0 }
 aside { display: grid }
 
+/* A large team's diagram is taller than the window, so an editor stays in view beside it. */
+.editing { position: sticky; top: 1rem; max-height: calc(100dvh - 2rem); overflow-y: auto }
+
 @media (max-width: 1050px) {
   .app { padding-inline: 0.75rem }
   main { grid-template-columns: minmax(0, 1fr) }

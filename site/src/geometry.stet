@@ -7,25 +7,40 @@ pub fn Point.distance(self, other: Point) -> F64 { (@x - other.x).hypot(@y - oth
 
 // On a phone the diagram is turned on its side, so that left to right becomes top to bottom. The
 // margins leave room for the labels of someone who is right at an edge.
-pub table Stage | width: F64 | height: F64 | side: F64 | top: F64 | bottom: F64 {
-  wide          | 1000.0     | 440.0       | 75.0      | 52.0     | 100.0
-  tall          | 460.0      | 860.0       | 62.0      | 52.0     | 104.0
+pub table Layout | width: F64 | height: F64 | growth: F64 | side: F64 | top: F64 | bottom: F64 {
+  wide           | 1000.0     | 440.0       | 55.0        | 75.0      | 52.0     | 100.0
+  tall           | 460.0      | 860.0       | 70.0        | 62.0      | 52.0     | 104.0
 }
 
+// A layout's height is enough for this many people. It grows for each one more, as the list of
+// arrivals beside it does.
+const usual_size = 8
+
+pub data Stage { layout: Layout, width: F64, height: F64 }
+
+pub fn Layout.stage(self, size: Int) -> Stage {
+  Stage { layout: self, width: @width, height: @height + @growth * F64(max(size - usual_size, 0)) }
+}
+
+pub fn Layout.stage_for(self, team: Team) -> Stage { @stage(team.people.size) }
+
 fn Stage.room(self) -> Point {
-  Point { x: @width - 2.0 * @side, y: @height - @top - @bottom }
+  Point { x: @width - 2.0 * @layout.side, y: @height - @layout.top - @layout.bottom }
 }
 
 pub fn Stage.point(self, spot: Spot) -> Point {
-  (across, down) = if self == :wide { (spot.x, spot.y) } else { (spot.y, spot.x) }
-  Point { x: @side + @room().x * F64(across) / 1000.0, y: @top + @room().y * F64(down) / 1000.0 }
+  (across, down) = if @layout == :wide { (spot.x, spot.y) } else { (spot.y, spot.x) }
+  Point {
+    x: @layout.side + @room().x * F64(across) / 1000.0,
+    y: @layout.top + @room().y * F64(down) / 1000.0,
+  }
 }
 
 // Returns the spot that's nearest to a point, which may be outside the diagram.
 pub fn Stage.spot(self, point: Point) -> Spot {
-  across = (1000.0 * (point.x - @side) / @room().x).round().to_int_clamped(0, 1000)
-  down = (1000.0 * (point.y - @top) / @room().y).round().to_int_clamped(0, 1000)
-  if self == :wide { Spot { x: across, y: down } } else { Spot { x: down, y: across } }
+  across = (1000.0 * (point.x - @layout.side) / @room().x).round().to_int_clamped(0, 1000)
+  down = (1000.0 * (point.y - @layout.top) / @room().y).round().to_int_clamped(0, 1000)
+  if @layout == :wide { Spot { x: across, y: down } } else { Spot { x: down, y: across } }
 }
 
 // A link that's dropped this near to someone goes to them.
@@ -48,13 +63,14 @@ pub data Wire { from: Point, middle: Point, to: Point }
 const bows = [0.0, 22.0, -22.0, 44.0, -44.0, 66.0, -66.0, 88.0, -88.0, 110.0, -110.0]
 const button_room = 36.0
 const face_room = 58.0
-const face_radius = 28
 const label_depth = 86.0
+
+fn Stage.faces(self, team: Team) -> List<Point> { team.people.map(person => @point(person.spot)) }
 
 // Each link bows just enough to keep its button clear of the people and of the buttons before it.
 // So adding a link never moves the others. If it can't keep clear, it goes where it covers least.
 pub fn Stage.wires(self, team: Team) -> List<Wire> {
-  faces = team.people.map(person => @point(person.spot))
+  faces = @faces(team)
   var wires = List<Wire>(), taken = copy faces
   for link in team.links {
     choices = bows
@@ -104,22 +120,27 @@ pub fn Wire.path(self) -> Text {
 
 pub fn Wire.degrees(self) -> F64 { (@to.y - @from.y).atan2(@to.x - @from.x).to_degrees() }
 
-// Returns a spot that's as far as can be from everyone, and from the buttons of their links.
+// Two people who are this far apart don't cover each other's labels.
+const label_room = 140
+
+// Returns a spot for someone new. It's clear of everyone's labels in both layouts, or as nearly as
+// can be, and is otherwise the furthest from them and from the buttons of their links.
 pub fn free_spot(team: Team) -> Spot {
-  stage = Stage.wide
-  buttons = stage.wires(team).map(wire => wire.middle)
-  taken = team.people.map(person => stage.point(person.spot)) + buttons
+  size = team.people.size + 1
+  (wide, tall) = (Layout.wide.stage(size), Layout.tall.stage(size))
+  (faces, turned_faces) = (wide.faces(team), tall.faces(team))
+  taken = faces + wide.wires(team).map(wire => wire.middle)
 
-  // Three rows leave room for the labels. Once those are full, people go in between.
-  spot = roomiest(11, 3, taken)
-  if room_at(stage.point(spot), taken) >= face_radius { spot } else { roomiest(21, 5, taken) }
-}
-
-fn roomiest(columns: Size, rows: Size, taken: [Point]) -> Spot {
-  grid = List.filled_by(columns * rows, i => Spot {
-    x: i / rows * 1000 / (columns - 1),
-    y: i % rows * 1000 / (rows - 1),
+  lines = size.clamp(11, 31)
+  grid = List.filled_by(lines * lines, i => Spot {
+    x: i / lines * 1000 / (lines - 1),
+    y: i % lines * 1000 / (lines - 1),
   })
 
-  grid.max_by(spot => room_at(Stage.wide.point(spot), taken)) else panic("the grid has spots")
+  best = grid.max_by(spot => {
+    apart = min(room_at(wide.point(spot), faces), room_at(tall.point(spot), turned_faces))
+    (min(apart, label_room), room_at(wide.point(spot), taken))
+  })
+
+  best else panic("the grid has spots")
 }

@@ -1,5 +1,5 @@
 // What the pointer or the keys are doing on the diagram: moving someone, or drawing a link.
-import ../geometry { Point, Stage }
+import ../geometry { Layout, Point }
 import ../rules/meetings
 import ../rules/team { Person, Team }
 import ./board
@@ -20,9 +20,11 @@ pub type Gesture = idle | moving(Size, Point) | linking(Size, Point) | choosing(
 
 var press: Press? = none
 var was_dragged = false
+var layout = Layout.wide
 
 pub var current = Gesture.idle
-pub var stage = Stage.wide
+
+pub live stage = @layout.stage_for(board.team)
 
 // The team as it's drawn, which is only saved when the person who is being moved is let go.
 pub live team = if @current is :moving(at, point) { moved(at, point) } else { board.team }
@@ -34,7 +36,7 @@ pub live link_source: Size? = match @current {
 
 task fit_window {
   loop {
-    @stage = if Window.size().0 <= 700 { :tall } else { :wide }
+    @layout = if Window.size().0 <= 700 { :tall } else { :wide }
     await Window.wait_for(["resize"])
   }
 }

@@ -13,7 +13,7 @@ pub view Diagram() {
   live wires = @stage.wires(if @proposed is some(link) { @team.with_link(link) } else { @team })
 
   <div
-    class="diagram {@stage.name}"
+    class="diagram {@stage.layout.name}"
     role="presentation"
     on.click={if event.target_is_self { gesture.cancel() }}
     on.pointermove={gesture.follow(event)}

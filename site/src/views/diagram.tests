@@ -1,6 +1,7 @@
 import test_tabs { BrowserTab, css, open_tab, wait }
-import ../page_helpers { arrivals, open_trio }
+import ../page_helpers { arrivals, open_team, open_trio }
 import ../rules/helpers { one_way }
+import ../rules/team { Person, Spot, Team }
 
 with test_tabs
 
@@ -104,4 +105,40 @@ test "each arrow moves a person its way on either layout, and a run of them is o
   tab.press("ctrl+shift+z")
   tab.reload()
   expect tab.bounding_box("Edit Ann") == after
+}
+
+test "as people are added, the diagram fills its panel and no name is covered" {
+  set_time_limit(120s)
+  tab = open_tab("/")
+  tab.resize(1280, 900)
+  tab.click("Teams")
+  tab.click("Start a new team")
+  for _ in 0..19 {
+    tab.click("Add person")
+    expect_clear_names(tab)
+  }
+
+  tab.click("Done")
+  expect tab.bounding_box(css(".diagram")).height > 0.8 * tab.bounding_box(css(".stage")).height
+  tab.resize(390, 800)
+  wait(1s)
+  expect_clear_names(tab)
+}
+
+fn expect_clear_names(tab: BrowserTab) {
+  names = tab.bounding_boxes(css(".person b"))
+  for part in [".face", ".handle", ".label"] {
+    for whose, box in tab.bounding_boxes(css(".person {part}")) {
+      for at, name in names { expect at == whose or not name.overlaps(box) }
+    }
+  }
+}
+
+test "an editor opens in view from the foot of a tall diagram" {
+  people =
+    List.filled_by(30, n => Person { name: "P{n}", spot: Spot { x: n % 6 * 200, y: n * 34 } })
+  tab = open_team(Team.of(people, []))
+  tab.resize(1280, 800)
+  tab.click("Edit P29")
+  for target in ["Edit P29", "Name"] { expect 0.0 < tab.bounding_box(target).y < 800.0 }
 }
