@@ -1,5 +1,6 @@
 import random
 import ./briefing { News }
+import ./group { Group, Role }
 import ./meetings
 import ./schedule { Offset, Schedule, TimeOfDay, unscheduled, weekdays }
 import ./team { Kind, Link, Person, Spot, Team }
@@ -10,6 +11,20 @@ pub fn one_way(from: Size, kind: Kind, to: Size, meets: Schedule = unscheduled) 
 
 pub fn two_way(from: Size, kind: Kind, to: Size, meets: Schedule = unscheduled) -> Link {
   Link { from, to, kind, is_two_way: true, meets }
+}
+
+// The first of the speakers is the host.
+pub fn group_of(
+  name: Str,
+  kind: Kind,
+  speakers: [Size],
+  listeners: [Size] = [],
+  meets: Schedule = unscheduled,
+) -> Group {
+  var members = Map<Size, Role>()
+  for person in speakers { members[person] = :speaks }
+  for person in listeners { members[person] = :listens }
+  Group { name, kind, members, host: speakers[0], meets }
 }
 
 pub fn on_day(weekday: Int, from: TimeOfDay, to: TimeOfDay) -> Schedule {

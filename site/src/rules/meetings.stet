@@ -46,17 +46,6 @@ pub fn reversed(team: Team, link: Link) -> Link {
       == link.meets.is_on(time + team.people[link.from].offset)
   }
 
-  start = link.meets.from + team.people[link.to].offset - team.people[link.from].offset
-  var days = [false; 7]
-  for weekday, is_on in link.meets.days {
-    days[(weekday + start.floor_div(day)).floor_mod(7)] = is_on
-  }
-
-  meets = Schedule {
-    days,
-    from: start.floor_mod(day),
-    to: (start + link.meets.length()).floor_mod(day),
-  }
-
+  meets = link.meets.on_other_clock(team.people[link.from].offset, team.people[link.to].offset)
   Link { ..link, from: link.to, to: link.from, meets }
 }

@@ -40,3 +40,13 @@ pub fn Schedule.in_utc(self, offset: Offset) -> Weekly {
 
   minutes
 }
+
+// Returns the same moments as they read on a clock at `other`, if these are on one at `offset`.
+pub fn Schedule.on_other_clock(self, offset: Offset, other: Offset) -> Schedule {
+  claim every time: Int { result.is_on(time + other) == @is_on(time + offset) }
+
+  start = @from + other - offset
+  var days = [false; 7]
+  for weekday, is_on in @days { days[(weekday + start.floor_div(day)).floor_mod(7)] = is_on }
+  Schedule { days, from: start.floor_mod(day), to: (start + @length()).floor_mod(day) }
+}

@@ -1,6 +1,7 @@
-// The people of a team and the links between them. A person or a link is known by its position in
-// the team's list.
+// The people of a team, and their links and groups. Each is known by its position in the team's
+// list.
 import json { Json }
+import ./group { Group }
 import ./schedule { Offset, Schedule, office_hours, unscheduled }
 import ./weekly { Weekly }
 
@@ -15,10 +16,10 @@ pub data Person is Json {
   spot: Spot = Spot { x: 500, y: 500 },
 }
 
-pub table Kind | label: Str {
-  meeting      | "meeting"
-  chat         | "live chat"
-  note         | "note"
+pub table Kind | label: Str  | group_label: Str {
+  meeting      | "meeting"   | "meeting"
+  chat         | "live chat" | "live chat"
+  note         | "note"      | "channel"
 }
 
 pub Kind is Json
@@ -33,11 +34,17 @@ pub data Link is Json {
   meets: Schedule = unscheduled,
 }
 
-pub type Team { pub readonly people: List<Person>, pub readonly links: List<Link> }
+pub type Team {
+  pub readonly people: List<Person>,
+  pub readonly links: List<Link>,
+  pub readonly groups: List<Group> = [],
+}
   claim @people.size > 0
   claim every link in @links { link.fits(@people.size) }
+  claim every group in @groups { group.fits(@people.size) }
 
-pub Team is Json
+// A team with no groups is written as it was before there were any, so its address is no longer.
+pub Team is Json { omits_defaults = true }
 
 // Whether the link joins two different people in a team of this size.
 pub fn Link.fits(self, team_size: Size) -> Bool {
@@ -59,30 +66,41 @@ pub fn Person.working(self) -> Weekly {
   minutes
 }
 
-pub fn Team.of(take people: List<Person>, take links: List<Link>) -> Team {
+pub fn Team.of(
+  take people: List<Person>,
+  take links: List<Link>,
+  take groups: List<Group> = [],
+) -> Team {
   require people.size > 0 and links.all(link => link.fits(people.size))
+  require groups.all(group => group.fits(people.size))
 
-  Team { people, links }
+  Team { people, links, groups }
 }
 
 pub fn Team.add_person(edit self, take person: Person) {
-  claim @people == old @people + [old person] and @links == old @links
+  claim @people == old @people + [old person] and @links == old @links and @groups == old @groups
 
   @people.push(person)
 }
 
 pub fn Team.set_person(edit self, at: Size, take person: Person) {
   require at < @people.size
-  claim @people == (old @people).with_item_at(at, old person) and @links == old @links
+  claim @people == (old @people).with_item_at(at, old person)
+    and @links == old @links
+    and @groups == old @groups
 
   @people[at] = person
 }
 
-// Removes someone along with their links. The other links go on joining the same people.
+// Removes someone along with their links, and any group that had nobody else. The other links and
+// groups go on joining the same people.
 pub fn Team.remove_person(edit self, gone: Size) {
   require gone < @people.size and @people.size > 1
   spec others = (old @links).filter(link => link.from != gone and link.to != gone)
+  spec shared = (old @groups).filter(group => group.has_others(gone))
   claim @people == (old @people).without(gone)
+  claim @groups.size == shared.size
+  claim every i, group in @groups { group.is_left_of(shared[i], old @people, gone) }
   claim @links.size == others.size
   claim every i, link in @links { link.is_renumbered(others[i], gone) }
 
@@ -99,6 +117,8 @@ pub fn Team.remove_person(edit self, gone: Size) {
   }
 
   @links = kept
+  @groups =
+    @groups.filter(group => group.has_others(gone)).map(group => group.after_removal(@people, gone))
   _ = @people.remove(gone)
 }
 
@@ -126,21 +146,55 @@ pub fn Team.find_again(self, earlier: Team, at: Size) -> Size? {
 
 pub fn Team.with_link(self, link: Link) -> Team {
   require link.fits(@people.size)
-  claim result.people == @people and result.links == @links + [link]
+  claim result.people == @people and result.links == @links + [link] and result.groups == @groups
 
-  Team { people: @people, links: @links + [link] }
+  Team { ..self, links: @links + [link] }
 }
 
 pub fn Team.without_link(self, at: Size) -> Team {
   require at < @links.size
-  claim result.people == @people and result.links == @links.without(at)
+  claim result.people == @people and result.links == @links.without(at) and result.groups == @groups
 
-  Team { people: @people, links: @links[..at] + @links[at + 1..] }
+  Team { ..self, links: @links[..at] + @links[at + 1..] }
 }
 
 pub fn Team.set_link(edit self, at: Size, link: Link) {
   require at < @links.size and link.fits(@people.size)
   claim @people == old @people and @links == (old @links).with_item_at(at, link)
+  claim @groups == old @groups
 
   @links[at] = link
+}
+
+pub fn Team.with_group(self, group: Group) -> Team {
+  require group.fits(@people.size)
+  claim result.people == @people and result.links == @links and result.groups == @groups + [group]
+
+  Team { ..self, groups: @groups + [group] }
+}
+
+pub fn Team.without_group(self, at: Size) -> Team {
+  require at < @groups.size
+  claim result.people == @people and result.links == @links and result.groups == @groups.without(at)
+
+  Team { ..self, groups: @groups[..at] + @groups[at + 1..] }
+}
+
+pub fn Team.set_group(edit self, at: Size, group: Group) {
+  require at < @groups.size and group.fits(@people.size)
+  claim @people == old @people and @links == old @links
+  claim @groups == (old @groups).with_item_at(at, group)
+
+  @groups[at] = group
+}
+
+// Returns the team with `person` as a speaking member of the group at `at`.
+pub fn Team.with_speaker(self, at: Size, person: Size) -> Team {
+  require at < @groups.size and person < @people.size
+  claim result.people == @people and result.links == @links
+  claim result.groups == @groups.with_item_at(at, @groups[at].with_member(person, :speaks))
+
+  var team = copy self
+  team.set_group(at, @groups[at].with_member(person, :speaks))
+  team
 }
