@@ -1,7 +1,8 @@
 import json
 import test_tabs { BrowserTab, css, open_tab }
+import ./rules/group { Group }
 import ./rules/helpers { ann_bo_and_cy }
-import ./rules/team { Link, Team }
+import ./rules/team { Link, Person, Team }
 
 // Opens the page on a small team. The news is Ann's, and breaks on Friday at 15:00 in UTC.
 pub fn open_trio(links: [Link]) -> BrowserTab { open_team(ann_bo_and_cy(links)) }
@@ -22,3 +23,25 @@ pub fn arrivals(tab: BrowserTab) -> Text {
 pub fn answer(tab: BrowserTab) -> Text { tab.texts(css(".answer")).join("") }
 
 pub fn names(tab: BrowserTab) -> List<Text> { tab.texts(css(".person b")) }
+
+// Opens the page on Ann, Bo and Cy, with no links. Their offsets are in hours.
+pub fn open_group(offsets: [Int], group: Group) -> BrowserTab {
+  people = List.filled_by(3, at => {
+    Person { ..ann_bo_and_cy([]).people[at], city: "", offset: offsets[at] * 60 }
+  })
+
+  open_team(Team.of(people, [], groups: [group]))
+}
+
+pub fn ask(tab: BrowserTab, who: Str, weekday: Str, time: Str) {
+  tab.type("Who has the news", who)
+  tab.type("Day the news breaks", weekday)
+  tab.type("Time the news breaks", time)
+}
+
+// Reads the arrivals in full, after the teller's, as in "Bo Fri 09:00 (+1h) from Ann, in News".
+pub fn briefings(tab: BrowserTab) -> List<Text> {
+  [who, when, delay, how] = ["who", "when", "delay", "how"].map(part => tab.texts(css(".journey .{part}")))
+    else panic("there are four parts")
+  List.filled_by(delay.size - 1, n => "{who[n + 1]} {when[n + 1]} ({delay[n + 1]}) {how[n + 1]}")
+}

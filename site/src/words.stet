@@ -1,4 +1,5 @@
 // How times, lengths of time and links are written on the page.
+import ./rules/briefing { Via }
 import ./rules/schedule { Schedule, TimeOfDay }
 import ./rules/strip { Strip }
 import ./rules/team { Link, Team }
@@ -85,6 +86,13 @@ pub fn link_ends(team: Team, link: Link) -> Text {
 }
 
 pub fn link_name(team: Team, link: Link) -> Text { "{link.kind.label} {link_ends(team, link)}" }
+
+pub fn means(team: Team, via: Via) -> Text {
+  match via {
+    :link(at) => "by {team.links[at].kind.label}"
+    :group(at) => "in {team.groups[at].name}"
+  }
+}
 
 pub fn listed(names: [Text]) -> Text {
   if names.size < 2 { return names.join("") }

@@ -1,7 +1,7 @@
 // A meeting, a live chat or a channel that any number of people share.
 import json { Json }
 import ./schedule { Schedule, weekdays }
-import ./team { Kind, Person, Spot, moved_up }
+import ./team { Kind, Link, Person, Spot, moved_up }
 import ./weekly { hour }
 
 pub type Role = speaks | listens
@@ -27,6 +27,12 @@ pub fn Group.fits(self, team_size: Size) -> Bool {
 
 pub fn Group.tells(self, from: Size, to: Size) -> Bool {
   from != to and @members.get(from) == :speaks and @members.has(to)
+}
+
+// Returns the one-way link that would do for two members what the group does.
+pub fn Group.as_link(self, people: [Person], from: Size, to: Size) -> Link {
+  meets = @meets.on_other_clock(people[@host].offset, people[from].offset)
+  Link { from, to, kind: @kind, is_two_way: false, meets }
 }
 
 // Whether the two meet at the same moments, each by the clock of its own team's host.

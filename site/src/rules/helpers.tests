@@ -47,7 +47,10 @@ pub data Sketch {
   links_each: LinksEach,
   people: [PersonSketch; 8],
   links: [(u8, u8, Kind, Bool, Schedule); 24],
+  groups: [GroupSketch?; 3],
 }
+
+pub data GroupSketch { kind: Kind, roles: [Role?; 8], host: u8, meets: Schedule }
 
 type TeamSize = Int where 1 <= it <= 8
 type LinksEach = Int where 1 <= it <= 3
@@ -73,7 +76,25 @@ pub fn Sketch.team(self) -> Team {
     Link { from: @someone(from), to: @someone(to), kind, is_two_way, meets }
   })
 
-  Team.of(people, links.filter(link => link.fits(@size)))
+  var groups = List<Group>()
+  for at, drawn in @groups {
+    sketch = drawn else continue
+    host = @someone(sketch.host)
+    var members = Map<Size, Role>()
+    for person, role in sketch.roles[..@size] {
+      if role is not none or person == host { members[person] = role else :speaks }
+    }
+
+    groups.push(Group { name: "Group {at}", kind: sketch.kind, members, host, meets: sketch.meets })
+  }
+
+  Team.of(people, links.filter(link => link.fits(@size)), groups: groups)
+}
+
+// Links would often get there first, so this leaves more of the work to the groups.
+pub fn Sketch.with_few_links(self) -> Team {
+  team = @team()
+  Team.of(team.people, team.links[..team.links.size / 4], groups: team.groups)
 }
 
 // A large team in offices round the world. Those who overlap chat or meet, and the rest leave
@@ -118,6 +139,22 @@ fn tell(team: Team, link: Link, from: Size, to: Size, time: Int, edit times: Lis
   true
 }
 
+fn tell_group(team: Team, group: Group, time: Int, edit times: List<Int?>) -> Bool {
+  host_time = time + team.people[group.host].offset
+  if group.kind == :meeting and not is_during(group.meets, host_time) { return false }
+  is_said = group.members.any((who, role) => {
+    role == :speaks
+      and times[who] is not none
+      and (group.kind == :note or is_at_work(team, who, time))
+  })
+
+  if not is_said { return false }
+  hearer =
+    group.members.keys().first_where(who => times[who] is none and is_at_work(team, who, time))
+  times[hearer else return false] = time
+  true
+}
+
 pub fn live_through(team: Team, news: News) -> List<Int?> {
   var times = List<Int?>.filled(team.people.size, none), time = news.start, last_told = news.start
   times[news.source] = time
@@ -128,6 +165,10 @@ pub fn live_through(team: Team, news: News) -> List<Int?> {
       if link.is_two_way and tell(team, link, link.to, link.from, time, edit times) {
         has_told = true
       }
+    }
+
+    for group in team.groups {
+      if tell_group(team, group, time, edit times) { has_told = true }
     }
 
     if has_told { last_told = time } else { time += 1 }

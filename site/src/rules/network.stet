@@ -1,13 +1,15 @@
-// Works out once when each link is open, so that many pieces of news can be followed quickly.
-import ./briefing { Briefing, can_pass, is_allowed }
+// Works out once when each link and group is open, so that many pieces of news can be followed
+// quickly.
+import ./briefing { Briefing, Via, can_pass, is_allowed }
 import ./team { Link, Team }
 import ./weekly { Weekly }
 
-// One direction of a link, with the minutes at which news can pass along it.
-pub data Channel { link: Size, from: Size, to: Size, open: Weekly }
+// One direction of a link, or from one member of a group to another, with the minutes at which news
+// can pass along it.
+pub data Channel { via: Via, from: Size, to: Size, open: Weekly }
 
 pub fn Channel.carries(self, step: Briefing) -> Bool {
-  @link == step.link and @from == step.from and @to == step.to and @open.has(step.at)
+  @via == step.via and @from == step.from and @to == step.to and @open.has(step.at)
 }
 
 // `outgoing` has the channels from each person.
@@ -29,14 +31,15 @@ pub type Network {
 pub fn Network.new(team: Team) -> Network {
   claim result.team == team
 
-  outgoing = List.filled_by(team.people.size, person => channels_from(team, person))
+  outgoing =
+    List.filled_by(team.people.size, person => links_from(team, person) + groups_from(team, person))
   Network { team: proof_only(team), size: team.people.size, outgoing }
 }
 
-fn channels_from(team: Team, from: Size) -> List<Channel> {
+fn links_from(team: Team, from: Size) -> List<Channel> {
   claim every channel in result { channel.from == from and channel.to < team.people.size }
   claim every step: Briefing {
-    (step.from == from and is_allowed(team, step))
+    (step.from == from and step.via is :link(_) and is_allowed(team, step))
       == any channel in result { channel.carries(step) }
   }
 
@@ -44,7 +47,26 @@ fn channels_from(team: Team, from: Size) -> List<Channel> {
   for at, link in team.links {
     if link.from != from and not (link.is_two_way and link.to == from) { continue }
     to = if link.from == from { link.to } else { link.from }
-    channels.push(Channel { link: at, from, to, open: open_minutes(team, link, from, to) })
+    channels.push(Channel { via: :link(at), from, to, open: open_minutes(team, link, from, to) })
+  }
+
+  channels
+}
+
+fn groups_from(team: Team, from: Size) -> List<Channel> {
+  claim every channel in result { channel.from == from and channel.to < team.people.size }
+  claim every step: Briefing {
+    (step.from == from and step.via is :group(_) and is_allowed(team, step))
+      == any channel in result { channel.carries(step) }
+  }
+
+  var channels = List<Channel>()
+  for at, group in team.groups {
+    for to in 0..team.people.size {
+      if not group.tells(from, to) { continue }
+      open = open_minutes(team, group.as_link(team.people, from, to), from, to)
+      channels.push(Channel { via: :group(at), from, to, open })
+    }
   }
 
   channels

@@ -1,18 +1,25 @@
 // What the page promises its users, proved of the search in spread.stet.
-import ./briefing { Briefing, News, could_happen, is_allowed, knows }
+import ./briefing { Briefing, News, Via, could_happen, is_allowed, knows }
 import ./network { Network, stays_open }
 import ./spread { Spread, ends_at, has_heard, is_not_missed }
 import ./strip { Strip, route_closes, strips_of }
 import ./weekly { week }
 import ./lemmas { follows_start, keeps_up, reads_right, same_route }
-import ./team { Link, Team }
+import ./team { Kind, Link, Team }
+
+spec fn kind_of(team: Team, via: Via) -> Kind {
+  match via {
+    :link(at) => team.links[at].kind
+    :group(at) => team.groups[at].kind
+  }
+}
 
 // Nobody is briefed outside their own hours, and nobody gives live news outside theirs.
 pub proof fn hours_are_kept(team: Team, news: News) {
   require news.source < team.people.size
   claim every step in Spread(Network(team), news).story {
     team.people[step.to].is_working(step.at)
-      and (team.links[step.link].kind == :note or team.people[step.from].is_working(step.at))
+      and (kind_of(team, step.via) == :note or team.people[step.from].is_working(step.at))
   }
 }
 

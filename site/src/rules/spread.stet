@@ -135,9 +135,11 @@ spec fn is_covered(team: Team, heard: [Int?], chances: [Briefing?], step: Briefi
 }
 
 // Of two briefings in the same minute, the one over the link that was drawn first is taken first.
+// Groups come after links.
 fn is_before(step: Briefing, other: Briefing?) -> Bool {
   rival = other else return true
-  step.at < rival.at or (step.at == rival.at and step.link < rival.link)
+  if step.at != rival.at { return step.at < rival.at }
+  step.via is :link(link) and (rival.via is not :link(rival_link) or link < rival_link)
 }
 
 fn soonest(chances: [Briefing?]) -> Briefing? {
@@ -186,7 +188,7 @@ fn add_chances(
 
     if heard[channel.to] is not none { continue }
     at = channel.open.next(now) else continue
-    step = Briefing { link: channel.link, from: teller, to: channel.to, at }
+    step = Briefing { via: channel.via, from: teller, to: channel.to, at }
     if is_before(step, chances[step.to]) { chances[step.to] = step }
   }
 }

@@ -37,6 +37,31 @@ test "a meeting is on its host's clock, and counts only while both are working" 
 }
 
 test "the search agrees with living through every minute" (sketch: Sketch, teller: u8, start: i16) {
-  (team, news) = (sketch.team(), News { source: sketch.someone(teller), start })
-  expect Spread(Network(team), news).heard == live_through(team, news)
+  set_time_limit(120s)
+  news = News { source: sketch.someone(teller), start }
+  for team in [sketch.team(), sketch.with_few_links()] {
+    expect Spread(Network(team), news).heard == live_through(team, news)
+  }
+}
+
+test "groups give the times that a link from each speaker to each other member would" (
+  sketch: Sketch,
+  teller: u8,
+  start: i16,
+) {
+  (team, news) = (sketch.with_few_links(), News { source: sketch.someone(teller), start })
+  var links = copy team.links
+  for group in team.groups {
+    for from, role in group.members {
+      meets = group.meets.on_other_clock(team.people[group.host].offset, team.people[from].offset)
+      for to, _ in group.members {
+        if role == :speaks and to != from {
+          links.push(one_way(from, group.kind, to, meets: meets))
+        }
+      }
+    }
+  }
+
+  expect Spread(Network(team), news).heard
+    == Spread(Network(Team.of(team.people, links)), news).heard
 }

@@ -48,5 +48,5 @@ pub view Diagram() {
 }
 
 fn is_lit(link: Size) -> Bool {
-  board.spread.story.any(step => step.link == link and replay.has_passed(step.at))
+  board.spread.story.any(step => step.via == :link(link) and replay.has_passed(step.at))
 }

@@ -10,12 +10,8 @@ pub view Journey() {
     <ol>
       <Arrival person={board.teller} at={board.news.start} how="has the news"/>
       for step in board.spread.story key step.to {
-        (link, teller) = (board.team.links[step.link], board.team.people[step.from])
-        <Arrival
-          person={board.team.people[step.to]}
-          at={step.at}
-          how="from {teller.name}, by {link.kind.label}"
-        />
+        how = "from {board.team.people[step.from].name}, {words.means(board.team, step.via)}"
+        <Arrival person={board.team.people[step.to]} at={step.at} how={how}/>
       }
       for at, name in board.missed key at {
         <li>
