@@ -1,4 +1,4 @@
-// Where people and links are drawn on the diagram.
+// Where people, links and groups are drawn on the diagram.
 import ./rules/team { Link, Spot, Team }
 
 pub data Point { x: F64, y: F64 }
@@ -12,7 +12,7 @@ pub table Layout | width: F64 | height: F64 | growth: F64 | side: F64 | top: F64
   tall           | 460.0      | 860.0       | 70.0        | 62.0      | 52.0     | 104.0
 }
 
-// A layout's height is enough for this many people. It grows for each one more, as the list of
+// A layout's height is enough for this many people and hubs. It grows for each one more, as the list of
 // arrivals beside it does.
 const usual_size = 8
 
@@ -22,7 +22,7 @@ pub fn Layout.stage(self, size: Int) -> Stage {
   Stage { layout: self, width: @width, height: @height + @growth * F64(max(size - usual_size, 0)) }
 }
 
-pub fn Layout.stage_for(self, team: Team) -> Stage { @stage(team.people.size) }
+pub fn Layout.stage_for(self, team: Team) -> Stage { @stage(team.people.size + team.groups.size) }
 
 fn Stage.room(self) -> Point {
   Point { x: @width - 2.0 * @layout.side, y: @height - @layout.top - @layout.bottom }
@@ -65,7 +65,10 @@ const button_room = 36.0
 const face_room = 58.0
 const label_depth = 86.0
 
-fn Stage.faces(self, team: Team) -> List<Point> { team.people.map(person => @point(person.spot)) }
+// A group's hub and its name take as much room as a person does.
+fn Stage.faces(self, team: Team) -> List<Point> {
+  team.people.map(person => @point(person.spot)) + team.groups.map(group => @point(group.spot))
+}
 
 // Each link bows just enough to keep its button clear of the people and of the buttons before it.
 // So adding a link never moves the others. If it can't keep clear, it goes where it covers least.
@@ -105,6 +108,8 @@ fn is_on_label(face: Point, point: Point) -> Bool {
   (point.x - face.x).abs() < face_room and 0.0 < point.y - face.y < label_depth
 }
 
+pub fn Wire.straight(from: Point, to: Point) -> Wire { Wire.bowed(from, to, 0.0) }
+
 fn Wire.bowed(from: Point, to: Point, bow: F64) -> Wire {
   share = bow / max(from.distance(to), 1.0)
   x = (from.x + to.x) / 2.0 - (to.y - from.y) * share
@@ -123,10 +128,10 @@ pub fn Wire.degrees(self) -> F64 { (@to.y - @from.y).atan2(@to.x - @from.x).to_d
 // Two people who are this far apart don't cover each other's labels.
 const label_room = 140
 
-// Returns a spot for someone new. It's clear of everyone's labels in both layouts, or as nearly as
+// Returns a spot for a new person or hub. It's clear of everyone's labels in both layouts, or as nearly as
 // can be, and is otherwise the furthest from them and from the buttons of their links.
 pub fn free_spot(team: Team) -> Spot {
-  size = team.people.size + 1
+  size = team.people.size + team.groups.size + 1
   (wide, tall) = (Layout.wide.stage(size), Layout.tall.stage(size))
   (faces, turned_faces) = (wide.faces(team), tall.faces(team))
   taken = faces + wide.wires(team).map(wire => wire.middle)

@@ -1,7 +1,7 @@
 // The team that's on the page, and the piece of news that's being followed through it.
 import storage
 import extra/undo
-import ../rules/briefing { News }
+import ../rules/briefing { Briefing, News }
 import ../rules/network { Network }
 import ../rules/spread { Spread }
 import ../rules/strip { strips_of }
@@ -9,7 +9,7 @@ import ../rules/team { Team }
 import ../rules/weekly { day, hour, week }
 import ../samples { Sample }
 
-pub type Selection = nothing | person(Size) | link(Size)
+pub type Selection = nothing | person(Size) | link(Size) | group(Size)
 
 // People are known by their positions, so Undo brings back the positions along with the team.
 data Snapshot { team: Team, source: Size, selection: Selection }
@@ -45,6 +45,15 @@ pub live missed = @spread.missed().map(at => @team.people[at].name)
 pub fn break_news(person: Size, local_time: Int) {
   @chosen_source = person
   @start = local_time.floor_mod(week)
+}
+
+// Returns when the news went into the link or the group that brings it. In a channel it then waits.
+pub fn sent_at(step: Briefing) -> Int {
+  if step.via is :group(at) and @team.groups[at].kind == :note {
+    return @spread.heard[step.from] else panic("a teller has heard")
+  }
+
+  step.at
 }
 
 pub fn select(chosen: Selection) {

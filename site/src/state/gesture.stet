@@ -1,5 +1,6 @@
-// What the pointer or the keys are doing on the diagram: moving someone, or drawing a link.
+// What the pointer or the keys are doing on the diagram: moving someone or a hub, or drawing a link.
 import ../geometry { Layout, Point }
+import ../rules/group { Group }
 import ../rules/meetings
 import ../rules/team { Person, Team }
 import ./board
@@ -11,12 +12,13 @@ const click_slack = 5.0
 // How far an arrow key moves someone, in the drawing's units.
 const nudge_distance = 15.0
 
-pub type Grip = face | handle
+// A person's face or handle, or a group's hub.
+pub type Grip = face(Size) | handle(Size) | hub(Size)
 
-data Press { person: Size, grip: Grip, pointer: Int, began: Point }
+data Press { grip: Grip, pointer: Int, began: Point }
 
 // While `choosing`, the handle has been clicked, and the next person to be clicked gets the link.
-pub type Gesture = idle | moving(Size, Point) | linking(Size, Point) | choosing(Size)
+pub type Gesture = idle | moving(Grip, Point) | linking(Size, Point) | choosing(Size)
 
 var press: Press? = none
 var was_dragged = false
@@ -26,8 +28,8 @@ pub var current = Gesture.idle
 
 pub live stage = @layout.stage_for(board.team)
 
-// The team as it's drawn, which is only saved when the person who is being moved is let go.
-pub live team = if @current is :moving(at, point) { moved(at, point) } else { board.team }
+// The team as it's drawn, which is only saved when what is being moved is let go.
+pub live team = if @current is :moving(grip, point) { moved(grip, point) } else { board.team }
 
 pub live link_source: Size? = match @current {
   :linking(from, _) | :choosing(from) => from
@@ -53,10 +55,9 @@ pub fn cancel() {
   @current = :idle
 }
 
-pub fn hold(person: Size, grip: Grip, event: PointerEvent) {
+pub fn hold(grip: Grip, event: PointerEvent) {
   if event.button != 0 or (@press is some(held) and held.pointer != event.id) { return }
   @press = Press {
-    person,
     grip,
     pointer: event.id,
     began: Point { x: event.client_x, y: event.client_y },
@@ -73,10 +74,10 @@ pub fn follow(event: PointerEvent) {
 
   @was_dragged = true
   scale = @stage.width / event.width
-  home = @stage.point(board.team.people[held.person].spot)
+  home = home_of(held.grip)
   @current = match held.grip {
-    :face => :moving(held.person, Point { x: home.x + dx * scale, y: home.y + dy * scale })
-    :handle => :linking(held.person, Point { x: event.x * scale, y: event.y * scale })
+    :handle(person) => :linking(person, Point { x: event.x * scale, y: event.y * scale })
+    else => :moving(held.grip, Point { x: home.x + dx * scale, y: home.y + dy * scale })
   }
 }
 
@@ -84,7 +85,7 @@ pub fn let_go(event: PointerEvent) {
   if @press?.pointer != event.id { return }
   @press = none
   match @current {
-    :moving(at, point) => board.change(moved(at, point))
+    :moving(grip, point) => board.change(moved(grip, point))
     :linking(from, point) => if @stage.person_at(board.team, point) is some(to) { join(from, to) }
     else => return
   }
@@ -97,23 +98,27 @@ pub fn lose(event: PointerEvent) {
   if @press?.pointer == event.id { cancel() }
 }
 
-pub fn click(person: Size, grip: Grip, event: PointerEvent) {
+pub fn click(grip: Grip, event: PointerEvent) {
   // The browser sends a click at the end of a drag too. One from the keyboard has no count.
   if replace(edit @was_dragged, false) and event.click_count > 0 { return }
 
-  if @current is :choosing(from) {
-    join(from, person)
-    cancel()
-  } else if grip == :handle {
-    @current = :choosing(person)
-  } else {
-    board.open_editor(:person(person))
+  match (@current, grip) {
+    (:choosing(from), :face(person) | :handle(person)) => {
+      join(from, person)
+      cancel()
+    }
+    (_, :handle(person)) => @current = :choosing(person)
+    (_, :face(person)) => board.open_editor(:person(person))
+    (_, :hub(group)) => {
+      cancel()
+      board.open_editor(:group(group))
+    }
   }
 }
 
-pub fn nudge(person: Size, event: KeyEvent) {
+pub fn nudge(grip: Grip, event: KeyEvent) {
   if event.alt or event.ctrl or event.meta { return }
-  var point = @stage.point(board.team.people[person].spot)
+  var point = home_of(grip)
   match event.key {
     "ArrowLeft" => point.x -= nudge_distance
     "ArrowRight" => point.x += nudge_distance
@@ -123,17 +128,32 @@ pub fn nudge(person: Size, event: KeyEvent) {
   }
 
   event.prevent_default()
-  board.change(moved(person, point), field: "spot of {person}")
+  field = match grip {
+    :face(person) | :handle(person) => "spot of {person}"
+    :hub(group) => "spot of group {group}"
+  }
+
+  board.change(moved(grip, point), field: field)
 }
 
 fn join(from: Size, to: Size) {
   if from != to { edits.add_link(meetings.first_link(board.team, from, to)) }
 }
 
-fn moved(at: Size, point: Point) -> Team {
+fn home_of(grip: Grip) -> Point {
+  match grip {
+    :face(person) | :handle(person) => @stage.point(board.team.people[person].spot)
+    :hub(group) => @stage.point(board.team.groups[group].spot)
+  }
+}
+
+fn moved(grip: Grip, point: Point) -> Team {
+  spot = @stage.spot(point)
   var changed = copy board.team
-  if changed.people.get(at) is some(person) {
-    changed.set_person(at, Person { ..person, spot: @stage.spot(point) })
+  if grip is :face(at) and changed.people.get(at) is some(person) {
+    changed.set_person(at, Person { ..person, spot })
+  } else if grip is :hub(at) and changed.groups.get(at) is some(group) {
+    changed.set_group(at, Group { ..group, spot })
   }
 
   changed

@@ -1,8 +1,10 @@
-// The diagram of who briefs whom. Its lines are SVG, and its people and links are buttons on top.
+// The diagram of who briefs whom. Its lines are SVG, and its people, links and hubs are buttons on
+// top.
 import ../state/board
 import ../state/gesture
 import ../state/replay
 import ../state/what_if
+import ./hub { Hub, MemberLines }
 import ./person_node { PersonNode }
 import ./wires { LinkButton, LinkLine }
 
@@ -21,6 +23,9 @@ pub view Diagram() {
     on.pointercancel={gesture.lose(event)}
   >
     <svg viewBox="0 0 {@stage.width} {@stage.height}" aria-hidden="true">
+      for at, group in @team.groups key at {
+        <MemberLines stage={@stage} people={@team.people} at={at} group={group}/>
+      }
       for at, link in @team.links key at {
         <LinkLine link={link} wire={@wires[at]} class.lit={is_lit(at)}/>
       }
@@ -35,6 +40,7 @@ pub view Diagram() {
       }
     </svg>
     for at, person in @team.people key at { <PersonNode stage={@stage} at={at} person={person}/> }
+    for at, group in @team.groups key at { <Hub stage={@stage} at={at} group={group}/> }
     for at, link in @team.links key at {
       <LinkButton
         stage={@stage}

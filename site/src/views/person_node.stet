@@ -28,18 +28,16 @@ pub view PersonNode(stage: Stage, at: Size, person: Person) {
     style.top="{100.0 * @point.y / stage.height}%"
   >
     <GripButton
-      person={at}
-      grip={:face}
+      grip={:face(at)}
       class="plain face"
       class.selected={@is_chosen}
       aria-label="Edit {person.name}"
-      on.keydown={gesture.nudge(at, event)}
+      on.keydown={gesture.nudge(:face(at), event)}
     >
       {words.initial(person.name)}
     </GripButton>
     <GripButton
-      person={at}
-      grip={:handle}
+      grip={:handle(at)}
       class="plain handle"
       aria-pressed={gesture.link_source == at}
       aria-label="Draw a link from {person.name}"
@@ -64,11 +62,11 @@ pub view PersonNode(stage: Stage, at: Size, person: Person) {
 }
 
 // The empty handler makes the button keep the pointer, whose moves then bubble to the diagram.
-view GripButton(person: Size, grip: Grip, children: view(), ...button) {
+pub view GripButton(grip: Grip, children: view(), ...button) {
   <button
-    on.pointerdown={gesture.hold(person, grip, event)}
+    on.pointerdown={gesture.hold(grip, event)}
     on.pointermove={}
-    on.click={gesture.click(person, grip, event)}
+    on.click={gesture.click(grip, event)}
     ...
   >
     children()

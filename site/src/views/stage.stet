@@ -57,6 +57,9 @@ view Legend() {
     for kind in Kind.all { <span><KindIcon kind={kind}/>{kind.label}</span> }
     <span class="route">"the news’s route"</span>
     <span class="route suggested">"suggested"</span>
+    if board.team.groups.any(group => group.members.any((_, role) => role == :listens)) {
+      <span><Icon name={icons.play}/>"listens only"</span>
+    }
   </div>
 }
 

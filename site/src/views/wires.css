@@ -7,6 +7,10 @@
 .note .line { stroke-width: 3.5; stroke-dasharray: 0.1 8 }
 .arrow { fill: currentColor }
 
+.listens .line { stroke-width: 1 }
+.note.listens .line { stroke-width: 2 }
+.listens .arrow { fill: var(--night); stroke: currentColor; stroke-width: 1.5 }
+
 .link-button {
   position: absolute;
   display: grid;

@@ -1,6 +1,7 @@
-// How a link is drawn on the diagram.
+// How a link, or the line to a group's member, is drawn on the diagram.
 import ../geometry { Point, Stage, Wire }
-import ../rules/team { Link }
+import ../rules/group { Role }
+import ../rules/team { Kind, Link }
 import ../state/board
 import ../words
 import ./kind_icon { KindIcon }
@@ -13,6 +14,20 @@ pub view LinkLine(link: Link, wire: Wire, ...g) {
       <path class="arrow" d="M17 -6 L28 0 L17 6 Z"/>
       if link.is_two_way { <path class="arrow" d="M-17 -6 L-28 0 L-17 6 Z"/> }
     </g>
+  </g>
+}
+
+// The wire runs from the hub. A listener's is thin, and has an open arrowhead that points at them.
+pub view MemberLine(kind: Kind, role: Role, wire: Wire, ...g) {
+  <g class="wire member {kind.name} {role.name}" ...>
+    <path class="line" d={wire.path()}/>
+    if role == :listens {
+      <path
+        class="arrow"
+        d="M-7 -7 L7 0 L-7 7 Z"
+        transform="translate({wire.middle.x} {wire.middle.y}) rotate({wire.degrees()})"
+      />
+    }
   </g>
 }
 
