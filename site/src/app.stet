@@ -2,6 +2,7 @@ import widgets/toasts
 import widgets/tooltips
 import ./state/board
 import ./state/keys
+import ./views/group_editor { GroupEditor }
 import ./views/help { Help }
 import ./views/journey { Journey }
 import ./views/link_editor { LinkEditor }
@@ -39,6 +40,8 @@ view SidePanel() {
     <PersonEditor key={at} at={at} person={person}/>
   } else if board.selection is :link(at) and board.team.links.get(at) is some(link) {
     <LinkEditor key={at} at={at} link={link}/>
+  } else if board.selection is :group(at) and board.team.groups.get(at) is some(group) {
+    <GroupEditor key={at} at={at} group={group}/>
   } else {
     <Journey/>
   }

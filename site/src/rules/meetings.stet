@@ -1,4 +1,5 @@
 // Finds times at which two people could meet, and keeps a link sensible as it is edited.
+import ./group { Group }
 import ./schedule { Schedule }
 import ./team { Kind, Link, Person, Team }
 import ./weekly { Weekly, day, week }
@@ -6,6 +7,11 @@ import ./weekly { Weekly, day, week }
 const meeting_length = 30
 
 pub fn shared_hours(one: Person, other: Person) -> Weekly { one.working().overlap(other.working()) }
+
+// Whether the member works during any minute of the group's meeting.
+pub fn ever_attends(people: [Person], group: Group, member: Size) -> Bool {
+  not group.meets.in_utc(people[group.host].offset).overlap(people[member].working()).is_empty()
+}
 
 // Returns the first and the last half hour of each stretch that both work, on the host's clock.
 pub fn slots(host: Person, guest: Person) -> List<Schedule> {

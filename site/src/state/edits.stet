@@ -1,12 +1,14 @@
 // The changes that someone can make to the team. Each is one step for Undo.
 import storage
 import ../geometry
+import ../rules/group { Group, Role }
 import ../rules/schedule { Offset }
 import ../rules/team { Link, Person, Team, moved_up }
 import ../samples { Sample }
 import ./board
 
 pub const stand_in_name = "Colleague "
+pub const stand_in_group_name = "Group "
 
 pub const max_replaced = 10
 
@@ -85,5 +87,31 @@ pub fn set_link(at: Size, link: Link, field: Text? = none) {
 
 pub fn remove_link(at: Size) {
   board.change(board.team.without_link(at))
+  board.select(:nothing)
+}
+
+pub fn add_group() {
+  var number = board.team.groups.size + 1
+  while board.team.groups.any(group => group.name == "{stand_in_group_name}{number}") { number += 1 }
+  group = Group {
+    name: "{stand_in_group_name}{number}",
+    kind: :chat,
+    members: Map.of([board.source], person => (person, Role.speaks)),
+    host: board.source,
+    spot: geometry.free_spot(board.team),
+  }
+
+  board.change(board.team.with_group(group))
+  board.select(:group(board.team.groups.size - 1))
+}
+
+pub fn set_group(at: Size, group: Group, field: Text? = none) {
+  var team = copy board.team
+  team.set_group(at, group)
+  board.change(team, field: field)
+}
+
+pub fn remove_group(at: Size) {
+  board.change(board.team.without_group(at))
   board.select(:nothing)
 }

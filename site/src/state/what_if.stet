@@ -3,12 +3,13 @@ import worker
 import ../rules/advice { Advice }
 import ../rules/strip { Strip, strips_of }
 import ../rules/team { Kind, Link, Team }
+import ../words
 import ./board
 
 pub data Finding { team: Team, advice: Advice }
 
-// The strips as they would be if a link were added, or if one that's there were taken away.
-pub data Comparison { link: Link, is_added: Bool, strips: List<Strip> }
+// The strips as they would be if what's named were added, or if it were taken away.
+pub data Comparison { name: Text, is_added: Bool, strips: List<Strip> }
 
 pub var is_for_anyone = false
 pub var finding: Finding? = none
@@ -41,11 +42,11 @@ pub fn search_for_anyone(is_on: Bool) { @is_for_anyone = is_on }
 
 pub fn preview(kind: Kind) {
   @picked_kind = kind
-  if board.selection is :link(_) { board.select(:nothing) }
+  if board.selection is :link(_) | :group(_) { board.select(:nothing) }
 }
 
 fn previewed_link() -> Link? {
-  if not @is_current or board.selection is :link(_) { return none }
+  if not @is_current or board.selection is :link(_) | :group(_) { return none }
   links = (try @finding).advice.suggestions.map(suggestion => suggestion.link)
   links.first_where(link => link.kind == @picked_kind) else try links.first()
 }
@@ -53,12 +54,20 @@ fn previewed_link() -> Link? {
 fn compare() -> Comparison? {
   if board.selection is :link(at) and board.team.links.get(at) is some(chosen) {
     return Comparison {
-      link: chosen,
+      name: words.link_name(board.team, chosen),
       is_added: false,
       strips: strips_of(board.team.without_link(at)),
     }
   }
 
+  if board.selection is :group(at) and board.team.groups.get(at) is some(chosen) {
+    return Comparison {
+      name: "{chosen.kind.group_label} {chosen.name}",
+      is_added: false,
+      strips: strips_of(board.team.without_group(at)),
+    }
+  }
+
   link = try @previewed
-  Comparison { link, is_added: true, strips: strips_of(board.team.with_link(link)) }
+  Comparison { name: words.link_name(board.team, link), is_added: true, strips: strips_of(board.team.with_link(link)) }
 }

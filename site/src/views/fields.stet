@@ -3,6 +3,29 @@ import ../rules/schedule { Schedule, TimeOfDay }
 import ../state/keys
 import ../words
 
+// The field may be blank while it's being typed in, but a person or a group keeps its name. A stand-in
+// name makes way as soon as the field has the focus.
+pub view NameField(name: Str, is_stand_in: Bool, on.pick: Text) {
+  var draft: Text? = none
+
+  <label>
+    "Name"
+    <input
+      id="name-field"
+      maxlength="30"
+      autocomplete="off"
+      value={@draft else name}
+      on.input={
+        @draft = value
+        if not value.is_blank() { on.pick(value.trim()) }
+      }
+      placeholder={name}
+      on.focus={if is_stand_in { @draft = "" }}
+      on.blur={@draft = none}
+    />
+  </label>
+}
+
 // Reports each whole time that's entered. One that's half typed stays until the person leaves it.
 pub view TimeField(label: Str, time: TimeOfDay, on.pick: TimeOfDay) {
   var draft: Text? = none

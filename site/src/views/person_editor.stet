@@ -5,7 +5,7 @@ import ../rules/weekly { hour }
 import ../state/board
 import ../state/edits
 import ../words
-import ./fields { ScheduleFields }
+import ./fields { NameField, ScheduleFields }
 
 const evenings = Schedule { days: weekdays, from: 19 * hour, to: 21 * hour }
 
@@ -25,6 +25,7 @@ pub view PersonEditor(at: Size, person: Person) {
     <div class="pair">
       <NameField
         name={person.name}
+        is_stand_in={person.name.starts_with(edits.stand_in_name)}
         on.pick={edits.set_person(at, Person { ..person, name: value }, field: "name")}
       />
       <label>
@@ -68,29 +69,6 @@ pub view PersonEditor(at: Size, person: Person) {
       </button>
     </footer>
   </section>
-}
-
-// The field may be blank while it's being typed in, but a person always keeps a name. A stand-in
-// name makes way as soon as the field has the focus.
-view NameField(name: Str, on.pick: Text) {
-  var draft: Text? = none
-
-  <label>
-    "Name"
-    <input
-      id="person-name"
-      maxlength="30"
-      autocomplete="off"
-      value={@draft else name}
-      on.input={
-        @draft = value
-        if not value.is_blank() { on.pick(value.trim()) }
-      }
-      placeholder={name}
-      on.focus={if name.starts_with(edits.stand_in_name) { @draft = "" }}
-      on.blur={@draft = none}
-    />
-  </label>
 }
 
 view WorkingWeek(hours: List<Schedule>, on.pick: (List<Schedule>, Text?)) {

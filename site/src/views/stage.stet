@@ -26,7 +26,13 @@ pub view StagePanel() {
   fn add_person() {
     show(:diagram)
     edits.add_person()
-    Window.focus("person-name")
+    Window.focus("name-field")
+  }
+
+  fn add_group() {
+    show(:diagram)
+    edits.add_group()
+    Window.focus("name-field")
   }
 
   <section class="stage dark" aria-label="The team">
@@ -41,9 +47,12 @@ pub view StagePanel() {
         view label(item) { {item.title} }
       </tabs.Tabs>
       if @picture == :diagram { <Legend/> }
-      <button class="small" on.click={add_person()}>
-        <Icon name={icons.user_plus}/>"Add person"
-      </button>
+      <div class="adders">
+        <button class="small" on.click={add_person()}>
+          <Icon name={icons.user_plus}/>"Add person"
+        </button>
+        <button class="small" on.click={add_group()}><Icon name={icons.users}/>"Add group"</button>
+      </div>
     </header>
     <tabs.Panel id="pictures" class="picture">
       if @picture == :diagram { <Diagram/><Hint/> } else { <Timeline/> }
@@ -70,7 +79,7 @@ view Hint() {
     } else if board.team.people.size == 1 {
       "Press the circle to set a name and hours, and then add a colleague."
     } else {
-      "Press a person or a link to edit it. Drag a + to draw a link."
+      "Press a person, a link or a group to edit it. Drag a + to draw a link."
     }
   </p>
 }

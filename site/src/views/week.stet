@@ -45,7 +45,7 @@ view Caption(comparison: Comparison) {
 
   <small class="caption" class.has-line={@reached == 0}>
     if comparison.is_added { "with a new " } else { "without the " }
-    {words.link_name(board.team, comparison.link)}
+    {comparison.name}
     if @reached > 0 { ", it reaches {@reached} more" }
     if @reached < 0 { ", it reaches {-@reached} fewer" }
   </small>

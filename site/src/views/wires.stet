@@ -24,7 +24,7 @@ pub view MemberLine(kind: Kind, role: Role, wire: Wire, ...g) {
     if role == :listens {
       <path
         class="arrow"
-        d="M-7 -7 L7 0 L-7 7 Z"
+        d="M-10 -6 L10 0 L-10 6 Z"
         transform="translate({wire.middle.x} {wire.middle.y}) rotate({wire.degrees()})"
       />
     }
