@@ -1,6 +1,7 @@
 // Everyone's working hours side by side, with the news hopping between them. This shows why it
 // waits where it does.
 import ../heat
+import ../rules/group { Group }
 import ../rules/team { Person }
 import ../rules/weekly { day, hour }
 import ../state/board
@@ -19,9 +20,25 @@ fn Axis.x(self, time: Int) -> F64 {
   names_width + (@width - names_width - 16.0) * F64(time - @from) / F64(@to - @from)
 }
 
+type Row = person(Size) | group(Size)
+
+// People come in the order that they hear, and a group just before the first who hears in it.
+fn rows() -> List<Row> {
+  var found: List<Row> = [:person(board.source)]
+  for step in board.spread.story {
+    if step.via is :group(at) and not found.has(:group(at)) { found.push(:group(at)) }
+    found.push(:person(step.to))
+  }
+
+  found + board.spread.missed().map(at => Row.person(at))
+}
+
+fn hop(x: F64, from: F64, to: F64) -> Text {
+  "M{x} {from} Q{x - (to - from) / 3.0} {(from + to) / 2.0} {x} {to}"
+}
+
 pub view Timeline() {
-  live order: List<Size> =
-    [board.source] + board.spread.story.map(step => step.to) + board.spread.missed()
+  live order = rows()
   live margin = max(board.wait / 10, 8 * hour)
   live axis = Axis {
     from: board.news.start - @margin,
@@ -31,9 +48,9 @@ pub view Timeline() {
 
   live height = axis_height + row_height * F64(@order.size)
 
-  fn y_of(person: Size) -> F64 {
-    row = @order.find(person) else panic("everyone has a row")
-    axis_height + row_height * (F64(row) + 0.5)
+  fn y_of(row: Row) -> F64 {
+    number = @order.find(row) else panic("everyone has a row, and so does each group on the route")
+    axis_height + row_height * (F64(number) + 0.5)
   }
 
   <svg
@@ -44,19 +61,31 @@ pub view Timeline() {
   >
     <Midnights axis={@axis} height={@height}/>
     for at, person in board.team.people key at {
-      <Shifts axis={@axis} person={person} heard={board.spread.heard[at]} y={y_of(at)}/>
+      <Shifts axis={@axis} person={person} heard={board.spread.heard[at]} y={y_of(:person(at))}/>
+    }
+    for at, group in board.team.groups key at {
+      if @order.has(:group(at)) {
+        <GroupRow axis={@axis} group={group} y={y_of(:group(at))}/>
+      }
     }
     for step in board.spread.story key step.to {
-      if not replay.has_passed(step.at) { continue }
-      (x, from, to) = (@axis.x(step.at), y_of(step.from), y_of(step.to))
-      <path class="hop" d="M{x} {from} Q{x - (to - from) / 3.0} {(from + to) / 2.0} {x} {to}"/>
+      sent = board.sent_at(step)
+      if not replay.has_passed(sent) { continue }
+      (x, from, to) = (@axis.x(step.at), y_of(:person(step.from)), y_of(:person(step.to)))
+      if step.via is :group(at) {
+        (hub, until) = (y_of(:group(at)), min(step.at, replay.now else step.at))
+        <path class="hop inward" d="{hop(@axis.x(sent), from, hub)} H{@axis.x(until)}"/>
+        if replay.has_passed(step.at) { <path class="hop outward" d={hop(x, hub, to)}/> }
+      } else {
+        <path class="hop" d={hop(x, from, to)}/>
+      }
     }
     for at, heard in board.spread.heard key at {
       if heard is some(time) and replay.has_passed(time) {
         <circle
           class="heat-{heat.level(time - board.news.start)}"
           cx={@axis.x(time)}
-          cy={y_of(at)}
+          cy={y_of(:person(at))}
           r="8"
         />
       }
@@ -87,10 +116,7 @@ view Midnights(axis: Axis, height: F64) {
 
 view Shifts(axis: Axis, person: Person, heard: Int?, y: F64) {
   <g class="shifts">
-    // An inner drawing cuts off a name that's too long.
-    <svg x="16" y={y - 12.0} width={names_width - 22.0} height="24">
-      <text y="12">{person.name}</text>
-    </svg>
+    <RowName name={person.name} y={y}/>
     for i, (from, to) in person.working().between(axis.from, axis.to) key i {
       <rect x={axis.x(from)} y={y - 11.0} width={axis.x(to) - axis.x(from)} height="22" rx="4"/>
     }
@@ -98,4 +124,23 @@ view Shifts(axis: Axis, person: Person, heard: Int?, y: F64) {
       <path class="knowing" d="M{axis.x(time)} {y} H{axis.x(replay.now else axis.to)}"/>
     }
   </g>
+}
+
+// A meeting has a bar for each time that it's on. The other kinds are always there.
+view GroupRow(axis: Axis, group: Group, y: F64) {
+  <g class="group-row">
+    <RowName name={group.name} y={y}/>
+    <path d="M{axis.x(axis.from)} {y} H{axis.x(axis.to)}"/>
+    if group.kind == :meeting {
+      meets = group.meets.in_utc(board.team.people[group.host].offset)
+      for i, (from, to) in meets.between(axis.from, axis.to) key i {
+        <rect x={axis.x(from)} y={y - 11.0} width={axis.x(to) - axis.x(from)} height="22"/>
+      }
+    }
+  </g>
+}
+
+// An inner drawing cuts off a name that's too long.
+view RowName(name: Str, y: F64) {
+  <svg x="16" y={y - 12.0} width={names_width - 22.0} height="24"><text y="12">{name}</text></svg>
 }

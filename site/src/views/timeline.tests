@@ -1,6 +1,6 @@
 import test_tabs { BrowserTab, css }
-import ../page_helpers { open_trio }
-import ../rules/helpers { one_way }
+import ../page_helpers { open_group, open_trio }
+import ../rules/helpers { group_of, on_day, one_way }
 
 with test_tabs
 
@@ -42,4 +42,29 @@ test "adding someone goes back to the diagram" {
   tab.click("Timeline")
   tab.click("Add person")
   expect tab.is_visible("Edit Colleague 4")
+}
+
+test "news goes into a channel's row when it's posted, and out when it's read" {
+  tab = open_group([0, -5, 9], group_of("News", :note, [0, 1, 2]))
+  tab.type("Time the news breaks", "22:00")
+  tab.click("Timeline")
+  expect tab.texts(css(".group-row")) == ["News"]
+
+  // The rows are Ann's, the channel's, Cy's and Bo's. The news takes 64 hours, so an hour is 11.1
+  // units: it's posted at 184.8, and read at 739.8 and 895.2.
+  expect tab.count(css(`.inward[d^="M184.8 53 "][d*=" 184.8 99 H"]`)) == 2
+  expect tab.count(css(`.outward[d^="M739.8 99 "][d$=" 145"]`)) == 1
+  expect tab.count(css(`.outward[d^="M895.2 99 "][d$=" 191"]`)) == 1
+  tab.type("Time since the news broke", "60")
+  expect (tab.count(css(".inward")), tab.count(css(".outward"))) == (2, 0)
+}
+
+test "a meeting's row shows when it's on, and a group that the news doesn't take has no row" {
+  // That's Monday from 14:00 to 15:00 for Ann.
+  tab = open_group([0, -5, 9], group_of("Sync", :meeting, [1, 0], meets: on_day(0, 540, 600)))
+  tab.type("Time the news breaks", "20:00")
+  tab.click("Timeline")
+  expect hours_in(tab, ".group-row rect", "x") == 74.0
+  tab.type("Who has the news", "Cy")
+  expect tab.count(css(".group-row")) == 0
 }
