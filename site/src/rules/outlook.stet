@@ -1,7 +1,8 @@
-// Says what one more link would do to the waits, without searching the whole team again.
+// Says what one more link or member would do to the waits, without searching the whole team again.
 //
 // News that gains by a new link reaches one of its ends as it does today, crosses, and then spreads
-// from the other end as that person's own news does today. So today's searches are enough.
+// from the other end as that person's own news does today. So today's searches are enough. A new
+// member is the same, except that news may cross twice: first to them, and then from them.
 import ./briefing { News }
 import ./network { Network, open_minutes }
 import ./spread { Spread }
@@ -33,7 +34,7 @@ data Phase { stretch: Stretch, heard: List<Int?>, last_first: List<Size> }
 // For each person, the phases of their week in order.
 pub type Outlook { weeks: List<List<Phase>> }
 
-// One direction of a new link.
+// One direction of a new link, or between a new member and an old one.
 pub data Crossing { from: Size, to: Size, open: Weekly }
 
 pub fn crossings(team: Team, link: Link) -> List<Crossing> {
@@ -41,6 +42,17 @@ pub fn crossings(team: Team, link: Link) -> List<Crossing> {
   forward = Crossing { from, to, open: open_minutes(team, link, from, to) }
   if not link.is_two_way { return [forward] }
   [forward, Crossing { from: to, to: from, open: open_minutes(team, link, to, from) }]
+}
+
+// The ways to the newcomer come before the ways from them, as they would on a route.
+pub fn joining(team: Team, at: Size, newcomer: Size) -> List<Crossing> {
+  group = team.groups[at].with_member(newcomer, :speaks)
+  members = group.members.keys()
+  pairs = members.map(member => (member, newcomer)) + members.map(member => (newcomer, member))
+  pairs
+    .filter(((from, to)) => group.tells(from, to))
+    .flat_map(((from, to)) => crossings(team, group.as_link(team.people, from, to)))
+    .filter(way => not way.open.is_empty())
 }
 
 pub fn Outlook.new(network: Network) -> Outlook {
@@ -62,7 +74,7 @@ fn phases_of(network: Network, source: Size) -> List<Phase> {
   phases
 }
 
-// Returns the score of one person's news, if the team also had the link with these `ways` across.
+// Returns the score of one person's news, if the team also had these `ways` across.
 pub fn Outlook.score(self, source: Size, ways: [Crossing]) -> Score {
   var score = Score { missed: @missed(source, ways) }
   for phase in @weeks[source] {
@@ -79,48 +91,62 @@ pub fn Outlook.score(self, source: Size, ways: [Crossing]) -> Score {
 
 // Who hears in the end doesn't depend on when the news breaks, so any phase will do.
 fn Outlook.missed(self, source: Size, ways: [Crossing]) -> Int {
-  heard = @weeks[source][0].heard
+  var leaps = List<Leap>()
+  phase = @weeks[source][0]
   for way in ways {
-    if heard[way.from] is none or heard[way.to] is not none or way.open.is_empty() { continue }
-    onward = @weeks[way.to][0].heard
-    return @weeks[source][0].last_first.count(
-      person => heard[person] is none and onward[person] is none
-    )
+    if @heard(way.from, phase, leaps) is none or @heard(way.to, phase, leaps) is not none {
+      continue
+    }
+
+    if not way.open.is_empty() { leaps.push(Leap { to: way.to, at: 0, monday: 0, phase: 0 }) }
   }
 
-  heard.count(time => time is none)
+  phase.last_first.count(person => @heard(person, phase, leaps) is none)
+}
+
+// A crossing that the news takes. It reaches `to` at the time `at`, which is in the week that
+// begins at `monday`, and in that person's phase with the position `phase`.
+data Leap { to: Size, at: Int, monday: Int, phase: Size }
+
+// Returns when someone hears the phase's news, if it also takes these leaps.
+fn Outlook.heard(self, person: Size, phase: Phase, leaps: [Leap]) -> Int? {
+  var first = phase.heard[person]
+  for leap in leaps {
+    onward = @weeks[leap.to][leap.phase].heard[person] else continue
+    across = max(leap.monday + onward, leap.at)
+    first = min(across, first else across)
+  }
+
+  first
 }
 
 // Returns the part of a phase that begins at `from`, and over which the news takes one route.
 fn Outlook.stretch_from(self, from: Int, phase: Phase, ways: [Crossing]) -> Stretch {
-  // At most one way brings the news to someone who doesn't have it yet.
+  var leaps = List<Leap>(), to = phase.stretch.to
   for way in ways {
-    ready = phase.heard[way.from] else continue
-    if phase.heard[way.to] is some(heard) and heard <= max(ready, from) { continue }
-    crosses = way.open.next(max(ready, from)) else continue
-    if phase.heard[way.to] is some(heard) and heard <= crosses { continue }
+    ready = max(@heard(way.from, phase, leaps) else continue, from)
+    known = @heard(way.to, phase, leaps)
+    if known is some(time) and time <= ready { continue }
+    at = way.open.next(ready) else continue
+    if known is some(time) and time <= at { continue }
 
-    monday = crosses - crosses.floor_mod(week)
+    monday = at - at.floor_mod(week)
     theirs = @weeks[way.to]
-    onward = theirs[theirs.partition_point(it => it.stretch.to <= crosses - monday)]
-    to = min(min(phase.stretch.to, way.open.lasts_until(crosses)), monday + onward.stretch.to)
-
-    var done = from
-    for person in phase.last_first {
-      today = phase.heard[person]
-      if today is some(time) and time <= done { break }
-      across = onward.heard[person].map(time => max(monday + time, crosses))
-      done = max(done, sooner(today, across) else done)
-    }
-
-    return Stretch { from, to, done }
+    onward = theirs.partition_point(it => it.stretch.to <= at - monday)
+    to = min(min(to, way.open.lasts_until(at)), monday + theirs[onward].stretch.to)
+    leaps.push(Leap { to: way.to, at, monday, phase: onward })
   }
 
-  // If the link is no use to news that breaks now, it's none for the rest of the phase.
-  Stretch { from, to: phase.stretch.to, done: max(phase.stretch.done, from) }
-}
+  // If the ways are no use to news that breaks now, they're none for the rest of the phase.
+  if leaps.is_empty() {
+    return Stretch { from, to, done: max(phase.stretch.done, from) }
+  }
 
-fn sooner(one: Int?, other: Int?) -> Int? {
-  first = one else return other
-  min(first, other else first)
+  var done = from
+  for person in phase.last_first {
+    if phase.heard[person] is some(today) and today <= done { break }
+    done = max(done, @heard(person, phase, leaps) else done)
+  }
+
+  Stretch { from, to, done }
 }

@@ -24,3 +24,18 @@ test "a link's score is what adding it and searching again would give" (
       == Score { missed: strip.missed, worst: strip.worst(), total: strip.total() }
   }
 }
+
+test "a new member's score is what adding them and searching again would give" (sketch: Sketch) {
+  set_time_limit(120s)
+  team = sketch.with_few_links()
+  outlook = Outlook(Network(team))
+  for at, group in team.groups {
+    for person in 0..team.people.size {
+      if group.members.has(person) { continue }
+      for source, strip in strips_of(team.with_speaker(at, person)) {
+        expect outlook.score(source, joining(team, at, person))
+          == Score { missed: strip.missed, worst: strip.worst(), total: strip.total() }
+      }
+    }
+  }
+}
