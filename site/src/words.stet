@@ -1,4 +1,5 @@
 // How times, lengths of time and links are written on the page.
+import ./rules/advice { Addition }
 import ./rules/briefing { Via }
 import ./rules/schedule { Schedule, TimeOfDay }
 import ./rules/strip { Strip }
@@ -86,6 +87,13 @@ pub fn link_ends(team: Team, link: Link) -> Text {
 }
 
 pub fn link_name(team: Team, link: Link) -> Text { "{link.kind.label} {link_ends(team, link)}" }
+
+pub fn addition_name(team: Team, addition: Addition) -> Text {
+  match addition {
+    :link(link) => link_name(team, link)
+    :member(group, person) => "member {team.people[person].name} in {team.groups[group].name}"
+  }
+}
 
 pub fn means(team: Team, via: Via) -> Text {
   match via {

@@ -1,11 +1,31 @@
-// Looks for the one new link of each kind that would help the most.
+// Looks for the one new link of each kind, and the one new member of a group, that would help most.
 import ./meetings
 import ./network { Network }
-import ./outlook { Outlook, Score, crossings }
+import ./outlook { Crossing, Outlook, Score, crossings, joining }
 import ./team { Kind, Link, Team }
 import ./weekly { week }
 
-pub data Suggestion { link: Link, score: Score }
+// A new member may speak.
+pub type Addition = link(Link) | member(group: Size, person: Size)
+
+pub data Suggestion { addition: Addition, score: Score }
+
+// There's at most one suggestion of each sort.
+pub type Sort = link(Kind) | member
+
+pub fn Addition.sort(self) -> Sort {
+  match self {
+    :link(link) => :link(link.kind)
+    :member(_, _) => :member
+  }
+}
+
+pub fn Addition.made_to(self, team: Team) -> Team {
+  match self {
+    :link(link) => team.with_link(link)
+    :member(group, person) => team.with_speaker(group, person)
+  }
+}
 
 // The suggestions are in order, with the best first.
 pub data Advice { sources: List<Size>, today: Score, suggestions: List<Suggestion> }
@@ -19,13 +39,13 @@ pub fn Advice.average(self, score: Score) -> Int {
   (score.total + starts / 2) / starts
 }
 
-// Returns the links that would do most for the news that starts with `sources`.
+// Returns the additions that would do most for the news that starts with `sources`.
 pub fn Advice.new(team: Team, sources: [Size]) -> Advice {
   trial = Trial(team, sources)
   chat = trial.best_of_kind(:chat)
   meeting = if chat is none { none } else { trial.best_of_kind(:meeting) }
   note = trial.best_of_kind(:note).map(best => trial.one_way_if_enough(best))
-  found = [meeting, chat, note].filter_map(best => best)
+  found = [meeting, chat, note, trial.best_member()].filter_map(best => best)
   Advice {
     sources,
     today: trial.today,
@@ -49,15 +69,29 @@ fn Trial.best_of_kind(self, kind: Kind) -> Suggestion? {
 
       // No meeting can do more than a chat between the same two, so one try may rule them all out.
       chat = Link { from, to, kind: :chat, is_two_way: true }
-      if links.size > 1 and @score_below(chat, score) is none { continue }
+      if links.size > 1 and @score_below(crossings(@team, chat), score) is none { continue }
       for link in links {
-        score = @score_below(link, score) else continue
+        score = @score_below(crossings(@team, link), score) else continue
         best = link
       }
     }
   }
 
-  Suggestion { link: try best, score }
+  Suggestion { addition: :link(try best), score }
+}
+
+// Only a better score takes the place of the best, so ties go to the earlier group and person.
+fn Trial.best_member(self) -> Suggestion? {
+  var best: Addition? = none, score = @today
+  for at, group in @team.groups {
+    for person in 0..@team.people.size {
+      if group.members.has(person) { continue }
+      score = @score_below(joining(@team, at, person), score) else continue
+      best = :member(at, person)
+    }
+  }
+
+  Suggestion { addition: try best, score }
 }
 
 // Going one way is never better than going both, so each pair is only tried once.
@@ -69,18 +103,20 @@ fn candidates(team: Team, kind: Kind, from: Size, to: Size) -> List<Link> {
 
 // A note that goes one way is less work, so it's preferred if it does just as well.
 fn Trial.one_way_if_enough(self, found: Suggestion) -> Suggestion {
-  forward = Link { ..found.link, is_two_way: false }
+  :link(both_ways) = found.addition else return found
+  forward = Link { ..both_ways, is_two_way: false }
   for link in [forward, Link { ..forward, from: forward.to, to: forward.from }] {
-    if @score_below(link, @today) == found.score { return Suggestion { ..found, link } }
+    if @score_below(crossings(@team, link), @today) == found.score {
+      return Suggestion { ..found, addition: :link(link) }
+    }
   }
 
   found
 }
 
-// Returns the score with the link if that's better than `limit`, and gives up as soon as it can't
+// Returns the score with these ways if that's better than `limit`, and gives up as soon as it can't
 // be.
-fn Trial.score_below(self, link: Link, limit: Score) -> Score? {
-  ways = crossings(@team, link)
+fn Trial.score_below(self, ways: [Crossing], limit: Score) -> Score? {
   var score = Score {}
   for source in @sources {
     score.add(@outlook.score(source, ways))

@@ -1,12 +1,13 @@
 import ../samples { Sample }
-import ./helpers { Sketch, ann_bo_and_cy, crowd, on_day, one_way, plain_slots, two_way }
+import ./helpers { Sketch, ann_bo_and_cy, crowd, group_of, on_day, one_way, plain_slots, two_way }
 import ./strip { Strip }
+import ./team { Person }
 import ./weekly { hour }
 
 test "reaching someone who is left out matters more than speed" {
   advice = Advice(ann_bo_and_cy([two_way(0, :chat, 1)]), [0])
   expect advice.today.missed == 1
-  expect advice.suggestions[0].link == one_way(0, :note, 2)
+  expect advice.suggestions[0].addition == :link(one_way(0, :note, 2))
   expect advice.suggestions[0].score.missed == 0
 }
 
@@ -15,14 +16,16 @@ test "a weekly meeting is bettered by a note, a chat, or a second meeting half a
   advice = Advice(ann_bo_and_cy([monday, one_way(0, :note, 2)]), [0])
   expect advice.today.worst == 167 * hour
   expect advice.suggestions.map(it => it.score.worst) == [64 * hour, 69 * hour, 93 * hour]
-  expect advice.suggestions[2].link.meets == on_day(3, 16 * hour + 30, 17 * hour)
+  expect advice.suggestions[2].addition is :link(second)
+    and second.meets == on_day(3, 16 * hour + 30, 17 * hour)
 }
 
 test "a note goes both ways if that helps, and otherwise just the way that it's needed" {
   team = ann_bo_and_cy([two_way(0, :chat, 1)])
-  expect Advice(team, [2]).suggestions.map(it => it.link) == [one_way(2, :note, 0)]
+  expect Advice(team, [2]).suggestions.map(it => it.addition) == [:link(one_way(2, :note, 0))]
   expect Advice(team, [0, 1, 2]).suggestions is [best]
-    and best.link.is_two_way
+    and best.addition is :link(note)
+    and note.is_two_way
     and best.score.missed == 0
 }
 
@@ -78,12 +81,29 @@ fn compare_with_trying_every_link(team: Team, sources: [Size]) {
     tried =
       possible_links(team, kind).map(link => (link, plain_rank(team.with_link(link), sources)))
     best = tried.map(trial => trial.1).filter(rank => rank < today).min()
-    offered = advice.suggestions.filter(suggestion => suggestion.link.kind == kind)
+    offered = advice.suggestions.filter(suggestion => suggestion.addition.sort() == :link(kind))
     expect offered.size == if best is none { 0 } else { 1 }
     for suggestion in offered {
       expect rank_of(suggestion.score) == best
-      expect tried.has((suggestion.link, rank_of(suggestion.score)))
+      expect suggestion.addition is :link(link) and tried.has((link, rank_of(suggestion.score)))
     }
+  }
+
+  // Sorting these puts the earlier group, and then the earlier person, first in a tie.
+  var joined = List<(Rank, Size, Size)>()
+  for at, group in team.groups {
+    for person in everyone(team).filter(person => not group.members.has(person)) {
+      joined.push((plain_rank(team.with_speaker(at, person), sources), at, person))
+    }
+  }
+
+  offered = advice.suggestions.filter(suggestion => suggestion.addition.sort() == :member)
+  if joined.min() is some((rank, at, person)) and rank < today {
+    expect offered is [only]
+      and only.addition == :member(at, person)
+      and rank_of(only.score) == rank
+  } else {
+    expect offered.is_empty()
   }
 }
 
@@ -97,6 +117,22 @@ test "no link is better for one person's news" (sketch: Sketch, teller: u8) {
 test "no link is better for anyone's news" (sketch: Sketch) {
   set_time_limit(120s)
   compare_with_trying_every_link(sketch.team(), everyone(sketch.team()))
+}
+
+test "no link or member is better where groups do most of the work" (sketch: Sketch, teller: u8) {
+  set_time_limit(120s)
+  team = sketch.with_few_links()
+  compare_with_trying_every_link(
+    team,
+    if teller < 200 { [sketch.someone(teller)] } else { everyone(team) },
+  )
+}
+
+test "a tie between new members goes to the earlier group, and then the earlier person" {
+  people = ["Ann", "Bo", "Cy", "Di"].map(name => Person { name })
+  groups = [group_of("Apart", :chat, [3]), group_of("One", :chat, [0]), group_of("Two", :chat, [0])]
+  team = Team.of(people, [two_way(1, :chat, 2)], groups: groups)
+  expect Advice(team, [0]).suggestions.any(it => it.addition == :member(1, 1))
 }
 
 test "no link is better for any question about the examples" {
@@ -113,7 +149,8 @@ fn advise_quickly(team: Team) {
   advice = Advice(team, everyone(team))
   expect not advice.suggestions.is_empty()
   for suggestion in advice.suggestions {
-    expect rank_of(suggestion.score) == plain_rank(team.with_link(suggestion.link), everyone(team))
+    expect rank_of(suggestion.score)
+      == plain_rank(suggestion.addition.made_to(team), everyone(team))
   }
 }
 

@@ -1,6 +1,7 @@
 // The changes that someone can make to the team. Each is one step for Undo.
 import storage
 import ../geometry
+import ../rules/advice { Addition }
 import ../rules/group { Group, Role }
 import ../rules/schedule { Offset }
 import ../rules/team { Link, Person, Team, moved_up }
@@ -114,4 +115,14 @@ pub fn set_group(at: Size, group: Group, field: Text? = none) {
 pub fn remove_group(at: Size) {
   board.change(board.team.without_group(at))
   board.select(:nothing)
+}
+
+pub fn take_advice(addition: Addition) {
+  match addition {
+    :link(link) => add_link(link)
+    :member(group, _) => {
+      board.change(addition.made_to(board.team))
+      board.select(:group(group))
+    }
+  }
 }

@@ -1,8 +1,8 @@
-// The links that are suggested, and the one whose effect the weekly strip shows.
+// The links and the member that are suggested, and the one whose effect the weekly strip shows.
 import worker
-import ../rules/advice { Advice }
+import ../rules/advice { Addition, Advice, Sort }
 import ../rules/strip { Strip, strips_of }
-import ../rules/team { Kind, Link, Team }
+import ../rules/team { Team }
 import ../words
 import ./board
 
@@ -13,7 +13,7 @@ pub data Comparison { name: Text, is_added: Bool, strips: List<Strip> }
 
 pub var is_for_anyone = false
 pub var finding: Finding? = none
-var picked_kind: Kind? = none
+var picked_sort: Sort? = none
 
 live sources: List<Size> = if @is_for_anyone {
   List.filled_by(board.team.people.size, person => person)
@@ -25,7 +25,7 @@ live sources: List<Size> = if @is_for_anyone {
 pub live is_current =
   @finding is some(found) and found.team == board.team and found.advice.sources == @sources
 
-pub live previewed = previewed_link()
+pub live previewed = previewed_addition()
 pub live comparison = compare()
 
 task search {
@@ -40,15 +40,15 @@ task search {
 
 pub fn search_for_anyone(is_on: Bool) { @is_for_anyone = is_on }
 
-pub fn preview(kind: Kind) {
-  @picked_kind = kind
+pub fn preview(sort: Sort) {
+  @picked_sort = sort
   if board.selection is :link(_) | :group(_) { board.select(:nothing) }
 }
 
-fn previewed_link() -> Link? {
+fn previewed_addition() -> Addition? {
   if not @is_current or board.selection is :link(_) | :group(_) { return none }
-  links = (try @finding).advice.suggestions.map(suggestion => suggestion.link)
-  links.first_where(link => link.kind == @picked_kind) else try links.first()
+  additions = (try @finding).advice.suggestions.map(suggestion => suggestion.addition)
+  additions.first_where(addition => addition.sort() == @picked_sort) else try additions.first()
 }
 
 fn compare() -> Comparison? {
@@ -68,6 +68,10 @@ fn compare() -> Comparison? {
     }
   }
 
-  link = try @previewed
-  Comparison { name: words.link_name(board.team, link), is_added: true, strips: strips_of(board.team.with_link(link)) }
+  addition = try @previewed
+  Comparison {
+    name: words.addition_name(board.team, addition),
+    is_added: true,
+    strips: strips_of(addition.made_to(board.team)),
+  }
 }

@@ -1,18 +1,19 @@
 // The diagram of who briefs whom. Its lines are SVG, and its people, links and hubs are buttons on
 // top.
+import ../geometry { Wire }
 import ../state/board
 import ../state/gesture
 import ../state/replay
 import ../state/what_if
 import ./hub { Hub, MemberLines }
 import ./person_node { PersonNode }
-import ./wires { LinkButton, LinkLine }
+import ./wires { LinkButton, LinkLine, MemberLine }
 
 pub view Diagram() {
   live stage = gesture.stage
   live team = gesture.team
   live proposed = if replay.now is none { what_if.previewed } else { none }
-  live wires = @stage.wires(if @proposed is some(link) { @team.with_link(link) } else { @team })
+  live wires = @stage.wires(if @proposed is some(:link(link)) { @team.with_link(link) } else { @team })
 
   <div
     class="diagram {@stage.layout.name}"
@@ -29,10 +30,15 @@ pub view Diagram() {
       for at, link in @team.links key at {
         <LinkLine link={link} wire={@wires[at]} class.lit={is_lit(at)}/>
       }
-      if @proposed is some(link) {
+      if @proposed is some(:link(link)) {
         wire = @wires[@team.links.size]
         <LinkLine link={link} wire={wire} class="proposed"/>
-        <text class="proposal" x={wire.middle.x} y={wire.middle.y}>"?"</text>
+        <QuestionMark wire={wire}/>
+      } else if @proposed is some(:member(at, person)) {
+        group = @team.groups[at]
+        wire = Wire.straight(@stage.point(group.spot), @stage.point(@team.people[person].spot))
+        <MemberLine kind={group.kind} role={:speaks} wire={wire} class="proposed"/>
+        <QuestionMark wire={wire}/>
       }
       if gesture.current is :linking(from, tip) and @team.people.get(from) is some(person) {
         home = @stage.point(person.spot)
@@ -52,6 +58,8 @@ pub view Diagram() {
     }
   </div>
 }
+
+view QuestionMark(wire: Wire) { <text class="proposal" x={wire.middle.x} y={wire.middle.y}>"?"</text> }
 
 fn is_lit(link: Size) -> Bool {
   board.spread.story.any(step => step.via == :link(link) and replay.has_passed(step.at))

@@ -1,4 +1,5 @@
-// The panel of links that would help.
+// The panel of links, and of a group's new member, that would help.
+import icons { Icon }
 import ../rules/advice { Suggestion }
 import ../state/board
 import ../state/edits
@@ -22,7 +23,7 @@ pub view Suggestions() {
     </div>
     if what_if.finding is some(found) {
       <ul class.stale={not what_if.is_current}>
-        for suggestion in found.advice.suggestions key suggestion.link.kind {
+        for suggestion in found.advice.suggestions key suggestion.addition.sort() {
           <Card found={found} suggestion={suggestion}/>
         }
       </ul>
@@ -36,9 +37,9 @@ pub view Suggestions() {
 }
 
 view Card(found: Finding, suggestion: Suggestion) {
-  live link = suggestion.link
-  live name = words.link_name(found.team, @link)
-  live is_shown = what_if.previewed == @link
+  live addition = suggestion.addition
+  live name = words.addition_name(found.team, @addition)
+  live is_shown = what_if.previewed == @addition
 
   (advice, before, after) = (found.advice, found.advice.today, suggestion.score)
 
@@ -47,10 +48,23 @@ view Card(found: Finding, suggestion: Suggestion) {
       class="plain title"
       aria-label="Preview the {@name}"
       aria-pressed={@is_shown}
-      on.click={what_if.preview(@link.kind)}
+      on.click={what_if.preview(@addition.sort())}
     >
-      <KindIcon kind={@link.kind}/>
-      <span>"A {@link.kind.label}, " <b>{words.link_ends(found.team, @link)}</b></span>
+      match @addition {
+        :link(link) => {
+          <KindIcon kind={link.kind}/>
+          <span>"A {link.kind.label}, " <b>{words.link_ends(found.team, link)}</b></span>
+        }
+        :member(group, person) => {
+          <Icon name={icons.users}/>
+          <span>
+            "Add "
+            <b>{found.team.people[person].name}</b>
+            " to "
+            <b>{found.team.groups[group].name}</b>
+          </span>
+        }
+      }
     </button>
     // The next suggestion soon takes this one's place, so a double click mustn't add that too.
     <button
@@ -58,12 +72,12 @@ view Card(found: Finding, suggestion: Suggestion) {
       class.primary={@is_shown}
       aria-label="Add the {@name}"
       disabled={not what_if.is_current}
-      on.click={if event.click_count < 2 { edits.add_link(@link) }}
+      on.click={if event.click_count < 2 { edits.take_advice(@addition) }}
     >
       "Add"
     </button>
-    if @link.kind == :meeting {
-      <small>"{words.hours(@link.meets)} for {found.team.people[@link.from].name}"</small>
+    if @addition is :link(link) and link.kind == :meeting {
+      <small>"{words.hours(link.meets)} for {found.team.people[link.from].name}"</small>
     }
     if after.missed < before.missed {
       <Gain

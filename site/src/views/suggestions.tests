@@ -1,7 +1,8 @@
 import test_tabs { BrowserTab, css, wait }
-import ../page_helpers { answer, open_team, open_trio }
-import ../rules/helpers { on_day, one_way, two_way }
-import ../rules/team { Person, Team }
+import ../page_helpers { answer, ask, briefings, open_team, open_trio }
+import ../rules/helpers { group_of, on_day, one_way, two_way }
+import ../rules/schedule { Schedule, weekdays }
+import ../rules/team { Person, Spot, Team }
 import ../rules/weekly { hour }
 
 with test_tabs
@@ -102,4 +103,42 @@ test "a link that changes the worst wait isn't called the same because someone i
   expect tab.texts(css(".strip-row .compared")) == ["quicker", "quicker", "same"]
   tab.click("Add the live chat Ann ↔ Bo")
   expect tab.texts(css(".strip-row .compared")) == ["slower", "slower", "same"]
+}
+
+test "the best person to add to a group is ranked, previewed and added as a link is" {
+  people = [("Ann", 9, 12), ("Bo", 14, 17), ("Cy", 9, 17)].map(((name, from, to)) => Person {
+    name,
+    hours: [Schedule { days: weekdays, from: from * hour, to: to * hour }],
+    spot: Spot { x: from * 50, y: to * 50 },
+  })
+
+  workshop = group_of("Workshop", :meeting, [0, 1], meets: on_day(0, 9 * hour, 17 * hour))
+  tab = open_team(Team.of(people, [], groups: [workshop]))
+  wait(1s)
+  expect answer(tab) == "it never reaches Bo and Cy."
+  expect tab.texts(css(".suggestions .title")) is ["Add Cy to Workshop", _, _, _]
+  expect tab.texts(css(".gain"))[0] == "People never reached 2 → 0"
+
+  tab.click("Preview the note Ann → Cy")
+  expect tab.count(css(".member.proposed")) == 0
+  tab.click("Preview the member Cy in Workshop")
+  expect tab.texts(css(".week .caption")) == ["with a new member Cy in Workshop, it reaches 2 more"]
+  expect tab.texts(css(".current .compared")) == ["7d 2h"] and tab.is_visible("With them")
+  expect tab.count(css(".member.proposed")) == 1 and tab.is_disabled("Undo")
+
+  tab.click("Add the member Cy in Workshop")
+  expect tab.is_checked("Cy is a member") and not tab.is_checked("Cy listens only")
+  tab.click("Done")
+  ask(tab, "Ann", "Monday", "11:00")
+  expect briefings(tab)
+    == ["Cy Mon 11:00 (at once) from Ann, in Workshop", "Bo Mon 14:00 (+3h) from Cy, in Workshop"]
+  ask(tab, "Ann", "Monday", "12:00")
+  expect briefings(tab) == [
+    "Cy Mon 09:00 (+6d 21h) from Ann, in Workshop",
+    "Bo Mon 14:00 (+1 week) (+7d 2h) from Cy, in Workshop",
+  ]
+  expect answer(tab) == "everyone knows 7d 2h later. That’s Monday 14:00 (+1 week) for Bo."
+  expect tab.texts(css(".current .figure"))[..2] == ["3d 14h 1m", "7d 2h"]
+  wait(1s)
+  expect not tab.texts(css(".suggestions .title")).any(title => title.starts_with("Add"))
 }

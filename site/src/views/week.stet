@@ -32,7 +32,13 @@ pub view WeekPanel() {
       <small class="figure average">"Average"</small>
       <small class="figure">"Worst"</small>
       <small class="figure">
-        if what_if.comparison?.is_added == false { "Without it" } else { "With link" }
+        if what_if.comparison?.is_added == false {
+          "Without it"
+        } else if what_if.previewed is some(:member(_, _)) {
+          "With them"
+        } else {
+          "With link"
+        }
       </small>
       for at, row in board.strips key at { <StripRow at={at} strip={row}/> }
     </div>
