@@ -145,7 +145,8 @@ fn Model.compare(self, tab: BrowserTab) {
   heard = live_through(team, News { source, start })
   var expected = List<Text>()
   for at, person in team.people {
-    when = heard[at].map(time => words.moment(time + person.offset) + words.whole_weeks(time - start))
+    when =
+      heard[at].map(time => words.moment(time + person.offset) + words.whole_weeks(time - start))
     expected.push("{person.name} {when else "never"}")
   }
 

@@ -12,8 +12,8 @@ pub table Layout | width: F64 | height: F64 | growth: F64 | side: F64 | top: F64
   tall           | 460.0      | 860.0       | 70.0        | 62.0      | 52.0     | 104.0
 }
 
-// A layout's height is enough for this many people and hubs. It grows for each one more, as the list of
-// arrivals beside it does.
+// A layout's height is enough for this many people and hubs. It grows for each one more, as the
+// list of arrivals beside it does.
 const usual_size = 8
 
 pub data Stage { layout: Layout, width: F64, height: F64 }
@@ -128,8 +128,8 @@ pub fn Wire.degrees(self) -> F64 { (@to.y - @from.y).atan2(@to.x - @from.x).to_d
 // Two people who are this far apart don't cover each other's labels.
 const label_room = 140
 
-// Returns a spot for a new person or hub. It's clear of everyone's labels in both layouts, or as nearly as
-// can be, and is otherwise the furthest from them and from the buttons of their links.
+// Returns a spot for a new person or hub. It's clear of everyone's labels in both layouts, or as
+// nearly as can be, and is otherwise the furthest from them and from the buttons of their links.
 pub fn free_spot(team: Team) -> Spot {
   size = team.people.size + team.groups.size + 1
   (wide, tall) = (Layout.wide.stage(size), Layout.tall.stage(size))

@@ -41,7 +41,8 @@ pub fn ask(tab: BrowserTab, who: Str, weekday: Str, time: Str) {
 
 // Reads the arrivals in full, after the teller's, as in "Bo Fri 09:00 (+1h) from Ann, in News".
 pub fn briefings(tab: BrowserTab) -> List<Text> {
-  [who, when, delay, how] = ["who", "when", "delay", "how"].map(part => tab.texts(css(".journey .{part}")))
-    else panic("there are four parts")
+  [who, when, delay, how] = ["who", "when", "delay", "how"].map(
+    part => tab.texts(css(".journey .{part}"))
+  ) else panic("there are four parts")
   List.filled_by(delay.size - 1, n => "{who[n + 1]} {when[n + 1]} ({delay[n + 1]}) {how[n + 1]}")
 }

@@ -1,7 +1,7 @@
-import ./rules/helpers { Sketch, crowd, two_way }
+import ./rules/helpers { Sketch, crowd, crowd_in_groups, group_of, two_way }
 import ./rules/schedule { Schedule }
 import ./rules/strip { strips_of }
-import ./rules/team { Link, Person }
+import ./rules/team { Kind, Link, Person }
 
 test "a team reads back" (sketch: Sketch) {
   expect write(sketch.team()) is some(code) and read(code) == sketch.team()
@@ -96,4 +96,22 @@ test "a large team on split shifts can still be shared" {
   })
 
   expect write(Team.of(people, team.links)) is not none
+}
+
+test "60 people with one channel for all and ten meetings of six can be shared" {
+  team = crowd_in_groups(each(1, 2, 3))
+  expect write(team) is some(code) and read(code) == team
+}
+
+test "any groups that get through are drawn in good time" {
+  set_time_limit(30s)
+  (size, blocks, count) =
+    each((2, 200, 100), (10, 10, 4), (60, 1, 1), (60, 1, 12), (60, 1, 60), (60, 3, 1))
+  people = in_pieces(size, blocks, 0, each(true, false)).people
+  daily = Schedule { days: [true; 7], from: 0, to: 0 }
+  group =
+    group_of("All", each(Kind.meeting, :chat, :note), List.filled_by(size, at => at), meets: daily)
+  team = Team.of(people, [], groups: List.filled(count, group))
+  expect forged(team).size < max_code_size
+  if read(forged(team)) is some(opened) { expect strips_of(opened).size == size }
 }

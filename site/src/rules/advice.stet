@@ -30,9 +30,9 @@ pub fn Addition.made_to(self, team: Team) -> Team {
 // The suggestions are in order, with the best first.
 pub data Advice { sources: List<Size>, today: Score, suggestions: List<Suggestion> }
 
-// What each link is tried against. The slowest news comes first in `sources`, since that shows
-// soonest that a link is no use.
-data Trial { team: Team, outlook: Outlook, sources: List<Size>, today: Score }
+// What each addition is tried against. The slowest news comes first in `sources`, since that shows
+// soonest that it's no use. News that nothing could speed up is left out, and scored in `settled`.
+data Trial { team: Team, outlook: Outlook, sources: List<Size>, settled: Score, today: Score }
 
 pub fn Advice.average(self, score: Score) -> Int {
   starts = @sources.size * week
@@ -55,10 +55,24 @@ pub fn Advice.new(team: Team, sources: [Size]) -> Advice {
 
 fn Trial.new(team: Team, sources: [Size]) -> Trial {
   outlook = Outlook(Network(team))
-  var today = Score {}
-  for source in sources { today.add(outlook.score(source, [])) }
-  slowest_first = sources.sorted_by(source => outlook.score(source, [])).reversed()
-  Trial { team, outlook, sources: slowest_first, today }
+  var today = Score {}, settled = Score {}, open = List<Size>()
+  for source in sources {
+    score = outlook.score(source, [])
+    today.add(score)
+    if posts_to_everyone(team, source) { settled.add(score) } else { open.push(source) }
+  }
+
+  slowest_first = open.sorted_by(source => outlook.score(source, [])).reversed()
+  Trial { team, outlook, sources: slowest_first, settled, today }
+}
+
+// Then everyone hears in their first minute at work, which can't be bettered.
+fn posts_to_everyone(team: Team, source: Size) -> Bool {
+  team.groups.any(group => {
+    group.kind == :note
+      and group.members.size == team.people.size
+      and group.members.get(source) == :speaks
+  })
 }
 
 fn Trial.best_of_kind(self, kind: Kind) -> Suggestion? {
@@ -117,11 +131,11 @@ fn Trial.one_way_if_enough(self, found: Suggestion) -> Suggestion {
 // Returns the score with these ways if that's better than `limit`, and gives up as soon as it can't
 // be.
 fn Trial.score_below(self, ways: [Crossing], limit: Score) -> Score? {
-  var score = Score {}
+  var score = @settled
   for source in @sources {
+    if score >= limit { break }
     score.add(@outlook.score(source, ways))
-    if score >= limit { return none }
   }
 
-  score
+  if score < limit { score } else { none }
 }

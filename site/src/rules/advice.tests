@@ -1,5 +1,7 @@
 import ../samples { Sample }
-import ./helpers { Sketch, ann_bo_and_cy, crowd, group_of, on_day, one_way, plain_slots, two_way }
+import ./helpers {
+  Sketch, ann_bo_and_cy, crowd, crowd_in_groups, group_of, on_day, one_way, plain_slots, two_way,
+}
 import ./strip { Strip }
 import ./team { Person }
 import ./weekly { hour }
@@ -162,4 +164,12 @@ test "32 people with 496 links don't wait minutes for suggestions" {
 test "nor do the most people that can be shared, however they're linked" {
   set_time_limit(120s)
   advise_quickly(crowd(60, each(30, 100, 400), 2))
+}
+
+test "nor do 60 with ten meetings and a channel, which can't be bettered if all may post" {
+  set_time_limit(120s)
+  team = crowd_in_groups(4)
+  advice = Advice(team, everyone(team))
+  expect advice.suggestions.is_empty() and rank_of(advice.today) == plain_rank(team, everyone(team))
+  advise_quickly(crowd_in_groups(4, listeners: 6))
 }

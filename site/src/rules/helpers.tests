@@ -119,6 +119,19 @@ pub fn crowd(size: Size, link_count: Size, seed: u8) -> Team {
   Team.of(people, links)
 }
 
+// The same 60 people with no links, but with one channel for all and ten meetings of six.
+pub fn crowd_in_groups(seed: u8, listeners: Size = 0) -> Team {
+  people = crowd(60, 0, seed).people
+  west_to_east = List<Size>.filled_by(60, at => at).sorted_by(at => people[at].offset)
+  stand_up = Schedule { days: weekdays, from: 11 * 60, to: 11 * 60 + 30 }
+  stand_ups = List.filled_by(10, n => {
+    group_of("Stand-up {n}", :meeting, west_to_east[6 * n..6 * n + 6], meets: stand_up)
+  })
+
+  channel = group_of("All", :note, west_to_east[listeners..], listeners: west_to_east[..listeners])
+  Team.of(people, [], groups: [channel] + stand_ups)
+}
+
 // These models share no code with the page. They look at one minute at a time.
 fn is_during(block: Schedule, local_time: Int) -> Bool {
   length = (block.to - block.from + 1439) % 1440 + 1

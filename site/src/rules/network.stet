@@ -5,11 +5,16 @@ import ./team { Link, Team }
 import ./weekly { Weekly }
 
 // One direction of a link, or from one member of a group to another, with the minutes at which news
-// can pass along it.
-pub data Channel { via: Via, from: Size, to: Size, open: Weekly }
+// can pass along it. `is_posted` is whether the group is a written one, where it's no matter who
+// tells.
+pub data Channel { via: Via, from: Size, to: Size, open: Weekly, is_posted: Bool = false }
+
+pub spec fn is_written_group(team: Team, via: Via) -> Bool {
+  via is :group(at) and at < team.groups.size and team.groups[at].kind == :note
+}
 
 pub fn Channel.carries(self, step: Briefing) -> Bool {
-  @via == step.via and @from == step.from and @to == step.to and @open.has(step.at)
+  @to == step.to and @from == step.from and @via == step.via and @open.has(step.at)
 }
 
 // `outgoing` has the channels from each person.
@@ -21,6 +26,11 @@ pub type Network {
   claim @size == @team.people.size and @outgoing.size == @size
   claim every person, channels in @outgoing {
     every channel in channels { channel.from == person and channel.to < @size }
+  }
+  claim every channels in @outgoing {
+    every channel in channels {
+      if channel.is_posted { is_written_group(@team, channel.via) }
+    }
   }
   // The channels carry all the briefings that the rules allow, and no others.
   claim every step: Briefing {
@@ -38,6 +48,7 @@ pub fn Network.new(team: Team) -> Network {
 
 fn links_from(team: Team, from: Size) -> List<Channel> {
   claim every channel in result { channel.from == from and channel.to < team.people.size }
+  claim every channel in result { not channel.is_posted }
   claim every step: Briefing {
     (step.from == from and step.via is :link(_) and is_allowed(team, step))
       == any channel in result { channel.carries(step) }
@@ -55,6 +66,10 @@ fn links_from(team: Team, from: Size) -> List<Channel> {
 
 fn groups_from(team: Team, from: Size) -> List<Channel> {
   claim every channel in result { channel.from == from and channel.to < team.people.size }
+  claim every channel in result {
+    if channel.is_posted { is_written_group(team, channel.via) }
+  }
+
   claim every step: Briefing {
     (step.from == from and step.via is :group(_) and is_allowed(team, step))
       == any channel in result { channel.carries(step) }
@@ -65,7 +80,7 @@ fn groups_from(team: Team, from: Size) -> List<Channel> {
     for to in 0..team.people.size {
       if not group.tells(from, to) { continue }
       open = open_minutes(team, group.as_link(team.people, from, to), from, to)
-      channels.push(Channel { via: :group(at), from, to, open })
+      channels.push(Channel { via: :group(at), from, to, open, is_posted: group.kind == :note })
     }
   }
 

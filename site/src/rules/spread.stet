@@ -187,6 +187,15 @@ fn add_chances(
     }
 
     if heard[channel.to] is not none { continue }
+
+    // If someone else has already posted the news there, a second post is read no sooner.
+    if channel.is_posted
+        and chances[channel.to] is some(post)
+        and post.from != teller
+        and post.via == channel.via {
+      continue
+    }
+
     at = channel.open.next(now) else continue
     step = Briefing { via: channel.via, from: teller, to: channel.to, at }
     if is_before(step, chances[step.to]) { chances[step.to] = step }

@@ -1,4 +1,5 @@
 // Tells, without doing the work, whether a team's strips would keep the page busy for too long.
+import ./group { Group }
 import ./network { Network }
 import ./team { Person, Team }
 
@@ -8,8 +9,9 @@ const max_search_steps = 1_500_000_000
 
 pub fn is_bearable(team: Team) -> Bool {
   // To find when a link is open, each stretch of one end's hours is compared with the other's.
-  comparisons =
-    team.links.sum(link => most_spans(team.people[link.from]) * most_spans(team.people[link.to]))
+  comparisons = team.links.sum(
+    link => most_spans(team.people[link.from]) * most_spans(team.people[link.to])
+  ) + team.groups.sum(group => comparisons_in(team, group))
   if comparisons > max_comparisons { return false }
 
   var spans = 0, closing_times = Set<Int>()
@@ -23,7 +25,14 @@ pub fn is_bearable(team: Team) -> Bool {
   // Each person's strip may need a new search whenever a link closes.
   size = team.people.size
   searches = size * (closing_times.size + 1)
-  searches * (spans + size * size) <= max_search_steps
+  pairs = team.groups.sum(group => group.members.size * group.members.size)
+  searches * (spans + pairs + size * size) <= max_search_steps
+}
+
+// A group is as much work as a link between every two of its members. A channel only copies hours.
+fn comparisons_in(team: Team, group: Group) -> Int {
+  spans = group.members.keys().sum(member => most_spans(team.people[member]))
+  if group.kind == :note { spans * group.members.size } else { spans * spans }
 }
 
 // A block of hours has a span for each day, and one more if it runs over the end of the week.

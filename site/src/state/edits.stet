@@ -93,7 +93,10 @@ pub fn remove_link(at: Size) {
 
 pub fn add_group() {
   var number = board.team.groups.size + 1
-  while board.team.groups.any(group => group.name == "{stand_in_group_name}{number}") { number += 1 }
+  while board.team.groups.any(group => group.name == "{stand_in_group_name}{number}") {
+    number += 1
+  }
+
   group = Group {
     name: "{stand_in_group_name}{number}",
     kind: :chat,

@@ -1,4 +1,5 @@
-// What the pointer or the keys are doing on the diagram: moving someone or a hub, or drawing a link.
+// What the pointer or the keys are doing on the diagram: moving someone or a hub, or drawing a
+// link.
 import ../geometry { Layout, Point }
 import ../rules/group { Group }
 import ../rules/meetings
@@ -57,11 +58,7 @@ pub fn cancel() {
 
 pub fn hold(grip: Grip, event: PointerEvent) {
   if event.button != 0 or (@press is some(held) and held.pointer != event.id) { return }
-  @press = Press {
-    grip,
-    pointer: event.id,
-    began: Point { x: event.client_x, y: event.client_y },
-  }
+  @press = Press { grip, pointer: event.id, began: Point { x: event.client_x, y: event.client_y } }
 
   @was_dragged = false
 }

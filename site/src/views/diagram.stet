@@ -13,7 +13,8 @@ pub view Diagram() {
   live stage = gesture.stage
   live team = gesture.team
   live proposed = if replay.now is none { what_if.previewed } else { none }
-  live wires = @stage.wires(if @proposed is some(:link(link)) { @team.with_link(link) } else { @team })
+  live wires =
+    @stage.wires(if @proposed is some(:link(link)) { @team.with_link(link) } else { @team })
 
   <div
     class="diagram {@stage.layout.name}"
@@ -59,7 +60,9 @@ pub view Diagram() {
   </div>
 }
 
-view QuestionMark(wire: Wire) { <text class="proposal" x={wire.middle.x} y={wire.middle.y}>"?"</text> }
+view QuestionMark(wire: Wire) {
+  <text class="proposal" x={wire.middle.x} y={wire.middle.y}>"?"</text>
+}
 
 fn is_lit(link: Size) -> Bool {
   board.spread.story.any(step => step.via == :link(link) and replay.has_passed(step.at))

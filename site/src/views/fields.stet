@@ -3,8 +3,8 @@ import ../rules/schedule { Schedule, TimeOfDay }
 import ../state/keys
 import ../words
 
-// The field may be blank while it's being typed in, but a person or a group keeps its name. A stand-in
-// name makes way as soon as the field has the focus.
+// The field may be blank while it's being typed in, but a person or a group keeps its name. A
+// stand-in name makes way as soon as the field has the focus.
 pub view NameField(name: Str, is_stand_in: Bool, on.pick: Text) {
   var draft: Text? = none
 
