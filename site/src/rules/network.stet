@@ -1,17 +1,12 @@
 // Works out once when each link and group is open, so that many pieces of news can be followed
 // quickly.
 import ./briefing { Briefing, Via, can_pass, is_allowed }
-import ./team { Link, Team }
+import ./team { Kind, Link, Team }
 import ./weekly { Weekly }
 
 // One direction of a link, or from one member of a group to another, with the minutes at which news
-// can pass along it. `is_posted` is whether the group is a written one, where it's no matter who
-// tells.
-pub data Channel { via: Via, from: Size, to: Size, open: Weekly, is_posted: Bool = false }
-
-pub spec fn is_written_group(team: Team, via: Via) -> Bool {
-  via is :group(at) and at < team.groups.size and team.groups[at].kind == :note
-}
+// can pass along it.
+pub data Channel { via: Via, from: Size, to: Size, open: Weekly }
 
 pub fn Channel.carries(self, step: Briefing) -> Bool {
   @to == step.to and @from == step.from and @via == step.via and @open.has(step.at)
@@ -22,16 +17,13 @@ pub type Network {
   pub readonly team: ProofOnly<Team>,
   pub readonly size: Size,
   pub readonly outgoing: List<List<Channel>>,
+  pub readonly group_kinds: List<Kind>,
 }
   claim @size == @team.people.size and @outgoing.size == @size
   claim every person, channels in @outgoing {
     every channel in channels { channel.from == person and channel.to < @size }
   }
-  claim every channels in @outgoing {
-    every channel in channels {
-      if channel.is_posted { is_written_group(@team, channel.via) }
-    }
-  }
+  claim @group_kinds == @team.groups.map(group => group.kind)
   // The channels carry all the briefings that the rules allow, and no others.
   claim every step: Briefing {
     is_allowed(@team, step)
@@ -43,12 +35,12 @@ pub fn Network.new(team: Team) -> Network {
 
   outgoing =
     List.filled_by(team.people.size, person => links_from(team, person) + groups_from(team, person))
-  Network { team: proof_only(team), size: team.people.size, outgoing }
+  group_kinds = team.groups.map(group => group.kind)
+  Network { team: proof_only(team), size: team.people.size, outgoing, group_kinds }
 }
 
 fn links_from(team: Team, from: Size) -> List<Channel> {
   claim every channel in result { channel.from == from and channel.to < team.people.size }
-  claim every channel in result { not channel.is_posted }
   claim every step: Briefing {
     (step.from == from and step.via is :link(_) and is_allowed(team, step))
       == any channel in result { channel.carries(step) }
@@ -66,10 +58,6 @@ fn links_from(team: Team, from: Size) -> List<Channel> {
 
 fn groups_from(team: Team, from: Size) -> List<Channel> {
   claim every channel in result { channel.from == from and channel.to < team.people.size }
-  claim every channel in result {
-    if channel.is_posted { is_written_group(team, channel.via) }
-  }
-
   claim every step: Briefing {
     (step.from == from and step.via is :group(_) and is_allowed(team, step))
       == any channel in result { channel.carries(step) }
@@ -80,7 +68,7 @@ fn groups_from(team: Team, from: Size) -> List<Channel> {
     for to in 0..team.people.size {
       if not group.tells(from, to) { continue }
       open = open_minutes(team, group.as_link(team.people, from, to), from, to)
-      channels.push(Channel { via: :group(at), from, to, open, is_posted: group.kind == :note })
+      channels.push(Channel { via: :group(at), from, to, open })
     }
   }
 

@@ -188,11 +188,12 @@ fn add_chances(
 
     if heard[channel.to] is not none { continue }
 
-    // If someone else has already posted the news there, a second post is read no sooner.
-    if channel.is_posted
-        and chances[channel.to] is some(post)
+    // An earlier post to a written group is read in the hearer's first minute at work. Nothing
+    // beats that.
+    if chances[channel.to] is some(post)
         and post.from != teller
-        and post.via == channel.via {
+        and post.via is :group(group)
+        and network.group_kinds[group] == :note {
       continue
     }
 
