@@ -5,6 +5,7 @@ import test_tabs { BrowserTab, css }
 import ./geometry { free_spot }
 import ./page_helpers { arrivals, names, open_team }
 import ./rules/briefing { News }
+import ./rules/group { Group, Role }
 import ./rules/helpers { Sketch, live_through }
 import ./rules/schedule { TimeOfDay }
 import ./rules/team { Link, Person, Spot, Team }
@@ -17,6 +18,8 @@ type Step =
   | ask(u8, TimeOfDay)
   | remove_person(u8)
   | remove_link(u8)
+  | tick(u8, u8)
+  | remove_group(u8)
   | undo
   | redo
   | reload
@@ -26,7 +29,16 @@ type Step =
 type Edit = remove | rename | move(Spot) | add_colleague
 
 data NamedLink { from: Text, to: Text, link: Link }
-data Drawing { people: List<Person>, links: List<NamedLink>, teller: Text }
+
+// The group's `meets` is kept in UTC here, so a change of host can't move it.
+data NamedGroup { roles: Map<Text, Role>, host: Text, group: Group }
+
+data Drawing {
+  people: List<Person>,
+  links: List<NamedLink>,
+  groups: List<NamedGroup>,
+  teller: Text,
+}
 
 data Model {
   now: Drawing,
@@ -45,7 +57,13 @@ fn Drawing.of(team: Team) -> Drawing {
     NamedLink { from: team.people[link.from].name, to: team.people[link.to].name, link }
   })
 
-  Drawing { people, links, teller: team.people[0].name }
+  groups = team.groups.map(group => NamedGroup {
+    roles: Map.of(group.members.map((at, role) => (people[at].name, role)), pair => pair),
+    host: people[group.host].name,
+    group,
+  })
+
+  Drawing { people, links, groups, teller: team.people[0].name }
 }
 
 fn Drawing.position(self, name: Str) -> Size {
@@ -54,12 +72,28 @@ fn Drawing.position(self, name: Str) -> Size {
 
 fn Drawing.team(self) -> Team {
   links = @links.map(it => Link { ..it.link, from: @position(it.from), to: @position(it.to) })
-  Team.of(@people, links)
+  groups = @groups.map(it => Group {
+    ..it.group,
+    members: Map.of(it.roles.map((name, role) => (@position(name), role)), pair => pair),
+    host: @position(it.host),
+    meets: it.group.meets.on_other_clock(0, @people[@position(it.host)].offset),
+  })
+
+  Team.of(@people, links, groups: groups)
+}
+
+fn NamedGroup.leave(edit self, people: [Person], gone: Str) {
+  _ = @roles.swap_remove(gone)
+  if @host == gone and people.first_where(person => @roles.has(person.name)) is some(first) {
+    @host = first.name
+  }
 }
 
 fn Drawing.remove(edit self, at: Size) {
   gone = @people.remove(at).name
   @links.retain(link => link.from != gone and link.to != gone)
+  for edit group in @groups { group.leave(@people, gone) }
+  @groups.retain(group => group.roles.size > 0)
   if @teller == gone { @teller = @people[0].name }
 }
 
@@ -69,6 +103,11 @@ fn Drawing.rename(edit self, at: Size, name: Str) {
   for edit link in @links {
     if link.from == was { link.from = name }
     if link.to == was { link.to = name }
+  }
+
+  for edit group in @groups {
+    if group.roles.swap_remove(was) is some(role) { group.roles[name] = role }
+    if group.host == was { group.host = name }
   }
 }
 
@@ -97,6 +136,26 @@ fn Model.take_step(edit self, tab: BrowserTab, step: Step) {
       _ = @now.links.remove(at)
       tab.click(css(".link-button:nth-of-type({at + 1})"))
       tab.click("Remove link")
+    }
+    :tick(which, who) => if @now.groups.size > 0 {
+      (at, name) = (Int(which) % @now.groups.size, @now.people[Int(who) % @now.people.size].name)
+      if @now.groups[at].roles.keys() == [name] { return }
+      @begin_edit()
+      edit named = @now.groups[at]
+      if named.roles.has(name) {
+        named.leave(@now.people, name)
+      } else {
+        named.roles[name] = :speaks
+      }
+
+      tab.click("Edit the group {named.group.name}")
+      tab.click("{name} is a member")
+      tab.click("Done")
+    }
+    :remove_group(pick) => if @now.groups.size > 0 {
+      @begin_edit()
+      tab.click("Edit the group {@now.groups.remove(Int(pick) % @now.groups.size).group.name}")
+      tab.click("Remove group")
     }
     :undo => if @past.pop() is some(earlier) {
       @undone.push(replace(edit @now, earlier))
@@ -134,6 +193,8 @@ fn Model.compare(self, tab: BrowserTab) {
     == (@past.is_empty(), @undone.is_empty())
 
   team = @now.team()
+  expect json.try_decode<Team>(tab.stored(:local, "team") else "") == team
+  expect tab.texts(css(".hub")) == team.groups.map(group => group.name)
   expect tab.count(css(".link-button")) == team.links.size
   for at, link in team.links {
     expect tab.attribute(css(".link-button:nth-of-type({at + 1})"), "aria-label")

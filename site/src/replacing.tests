@@ -2,7 +2,7 @@
 import json
 import test_tabs { BrowserTab, css, open_tab, wait }
 import ./page_helpers { open_team }
-import ./rules/helpers { ann_bo_and_cy, on_day, two_way }
+import ./rules/helpers { ann_bo_and_cy, group_of, on_day, two_way }
 import ./rules/team { Person, Team }
 import ./share_code
 
@@ -44,6 +44,7 @@ test "whatever is done next, a replaced team comes back whole" {
   next = each(Step.new_team, :example, :shared, :add_person, :undo, :reload)
   is_here = each(true, false)
   team = ann_bo_and_cy([two_way(0, :meeting, 1, meets: on_day(0, 840, 900))])
+    .with_group(group_of("Sync", :meeting, [2, 0], listeners: [1], meets: on_day(1, 600, 660)))
   (tab, other) = (open_team(team), open_tab("/"))
   take_step(tab, first)
 

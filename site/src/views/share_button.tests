@@ -1,6 +1,10 @@
-import test_tabs { open_tab }
-import ../page_helpers { names, open_team, open_trio }
-import ../rules/team { Person, Team }
+import codec
+import json
+import test_tabs { BrowserTab, css, open_tab }
+import ../page_helpers { arrivals, names, open_team, open_trio }
+import ../rules/group { Group }
+import ../rules/helpers { ann_bo_and_cy, group_of, on_day }
+import ../rules/team { Person, Spot, Team }
 import ../samples { Sample }
 
 with test_tabs
@@ -34,4 +38,54 @@ test "a team whose address would be too long is refused, and nothing is copied" 
   tab = open_team(Team.of([Person { name: "Ann", city: "x".repeat(75_000) }], []))
   tab.click("Share")
   expect tab.is_visible("This team is too large to share.") and tab.copied() is none
+}
+
+fn team_with_groups() -> Team {
+  sync = group_of("Sync", :meeting, [1, 0], listeners: [2], meets: on_day(0, 540, 600))
+  ann_bo_and_cy([])
+    .with_group(Group { ..sync, spot: Spot { x: 90, y: 10 } })
+    .with_group(group_of("News", :note, [1, 2]))
+}
+
+fn saved_team(tab: BrowserTab) -> Team? { json.try_decode<Team>(try tab.stored(:local, "team")) }
+
+test "a friend gets the groups whole, and still has them after a reload" {
+  tab = open_team(team_with_groups())
+  tab.click("Share")
+  address = tab.copied() else panic("nothing was copied")
+  friend = open_tab("/#{address.cut('#').1 else ""}", browser: "friend")
+  friend.reload()
+  expect saved_team(friend) == team_with_groups()
+  expect friend.texts(css(".hub")) == ["Sync", "News"]
+  expect arrivals(friend) == "Ann Fri 15:00, Bo Mon 09:00, Cy Tue 09:00"
+}
+
+test "a saved or shared group that names a stranger, or isn't hosted by a member, is refused" {
+  (whole, damaged) = each((`[2,"listens"]`, `[3,"listens"]`), (`[1,"speaks"],`, ""))
+  text = json.encode(team_with_groups()).replace(whole, damaged)
+  tab = open_tab("/#team={codec.base64_url(text)}")
+  expect tab.is_visible(
+    "That address doesn’t hold a team that this page can open. It may have been cut short."
+  )
+  tab.store(:local, "team", text)
+  tab.reload()
+  expect tab.is_visible("Your saved team couldn’t be read, so this is an example.")
+}
+
+// The page wrote this before there were groups. Ann briefs Bo on Mondays at 15:00.
+const old_code = [
+  "eyJwZW9wbGUiOlt7Im5hbWUiOiJBbm4iLCJjaXR5IjoiIiwib2Zmc2V0IjowLCJob3VycyI6W3siZGF5cyI6W3RydWUs",
+  "dHJ1ZSx0cnVlLHRydWUsdHJ1ZSxmYWxzZSxmYWxzZV0sImZyb20iOjU0MCwidG8iOjEwMjB9XSwic3BvdCI6eyJ4Ijo1",
+  "MDAsInkiOjUwMH19LHsibmFtZSI6IkJvIiwiY2l0eSI6IiIsIm9mZnNldCI6LTMwMCwiaG91cnMiOlt7ImRheXMiOlt0",
+  "cnVlLHRydWUsdHJ1ZSx0cnVlLHRydWUsZmFsc2UsZmFsc2VdLCJmcm9tIjo1NDAsInRvIjoxMDIwfV0sInNwb3QiOnsi",
+  "eCI6MCwieSI6MH19XSwibGlua3MiOlt7ImZyb20iOjAsInRvIjoxLCJraW5kIjoibWVldGluZyIsImlzX3R3b193YXki",
+  "OmZhbHNlLCJtZWV0cyI6eyJkYXlzIjpbdHJ1ZSxmYWxzZSxmYWxzZSxmYWxzZSxmYWxzZSxmYWxzZSxmYWxzZV0sImZy",
+  "b20iOjkwMCwidG8iOjkzMH19XX0",
+].join("")
+
+test "an address from before there were groups opens as it did, and is still written so" {
+  tab = open_tab("/#team={old_code}")
+  expect arrivals(tab) == "Ann Fri 15:00, Bo Mon 10:00"
+  tab.click("Share")
+  expect tab.copied() is some(address) and address.ends_with("#team={old_code}")
 }
