@@ -1,7 +1,7 @@
 // A meeting, a live chat or a channel that any number of people share.
 import json { Json }
 import ./schedule { Schedule, weekdays }
-import ./team { Kind, Link, Person, Spot, moved_up }
+import ./team { Kind, Person, Spot, moved_up }
 import ./weekly { hour }
 
 pub type Role = speaks | listens
@@ -29,12 +29,6 @@ pub fn Group.tells(self, from: Size, to: Size) -> Bool {
   from != to and @members.get(from) == :speaks and @members.has(to)
 }
 
-// Returns the one-way link that would do for two members what the group does.
-pub fn Group.as_link(self, people: [Person], from: Size, to: Size) -> Link {
-  meets = @meets.on_other_clock(people[@host].offset, people[from].offset)
-  Link { from, to, kind: @kind, is_two_way: false, meets }
-}
-
 // Whether the two meet at the same moments, each by the clock of its own team's host.
 pub spec fn Group.meets_when(self, people: [Person], other: Group, others: [Person]) -> Bool {
   every time: Int {
@@ -44,7 +38,7 @@ pub spec fn Group.meets_when(self, people: [Person], other: Group, others: [Pers
 
 // Adds a member, or changes whether one may speak.
 pub fn Group.with_member(self, person: Size, role: Role) -> Group {
-  claim result == Group { ..self, members: result.members }
+  claim identical(result, Group { ..self, members: result.members })
   claim every other: Size {
     result.members.get(other) == if other == person { some(role) } else { @members.get(other) }
   }
@@ -55,7 +49,7 @@ pub fn Group.with_member(self, person: Size, role: Role) -> Group {
 }
 
 pub fn Group.hosted_by(self, people: [Person], host: Size) -> Group {
-  claim result == Group { ..self, host, meets: result.meets }
+  claim identical(result, Group { ..self, host, meets: result.meets })
   claim result.meets_when(people, self, people)
 
   Group { ..self, host, meets: @meets.on_other_clock(people[@host].offset, people[host].offset) }
@@ -73,7 +67,7 @@ pub fn Group.has_others(self, person: Size) -> Bool { @members.any((other, _) =>
 
 pub fn Group.without_member(self, people: [Person], gone: Size) -> Group {
   require @fits(people.size) and @has_others(gone)
-  claim result == Group { ..self, members: result.members, host: result.host, meets: result.meets }
+  claim (result.name, result.kind, result.spot) == (@name, @kind, @spot)
   claim every person: Size {
     result.members.get(person) == if person == gone { none } else { @members.get(person) }
   }
@@ -94,7 +88,21 @@ pub fn Group.after_removal(self, people: [Person], gone: Size) -> Group {
 
   rest = @without_member(people, gone)
   var members = Map<Size, Role>()
-  for person, role in rest.members { members[moved_up(person, gone)] = role }
+  for person in 0..people.size - 1 {
+    invariant every seen: Size {
+      members.get(seen)
+        == if seen < person {
+          rest.members.get(if seen < gone { seen } else { seen + 1 })
+        } else {
+          none
+        }
+    }
+
+    if rest.members.get(if person < gone { person } else { person + 1 }) is some(role) {
+      members[person] = role
+    }
+  }
+
   Group { ..rest, members, host: moved_up(rest.host, gone) }
 }
 

@@ -1,9 +1,10 @@
 // The longer steps of the proofs in promises.stet and strip.stet.
-import ./briefing { Briefing, News, could_happen, is_allowed }
+import ./briefing { Briefing, News, Via, could_happen, is_allowed }
 import ./network { stays_open }
+import ./promises { stand_for }
 import ./spread { Spread, ends_at, ever_hears, has_heard, is_not_cut_off, is_not_missed }
 import ./strip { Stretch, Strip, always_misses, cover, jumps_at, sum_of_waits, wait_in }
-import ./team { Team }
+import ./team { Link, Team }
 import ./weekly { week }
 
 // A strip whose stretches are right gives the right wait when it's asked about one minute.
@@ -154,6 +155,77 @@ pub proof fn keeps_up(team: Team, news: News, begin: Int, heard: [Int?], story: 
 proof fn could_stop_early(team: Team, news: News, story: [Briefing]) {
   require could_happen(team, news, story) and story.size > 0
   claim could_happen(team, news, story[..story.size - 1])
+}
+
+// Whether each briefing that the team allows can be given somehow in the other, at the same minute.
+pub spec fn is_within(team: Team, other: Team) -> Bool {
+  every step: Briefing {
+    if is_allowed(team, step) {
+      any via: Via { is_allowed(other, Briefing { ..step, via }) }
+    }
+  }
+}
+
+// Then the other team's times miss none of this one's chances, and so keep up with its story.
+pub proof fn is_no_slower(team: Team, other: Team, news: News, slow: Spread, quick: Spread) {
+  require slow.is_right(team, news) and quick.is_right(other, news) and is_within(team, other)
+  claim every person: Size, time: Int {
+    if has_heard(slow.heard, person, time) { has_heard(quick.heard, person, time) }
+  }
+
+  prove every step: Briefing { is_not_missed(team, quick.heard, step) }
+
+  follows_start(team, news, slow.story)
+  keeps_up(team, news, news.start, quick.heard, slow.story)
+}
+
+pub proof fn links_cover_group(team: Team, wired: Team, at: Size, links: [Link]) {
+  require at < team.groups.size and stand_for(links, team.groups[at], team.people)
+  require wired.people == team.people
+    and wired.links == team.links + links
+    and wired.groups == team.groups.without(at)
+  claim is_within(team, wired)
+
+  prove every step: Briefing {
+    if is_allowed(team, step) {
+      any via: Via { is_allowed(wired, Briefing { ..step, via }) }
+    }
+  } by {
+    if is_allowed(team, step) and step.via is :group(group) {
+      if group > at {
+        prove is_allowed(wired, Briefing { ..step, via: :group(group - 1) })
+      } else if group == at {
+        found = links.find_where(link => link.from == step.from and link.to == step.to)
+        prove found is some(i)
+          and is_allowed(wired, Briefing { ..step, via: :link(team.links.size + i) })
+      }
+    }
+  }
+}
+
+pub proof fn group_covers_links(team: Team, wired: Team, at: Size, links: [Link]) {
+  require at < team.groups.size and stand_for(links, team.groups[at], team.people)
+  require wired.people == team.people
+    and wired.links == team.links + links
+    and wired.groups == team.groups.without(at)
+  claim is_within(wired, team)
+
+  prove every step: Briefing {
+    if is_allowed(wired, step) {
+      any via: Via { is_allowed(team, Briefing { ..step, via }) }
+    }
+  } by {
+    was: Via = match step.via {
+      :link(link) => if link < team.links.size { :link(link) } else { :group(at) }
+      :group(group) => if group < at or group >= wired.groups.size {
+        :group(group)
+      } else {
+        :group(group + 1)
+      }
+    }
+
+    prove if is_allowed(wired, step) { is_allowed(team, Briefing { ..step, via: was }) }
+  }
 }
 
 pub spec fn sum_up_to(n: Int) -> Int {

@@ -10,7 +10,12 @@ pub fn shared_hours(one: Person, other: Person) -> Weekly { one.working().overla
 
 // Whether the member works during any minute of the group's meeting.
 pub fn ever_attends(people: [Person], group: Group, member: Size) -> Bool {
-  not group.meets.in_utc(people[group.host].offset).overlap(people[member].working()).is_empty()
+  claim result == any time: Int {
+    people[member].is_working(time) and group.meets.is_on(time + people[group.host].offset)
+  }
+
+  there = group.meets.in_utc(people[group.host].offset).overlap(people[member].working())
+  there.next(0) is not none
 }
 
 // Returns the first and the last half hour of each stretch that both work, on the host's clock.

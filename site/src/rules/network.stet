@@ -1,7 +1,9 @@
 // Works out once when each link and group is open, so that many pieces of news can be followed
 // quickly.
-import ./briefing { Briefing, Via, can_pass, is_allowed }
-import ./team { Kind, Link, Team }
+import ./briefing { Briefing, Via, can_pass, can_pass_in, is_allowed }
+import ./group { Group }
+import ./schedule { Schedule }
+import ./team { Kind, Link, Person, Team }
 import ./weekly { Weekly }
 
 // One direction of a link, or from one member of a group to another, with the minutes at which news
@@ -64,24 +66,71 @@ fn groups_from(team: Team, from: Size) -> List<Channel> {
   }
 
   var channels = List<Channel>()
-  for at, group in team.groups {
-    for to in 0..team.people.size {
-      if not group.tells(from, to) { continue }
-      open = open_minutes(team, group.as_link(team.people, from, to), from, to)
-      channels.push(Channel { via: :group(at), from, to, open })
+  for at in 0..team.groups.size {
+    invariant every channel in channels { channel.from == from and channel.to < team.people.size }
+    invariant every step: Briefing {
+      (step.from == from and step.via is :group(group) and group < at and is_allowed(team, step))
+        == any channel in channels { channel.carries(step) }
     }
+
+    channels.extend(members_from(team, at, from))
   }
 
   channels
 }
 
+fn members_from(team: Team, at: Size, from: Size) -> List<Channel> {
+  require at < team.groups.size
+  claim every channel in result { channel.from == from and channel.to < team.people.size }
+  claim every step: Briefing {
+    (step.from == from and step.via == :group(at) and is_allowed(team, step))
+      == any channel in result { channel.carries(step) }
+  }
+
+  group = team.groups[at]
+  var channels = List<Channel>()
+  for to in 0..team.people.size {
+    invariant every channel in channels { channel.from == from and channel.to < to }
+    invariant every step: Briefing {
+      (step.from == from and step.via == :group(at) and step.to < to and is_allowed(team, step))
+        == any channel in channels { channel.carries(step) }
+    }
+
+    if not group.tells(from, to) { continue }
+    open = open_in_group(team, group, from, to)
+    channels.push(Channel { via: :group(at), from, to, open })
+  }
+
+  channels
+}
+
+// Returns the minutes at which the group takes news from a member who speaks to another member.
+pub fn open_in_group(team: Team, group: Group, from: Size, to: Size) -> Weekly {
+  claim if group.fits(team.people.size) and group.tells(from, to) {
+    every time: Int { result.has(time) == can_pass_in(team, group, from, to, time) }
+  }
+
+  (teller, hearer, host) = (team.people[from], team.people[to], team.people[group.host])
+  open_between(group.kind, teller, hearer, group.meets, host)
+}
+
 // Returns the minutes at which the link takes news from one of its ends to the other.
 pub fn open_minutes(team: Team, link: Link, from: Size, to: Size) -> Weekly {
   (teller, hearer, host) = (team.people[from], team.people[to], team.people[link.from])
-  match link.kind {
+  open_between(link.kind, teller, hearer, link.meets, host)
+}
+
+fn open_between(
+  kind: Kind,
+  teller: Person,
+  hearer: Person,
+  meets: Schedule,
+  host: Person,
+) -> Weekly {
+  match kind {
     :note => hearer.working()
     :chat => hearer.working().overlap(teller.working())
-    :meeting => link.meets.in_utc(host.offset).overlap(hearer.working()).overlap(teller.working())
+    :meeting => meets.in_utc(host.offset).overlap(hearer.working()).overlap(teller.working())
   }
 }
 

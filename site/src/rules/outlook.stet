@@ -4,7 +4,7 @@
 // from the other end as that person's own news does today. So today's searches are enough. A new
 // member is the same, except that news may cross twice: first to them, and then from them.
 import ./briefing { News }
-import ./network { Network, open_minutes }
+import ./network { Network, open_in_group, open_minutes }
 import ./spread { Spread }
 import ./strip { Stretch, route_closes }
 import ./team { Link, Team }
@@ -51,7 +51,7 @@ pub fn joining(team: Team, at: Size, newcomer: Size) -> List<Crossing> {
   pairs = members.map(member => (member, newcomer)) + members.map(member => (newcomer, member))
   pairs
     .filter(((from, to)) => group.tells(from, to))
-    .flat_map(((from, to)) => crossings(team, group.as_link(team.people, from, to)))
+    .map(((from, to)) => Crossing { from, to, open: open_in_group(team, group, from, to) })
     .filter(way => not way.open.is_empty())
 }
 

@@ -194,6 +194,16 @@ fn add_chances(
         and post.from != teller
         and post.via is :group(group)
         and network.group_kinds[group] == :note {
+      prove every step: Briefing {
+        if channel.carries(step) { is_covered(network.team, heard, chances, step) }
+      } by {
+        prove is_covered(network.team, heard, chances, Briefing { ..post, at: step.at })
+        prove if channel.carries(step) { is_allowed(network.team, step) }
+        prove if channel.carries(step) {
+          is_allowed(network.team, Briefing { ..post, at: step.at })
+        }
+      }
+
       continue
     }
 

@@ -168,7 +168,8 @@ pub fn Team.set_link(edit self, at: Size, link: Link) {
 
 pub fn Team.with_group(self, group: Group) -> Team {
   require group.fits(@people.size)
-  claim result.people == @people and result.links == @links and result.groups == @groups + [group]
+  claim result.people == @people and result.links == @links
+  claim identical(result.groups, @groups + [group])
 
   Team { ..self, groups: @groups + [group] }
 }
