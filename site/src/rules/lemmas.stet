@@ -173,8 +173,6 @@ pub proof fn is_no_slower(team: Team, other: Team, news: News, slow: Spread, qui
     if has_heard(slow.heard, person, time) { has_heard(quick.heard, person, time) }
   }
 
-  prove every step: Briefing { is_not_missed(team, quick.heard, step) }
-
   follows_start(team, news, slow.story)
   keeps_up(team, news, news.start, quick.heard, slow.story)
 }

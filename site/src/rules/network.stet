@@ -67,7 +67,6 @@ fn groups_from(team: Team, from: Size) -> List<Channel> {
 
   var channels = List<Channel>()
   for at in 0..team.groups.size {
-    invariant every channel in channels { channel.from == from and channel.to < team.people.size }
     invariant every step: Briefing {
       (step.from == from and step.via is :group(group) and group < at and is_allowed(team, step))
         == any channel in channels { channel.carries(step) }
@@ -90,7 +89,6 @@ fn members_from(team: Team, at: Size, from: Size) -> List<Channel> {
   group = team.groups[at]
   var channels = List<Channel>()
   for to in 0..team.people.size {
-    invariant every channel in channels { channel.from == from and channel.to < to }
     invariant every step: Briefing {
       (step.from == from and step.via == :group(at) and step.to < to and is_allowed(team, step))
         == any channel in channels { channel.carries(step) }

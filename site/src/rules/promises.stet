@@ -81,9 +81,6 @@ pub proof fn a_group_never_delays(team: Team, group: Group, news: News, person: 
   claim has_heard(Spread(Network(team.with_group(group)), news).heard, person, time)
 
   larger = team.with_group(group)
-  prove every step: Briefing {
-    if is_allowed(team, step) { is_allowed(larger, step) }
-  }
 
   is_no_slower(team, larger, news, Spread(Network(team), news), Spread(Network(larger), news))
 }

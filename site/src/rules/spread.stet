@@ -198,10 +198,6 @@ fn add_chances(
         if channel.carries(step) { is_covered(network.team, heard, chances, step) }
       } by {
         prove is_covered(network.team, heard, chances, Briefing { ..post, at: step.at })
-        prove if channel.carries(step) { is_allowed(network.team, step) }
-        prove if channel.carries(step) {
-          is_allowed(network.team, Briefing { ..post, at: step.at })
-        }
       }
 
       continue
