@@ -130,16 +130,17 @@ const label_room = 140
 
 // Returns a spot for a new person or hub. It's clear of everyone's labels in both layouts, or as
 // nearly as can be, and is otherwise the furthest from them and from the buttons of their links.
-pub fn free_spot(team: Team) -> Spot {
+// It's at least `inset` thousandths from each edge.
+pub fn free_spot(team: Team, inset: Int = 0) -> Spot {
   size = team.people.size + team.groups.size + 1
   (wide, tall) = (Layout.wide.stage(size), Layout.tall.stage(size))
   (faces, turned_faces) = (wide.faces(team), tall.faces(team))
   taken = faces + wide.wires(team).map(wire => wire.middle)
 
-  lines = size.clamp(11, 31)
+  (lines, span) = (size.clamp(11, 31), 1000 - 2 * inset)
   grid = List.filled_by(lines * lines, i => Spot {
-    x: i / lines * 1000 / (lines - 1),
-    y: i % lines * 1000 / (lines - 1),
+    x: inset + i / lines * span / (lines - 1),
+    y: inset + i % lines * span / (lines - 1),
   })
 
   best = grid.max_by(spot => {

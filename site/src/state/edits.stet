@@ -11,6 +11,9 @@ import ./board
 pub const stand_in_name = "Colleague "
 pub const stand_in_group_name = "Group "
 
+// From a corner, a hub's lines would run behind people who aren't its members.
+const hub_inset = 150
+
 pub const max_replaced = 10
 
 // Undo is cleared by a reload or by another tab, so replaced teams are saved too, the latest first.
@@ -102,7 +105,7 @@ pub fn add_group() {
     kind: :chat,
     members: Map.of([board.source], person => (person, Role.speaks)),
     host: board.source,
-    spot: geometry.free_spot(board.team),
+    spot: geometry.free_spot(board.team, inset: hub_inset),
   }
 
   board.change(board.team.with_group(group))

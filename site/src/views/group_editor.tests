@@ -75,6 +75,7 @@ test "a meeting stays at the same moments when its host is removed, changed or u
   }
 
   tab.click("Edit the group Sync")
+  expect tab.value("Host") == if way == "removed" { "0" } else { "1" }
   expect tab.is_visible("When, on Bo’s clock") and tab.value("Meet from") == "14:00"
   expect their_times(tab).reversed()[..2] == ["Sun 14:00–15:00", "Sun 14:00–15:00"]
   tab.click("Done")

@@ -1,4 +1,4 @@
-import test_tabs { css }
+import test_tabs { css, open_tab }
 import ../page_helpers { ask, open_group }
 import ../rules/helpers { group_of }
 
@@ -47,4 +47,15 @@ test "a hub is moved by a drag or an arrow key, which is saved and can be undone
   tab.press("ctrl+z")
   tab.reload()
   expect tab.bounding_box(hub).x == dragged.x and tab.bounding_box("Edit Ann").x == ann.x
+}
+
+test "new hubs cover no one's name, and have theirs clear" {
+  tab = open_tab("/")
+  tab.resize(1280, 900)
+  for _ in 0..3 { tab.click("Add group") }
+  for hub in tab.bounding_boxes(css(".tile")) + tab.bounding_boxes(css(".hub b")) {
+    for part in [".face", ".person b", ".link-button"] {
+      expect not tab.bounding_boxes(css(part)).any(box => box.overlaps(hub))
+    }
+  }
 }
