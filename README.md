@@ -15,6 +15,8 @@ only been tried in Chromium.
 
 - **Should "let this listener speak" be suggested too?** The fourth card only offers someone who isn't
   in the group yet, since the ticket says "added".
+- **Should a team that was saved with crowded names be spread out again?** It gets the taller diagram,
+  but its people stay at their places, so names side by side in a row may overlap until they're moved.
 
 ## Using it
 
@@ -36,15 +38,16 @@ A wait of a week or more has its whole weeks after the time, as in "Monday 14:00
 The team is saved in the browser. *Share* copies an address that holds it, for up to 60 people and
 100,000 characters after `#team=`. A person takes about 200 of those and a link about 180, so 32
 people with a link between every two fit, or 60 with 400 links. With 35 who are all linked, *Share*
-says that the team is too large. It says so too if people's hours are in so many blocks that drawing
-the week could freeze the page, and such an address won't open. 60 people with three blocks each and
-300 links are fine.
+says that the team is too large. It says so too if people's hours are in so many blocks, or there are
+so many large groups, that drawing the week could freeze the page, and such an address won't open. 60
+people with three blocks each and 300 links are fine, and so are 60 with a channel for all and ten
+meetings of six.
 
 When a new team, an example or a shared team replaces yours, the
 *Teams* menu can bring it back. That keeps the last 10.
 
 Ctrl+Z undoes an edit, and Escape gives up a drag or closes an editor. The arrow keys move the person
-who has the focus.
+or the hub that has the focus. The diagram grows taller with each person or group after the eighth.
 
 ## Groups
 
@@ -69,11 +72,17 @@ other claims are beside their code.
 **Proved,** for every team, person and starting minute:
 
 - Live news passes only while both people are working, and at a meeting only while that's on. A note
-  is read only in its reader's hours. That covers offsets, and shifts that run past midnight.
+  or a channel is read only in its reader's hours. That covers offsets, and shifts that run past
+  midnight.
+- A group passes news only from a member who may speak, and only to another member.
+- A group gives exactly the arrival times that a one-way link of its kind from each speaking member to
+  each other member would.
 - Arrival times are the earliest possible, to the minute. Each comes from briefings that the rules
   allow, and no others reach that person sooner. If the answer is "never", none reach them at all.
 - Nobody hears news before it breaks.
-- Adding a link never makes anyone hear later.
+- Adding a link, a group or a member, or letting a listener speak, never makes anyone hear later.
+- Choosing another host changes nobody's time.
+- A member is "never there" just when they work during no minute of the meeting.
 - The route has each hearer once, in order, at their arrival time. The wait lasts until the last of
   them hears.
 - The strip covers the week with no gap or overlap. At each minute, its wait and its count of the
@@ -88,10 +97,13 @@ other claims are beside their code.
 
 **Proved** of editing and sharing:
 
-- Removing a person removes just them and their links, and removing a link just that link. Every
-  other link keeps its kind, direction and times, and joins the same people.
-- Adding or changing a person or a link changes nothing else in the team.
-- Swapping a meeting's ends keeps it at the same moments.
+- Removing a person removes just them, their links and any group that had nobody else. Removing a link
+  or a group removes just that. Every other link keeps its kind, direction and times, and joins the
+  same people. Every other group keeps its name, kind and place, and its other members in their roles.
+- Adding or changing a person, a link or a group changes nothing else in the team.
+- A meeting stays at the same moments when its ends are swapped, or its host is changed, leaves or is
+  removed. A host who goes is followed by the first remaining member in the team's order.
+- A group's members are all in the team, and its host is one of them.
 - If a team gets a code for sharing, that reads back as the same team. This holds because it's
   checked on every call. That a team within the limits does get one is only tested.
 
@@ -105,13 +117,14 @@ other claims are beside their code.
 
 **Only tested:**
 
-- Which links are suggested, their order and their figures, including their averages. For one
-  person's news and for anyone's, these are compared with trying every note and chat, and every
-  meeting time described below. That's done on the examples, and on generated teams of one to eight.
+- Which links and members are suggested, their order and their figures, including their averages. For
+  one person's news and for anyone's, these are compared with trying every note, chat and new member,
+  and every meeting time described below. That's done on the examples, and on generated teams of one to eight.
   For teams of up to 60, the figures and the time taken are tested.
 - All that's drawn or written on the page, and its controls, Undo and saving. Generated runs of
-  removals, Undo, Redo, reloads and another tab's edits are compared with a model that knows people
-  by name.
+  removals, ticks, Undo, Redo, reloads and another tab's edits are compared with a model that knows
+  people by name.
+- That no name is covered as a new team grows to 20, and that the chart's label is clear of its lines.
 - That a replaced team can be brought back.
 - That no link's button hides another's, with up to 30 people, 45 links and three between any two. In
   a denser diagram one may, until a person is moved.
@@ -136,7 +149,8 @@ suggested meetings at the ends of shared hours, and suggested notes that go both
   only if one way between those two wouldn't do as well. Among people to add to a group, ties go to
   the earlier group, and then the earlier person.
 - The search for suggestions runs in the background. With 60 people and 400 links it took about a
-  second, and so did drawing the page after an edit. With 30 and 60, each took a tenth of a second.
+  second, and so did drawing the page after an edit. 60 with a channel for all and ten meetings of six
+  took about as long. With 30 people and 60 links, each took a tenth of a second.
 
 ## The code
 
@@ -147,8 +161,9 @@ The page uses Stet's look, icons, dialog, menus, tabs, toasts, tooltips, shortcu
 It leaves out these parts:
 
 - extra/data_table, because the strip's rows are one chart on a shared axis, and the arrivals are a
-  story whose order is its meaning.
-- extra/zoomable, because the whole team is always in view, and a drag there moves a person.
+  story whose order is its meaning. A group's members are a list of checkboxes.
+- extra/zoomable, because the whole team is always drawn, and a drag there moves a person.
 - extra/panes, because the page scrolls, and doesn't fill the window.
-- combobox, because the browser's own select is enough for a person, a day or an offset.
+- combobox, because the browser's own select is enough for a person, a day or an offset. Its
+  MultiSelect shows members as chips, which have no room for a switch and a meeting's time.
 - range_slider, because a night shift ends at an earlier time of day than it begins.
