@@ -43,7 +43,7 @@ pub type Team {
   claim every link in @links { link.fits(@people.size) }
   claim every group in @groups { group.fits(@people.size) }
 
-// A team with no groups is written as it was before there were any, so its address is no longer.
+// A team with no groups is written as it was before there were any, and so keeps its address.
 pub Team is Json { omits_defaults = true }
 
 // Whether the link joins two different people in a team of this size.
