@@ -13,10 +13,9 @@ only been tried in Chromium.
 
 ## Questions for the owner
 
-- **Should "let this listener speak" be suggested too?** The fourth card only offers someone who isn't
-  in the group yet, since the ticket says "added".
-- **Should a team that was saved with crowded names be spread out again?** It gets the taller diagram,
-  but its people stay at their places, so names side by side in a row may overlap until they're moved.
+- **May a suggested one-way note turn a two-way meeting or chat into a two-way note?** It does now.
+  As a one-way note it would cut off the other person's news, and the only other choice is a second
+  link. The card's figures are the same either way, but the other person writes notes too.
 
 ## Using it
 
@@ -28,7 +27,8 @@ only been tried in Chromium.
 - **Add a group** for a team meeting, a group chat or a written channel. It begins with the person who
   has the news. Press its hub to name it, tick its members, choose its kind or remove it.
 - **Read the weekly strip** for the wait from every starting time, with a row for each person on
-  their own clock. Press or drag on it to try a time.
+  their own clock. Press or drag on it to try a time. In a window 1280 pixels wide, it shows names of
+  up to 16 ordinary letters whole.
 - **One more link** offers the best note, chat and weekly meeting that it can find, and the best person
   to add to a group. The strip shows the difference. While you edit a link or a group, the strip shows
   the week without it.
@@ -48,6 +48,29 @@ When a new team, an example or a shared team replaces yours, the
 
 Ctrl+Z undoes an edit, and Escape gives up a drag or closes an editor. The arrow keys move the person
 or the hub that has the focus. The diagram grows taller with each person or group after the eighth.
+
+## Taking a suggestion
+
+If the two people already have a link that would do, the card reads *Change* and says which kind it
+changes, and its preview marks that line. Of several that would do, the first drawn is changed. Its
+editor then opens, and one Undo brings it back. Groups are never changed in this way, and a link that's
+drawn by hand is always a new one.
+
+These always hold:
+
+- Once a suggestion is taken, the figures are those that its card gave.
+- It changes or adds one link, or adds one member, and leaves the rest of the team as it was.
+- It never makes anyone hear later, whoever the news starts with.
+
+So a link would do if, once changed, it passes news whenever it did before and whenever the suggested
+link would, and gives the card's waits exactly. Otherwise the card reads *Add*, and draws a second link.
+
+- The link takes the suggested kind, keeps its ends, and goes each way that either of the two goes.
+- A meeting or a chat can become a note, and a meeting a chat. A note becomes a chat only if its writer
+  works whenever its reader does.
+- A meeting stays on its own clock. It gains the suggested day, or runs longer if the suggested time
+  adjoins its own. It's moved only if the time that it gives up carried no news.
+- What a link passes is kept even if the news has another way round.
 
 ## Groups
 
@@ -132,9 +155,12 @@ other claims are beside their code.
 
 ## Where the brief was silent
 
-The owner has settled four of these as they stand: notes outside their writer's hours, no summer time,
-suggested meetings at the ends of shared hours, and suggested notes that go both ways.
+The owner has settled six of these as they stand: notes outside their writer's hours, no summer time,
+suggested meetings at the ends of shared hours, suggested notes that go both ways, and the first two
+below.
 
+- Letting a listener speak isn't suggested, since that's the lead's decision.
+- People in a saved team stay where they were put, even if their names overlap.
 - A note is left the moment its writer knows, even outside their hours, since the brief limits only
   its reader. That matters only for the person with whom the news starts.
 - Telling takes no time, so news can cross several open links and groups in one minute.
