@@ -17,7 +17,7 @@
 
 .strips {
   display: grid;
-  grid-template-columns: 4.6rem minmax(0, 1fr) repeat(3, 4.9rem);
+  grid-template-columns: minmax(4.6rem, max-content) minmax(0, 1fr) repeat(3, 4.9rem);
   gap: 3px 0.5rem;
   align-items: center;
   font-size: 0.82rem;
@@ -29,6 +29,11 @@
 
 small { color: var(--muted-foreground); font-size: inherit }
 .name { grid-column: 1; overflow: hidden; text-align: end; text-overflow: ellipsis; white-space: nowrap }
+
+/* Each name keeps room to be bold, so that the strip doesn't move when its row is pressed. */
+button.name { max-width: 15vw }
+button.name::after { content: attr(data-name); display: block; height: 0; font-weight: 700; visibility: hidden }
+
 .figure { text-align: end; font-variant-numeric: tabular-nums; white-space: nowrap }
 .days { display: grid; grid-template-columns: repeat(7, minmax(0, 1fr)); text-align: center }
 

@@ -78,6 +78,7 @@ view StripRow(at: Size, strip: Strip) {
     <button
       class="plain name"
       aria-label="Follow news from {@name}"
+      data-name={@name}
       on.click={board.break_news(at, board.start)}
     >
       {@name}

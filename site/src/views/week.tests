@@ -58,3 +58,32 @@ test "the label is clear of the chart's lines and of the heading, whenever the n
     expect chart.x <= label.x and label.x + label.width <= chart.x + chart.width + 1.0
   }
 }
+
+test "in a window 1280 pixels wide, a name of up to 16 letters is shown whole" {
+  set_time_limit(120s)
+  tab = open_tab("/")
+  tab.resize(1280, 900)
+  tab.click("Teams")
+  tab.click("Start a new team")
+  for _ in 0..19 { tab.click("Add person") }
+  expect tab.texts(css(".strip-row .name")).last() == "Colleague 20"
+  expect not tab.overflows_horizontally("Follow news from Colleague 20")
+
+  for name in ["Ingrid Johansson", "MOHAMMED MAHMOUD"] {
+    tab.type("Name", name)
+    expect tab.texts(css(".strip-row .name")).last() == name
+    expect not tab.overflows_horizontally("Follow news from {name}")
+
+    // The teller's name is bold, which mustn't cut it short or move the strip.
+    chart = tab.bounding_box(css(".chart svg"))
+    tab.click("Follow news from {name}")
+    expect not tab.overflows_horizontally("Follow news from {name}")
+    expect tab.bounding_box(css(".chart svg")).width == chart.width
+    tab.click("Follow news from Lead")
+  }
+
+  // A much longer name is still cut short, and leaves the week its room.
+  tab.type("Name", "Wolfgang Maximilian Wommelmann")
+  expect tab.overflows_horizontally("Follow news from Wolfgang Maximilian Wommelmann")
+  expect tab.bounding_box(css(".chart svg")).width > 300.0
+}
