@@ -58,6 +58,21 @@ fn Weekly.within(self, limit: Span) -> Weekly {
   Weekly { spans }
 }
 
+// Whether the set has every minute that `other` has.
+pub fn Weekly.covers(self, other: Weekly) -> Bool {
+  claim result == every time: Int {
+    if other.has(time) { @has(time) }
+  }
+
+  var checked = 0
+  while other.next(checked) is some(start) and start < week {
+    if not @has(start) { return false }
+    checked = @lasts_until(start)
+  }
+
+  true
+}
+
 // Returns the first minute of the set that isn't before `time`.
 pub fn Weekly.next(self, time: Int) -> Int? {
   claim (result is none) == @is_empty()

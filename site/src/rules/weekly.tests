@@ -27,3 +27,10 @@ test "a run is whole across the end of the week, and is cut off at the limits" {
     == [(30, 60), (week - 60, week + 60), (2 * week - 60, 2 * week)]
   expect Weekly.run(0, week).between(-5, 3 * week) == [(-5, 3 * week)]
 }
+
+test "runs that touch cover one that spans them, but not if a minute is missing" {
+  var night = Weekly.run(-60, 90)
+  night.add(Weekly.run(30, 30))
+  expect night.covers(Weekly.run(-60, 120)) and night.covers(Weekly {})
+  expect not night.covers(Weekly.run(-61, 120)) and not night.covers(Weekly.run(-60, 121))
+}
