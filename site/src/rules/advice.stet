@@ -1,5 +1,6 @@
 // Looks for the one new link of each kind, and the one new member of a group, that would help most.
 import ./meetings
+import ./merging { mergers }
 import ./network { Network }
 import ./outlook { Crossing, Outlook, Score, crossings, joining }
 import ./team { Kind, Link, Team }
@@ -8,7 +9,11 @@ import ./weekly { week }
 // A new member may speak.
 pub type Addition = link(Link) | member(group: Size, person: Size)
 
-pub data Suggestion { addition: Addition, score: Score }
+// The team's link at the position `at` becomes `link`.
+pub data Change { at: Size, link: Link }
+
+// If there's a `change`, that's made in place of the addition, and gives the same score.
+pub data Suggestion { addition: Addition, score: Score, change: Change? = none }
 
 // There's at most one suggestion of each sort.
 pub type Sort = link(Kind) | member
@@ -25,6 +30,13 @@ pub fn Addition.made_to(self, team: Team) -> Team {
     :link(link) => team.with_link(link)
     :member(group, person) => team.with_speaker(group, person)
   }
+}
+
+pub fn Suggestion.taken_by(self, team: Team) -> Team {
+  change = @change else return @addition.made_to(team)
+  var changed = copy team
+  changed.set_link(change.at, change.link)
+  changed
 }
 
 // The suggestions are in order, with the best first.
@@ -49,7 +61,9 @@ pub fn Advice.new(team: Team, sources: [Size]) -> Advice {
   Advice {
     sources,
     today: trial.today,
-    suggestions: found.sorted_by(suggestion => suggestion.score),
+    suggestions: found
+      .sorted_by(suggestion => suggestion.score)
+      .map(suggestion => Suggestion { ..suggestion, change: trial.change_for(suggestion) }),
   }
 }
 
@@ -126,6 +140,19 @@ fn Trial.one_way_if_enough(self, found: Suggestion) -> Suggestion {
   }
 
   found
+}
+
+// Returns a change to the first link that would do in place of a new one. A changed link passes all
+// that it did before, so it scores as it would beside its old self.
+fn Trial.change_for(self, found: Suggestion) -> Change? {
+  :link(suggested) = found.addition else return none
+  for at, old_link in @team.links {
+    for link in mergers(@team, old_link, suggested) {
+      if @score_below(crossings(@team, link), @today) == found.score { return Change { at, link } }
+    }
+  }
+
+  none
 }
 
 // Returns the score with these ways if that's better than `limit`, and gives up as soon as it can't

@@ -1,7 +1,9 @@
 import ../samples { Sample }
 import ./helpers {
-  Sketch, ann_bo_and_cy, crowd, crowd_in_groups, group_of, on_day, one_way, plain_slots, two_way,
+  PersonSketch, Sketch, ann_bo_and_cy, crowd, crowd_in_groups, group_of, on_day, one_way,
+  plain_minutes, plain_slots, two_way,
 }
+import ./schedule { Schedule, weekdays }
 import ./strip { Strip }
 import ./team { Person }
 import ./weekly { hour }
@@ -71,6 +73,62 @@ fn possible_links(team: Team, kind: Kind) -> List<Link> {
   links
 }
 
+fn with_link_at(team: Team, at: Size, link: Link) -> Team {
+  Team.of(team.people, team.links[..at] + [link] + team.links[at + 1..], groups: team.groups)
+}
+
+fn passes_as_much(team: Team, link: Link, other: Link) -> Bool {
+  [(other.from, other.to), (other.to, other.from)].all(((from, to)) => {
+    (has, needs) = (plain_minutes(team, link, from, to), plain_minutes(team, other, from, to))
+    for minute, is_needed in needs {
+      if is_needed and not has[minute] { return false }
+    }
+
+    true
+  })
+}
+
+// README.md's words for a link that would do, if the one at `at` became `link`.
+fn would_do(team: Team, sources: [Size], at: Size, link: Link, suggested: Link) -> Bool {
+  link.kind == suggested.kind
+    and passes_as_much(team, link, suggested)
+    and passes_as_much(team, link, team.links[at])
+    and plain_rank(with_link_at(team, at, link), sources)
+      == plain_rank(team.with_link(suggested), sources)
+}
+
+// The suggested link, and the old one as that kind with any one more day, each going either way or
+// both.
+fn plain_changes(old_link: Link, suggested: Link) -> List<Link> {
+  var links: List<Link> = [suggested]
+  for weekday in 0..if suggested.kind == :meeting { 7 } else { 1 } {
+    var link = Link { ..old_link, kind: suggested.kind }
+    link.meets.days[weekday] = true
+    links.push(link)
+  }
+
+  links + links.map(link => Link { ..link, is_two_way: true })
+}
+
+fn check_taking(team: Team, sources: [Size], suggestion: Suggestion) {
+  :link(suggested) = suggestion.addition else panic("a link is suggested")
+  taken = suggestion.taken_by(team)
+  expect plain_rank(taken, sources) == rank_of(suggestion.score)
+  if suggestion.change is some(change) {
+    expect taken == with_link_at(team, change.at, change.link)
+    expect would_do(team, sources, change.at, change.link, suggested)
+  } else {
+    expect taken == Team.of(team.people, team.links + [suggested], groups: team.groups)
+  }
+
+  for at, passed_over in team.links[..suggestion.change?.at else team.links.size] {
+    if not passed_over.touches(suggested.from) or not passed_over.touches(suggested.to) { continue }
+    for link in plain_changes(passed_over, suggested) {
+      expect not would_do(team, sources, at, link, suggested)
+    }
+  }
+}
+
 fn compare_with_trying_every_link(team: Team, sources: [Size]) {
   (advice, today) = (Advice(team, sources), plain_rank(team, sources))
   expect advice.sources == sources and rank_of(advice.today) == today
@@ -88,6 +146,7 @@ fn compare_with_trying_every_link(team: Team, sources: [Size]) {
     for suggestion in offered {
       expect rank_of(suggestion.score) == best
       expect suggestion.addition is :link(link) and tried.has((link, rank_of(suggestion.score)))
+      check_taking(team, sources, suggestion)
     }
   }
 
@@ -104,6 +163,7 @@ fn compare_with_trying_every_link(team: Team, sources: [Size]) {
     expect offered is [only]
       and only.addition == :member(at, person)
       and rank_of(only.score) == rank
+      and only.taken_by(team) == team.with_speaker(at, person)
   } else {
     expect offered.is_empty()
   }
@@ -130,6 +190,55 @@ test "no link or member is better where groups do most of the work" (sketch: Ske
   )
 }
 
+// Links at random times can seldom gain a day, so these meetings are held in suggested slots.
+test "a link is changed just when it would do, for two who are already linked" (
+  people: [PersonSketch; 2],
+  drawn: [(Bool, Kind, Bool, u8)?; 3],
+) {
+  set_time_limit(120s)
+  var team = Team.of(people.map(sketch => sketch.person()), [])
+  for (is_turned, kind, is_two_way, pick) in drawn.filter_map(link => link) {
+    (from, to) = if is_turned { (1, 0) } else { (0, 1) }
+    slots = meetings.slots(team.people[from], team.people[to])
+    meets = if slots.is_empty() { on_day(0, 0, 30) } else { slots[Int(pick) % slots.size] }
+    team = team.with_link(Link { from, to, kind, is_two_way, meets })
+  }
+
+  for sources in [everyone(team)[..1], everyone(team)[1..], everyone(team)[..]] {
+    for suggestion in Advice(team, sources).suggestions { check_taking(team, sources, suggestion) }
+  }
+}
+
+fn change_of(kind: Kind, team: Team, source: Size) -> Change? {
+  found = Advice(team, [source]).suggestions.first_where(it => it.addition.sort() == :link(kind))
+  (found else panic("a link of that kind is suggested")).change
+}
+
+test "of several links that would do, the first drawn is changed" {
+  (monday, tuesday) = (on_day(0, 14 * hour, 15 * hour), on_day(1, 14 * hour, 15 * hour))
+  team = ann_bo_and_cy([
+    one_way(0, :note, 2),
+    one_way(1, :note, 0),
+    two_way(1, :meeting, 0, meets: monday),
+    two_way(0, :meeting, 1, meets: tuesday),
+  ])
+
+  // Bo's note can't become a chat, since Ann reads it while he's asleep.
+  expect change_of(:chat, team, 0) == Change { at: 2, link: two_way(1, :chat, 0, meets: monday) }
+  expect change_of(:note, team, 0) == Change { at: 1, link: two_way(1, :note, 0) }
+}
+
+test "a meeting isn't changed if that would give other figures than the card's" {
+  evenings = Schedule { days: weekdays, from: 16 * hour + 30, to: 23 * hour }
+  people = [Person { name: "Ann" }, Person { name: "Bo", hours: [evenings] }]
+  tuesday = on_day(1, 16 * hour + 30, 17 * hour)
+  team = Team.of(people, [one_way(0, :meeting, 1, meets: tuesday)])
+
+  // Going both ways, it would let Bo tell Ann on Tuesday too. Her news gains nothing by that.
+  expect change_of(:meeting, team, 1) is none
+  expect change_of(:meeting, team, 0) is not none
+}
+
 test "a tie between new members goes to the earlier group, and then the earlier person" {
   people = ["Ann", "Bo", "Cy", "Di"].map(name => Person { name })
   groups = [group_of("Apart", :chat, [3]), group_of("One", :chat, [0]), group_of("Two", :chat, [0])]
@@ -153,6 +262,7 @@ fn advise_quickly(team: Team) {
   for suggestion in advice.suggestions {
     expect rank_of(suggestion.score)
       == plain_rank(suggestion.addition.made_to(team), everyone(team))
+    expect rank_of(suggestion.score) == plain_rank(suggestion.taken_by(team), everyone(team))
   }
 }
 

@@ -152,6 +152,18 @@ fn tell(team: Team, link: Link, from: Size, to: Size, time: Int, edit times: Lis
   true
 }
 
+// Whether the link passes news from one person to another, at each minute of the week.
+pub fn plain_minutes(team: Team, link: Link, from: Size, to: Size) -> List<Bool> {
+  goes_that_way =
+    (link.from, link.to) == (from, to) or (link.is_two_way and (link.to, link.from) == (from, to))
+  List.filled_by(10_080, time => {
+    goes_that_way
+      and is_at_work(team, to, time)
+      and (link.kind == :note or is_at_work(team, from, time))
+      and (link.kind != :meeting or is_during(link.meets, time + team.people[link.from].offset))
+  })
+}
+
 fn tell_group(team: Team, group: Group, time: Int, edit times: List<Int?>) -> Bool {
   host_time = time + team.people[group.host].offset
   if group.kind == :meeting and not is_during(group.meets, host_time) { return false }
