@@ -1,5 +1,5 @@
 // How times, lengths of time and links are written on the page.
-import ./rules/advice { Addition }
+import ./rules/advice { Addition, Suggestion }
 import ./rules/briefing { Via }
 import ./rules/schedule { Schedule, TimeOfDay }
 import ./rules/strip { Strip }
@@ -93,6 +93,12 @@ pub fn addition_name(team: Team, addition: Addition) -> Text {
     :link(link) => link_name(team, link)
     :member(group, person) => "member {team.people[person].name} in {team.groups[group].name}"
   }
+}
+
+// Names what the team would have. A changed link may go more ways than the one that's suggested.
+pub fn outcome_name(team: Team, suggestion: Suggestion) -> Text {
+  change = suggestion.change else return "new {addition_name(team, suggestion.addition)}"
+  link_name(team, change.link)
 }
 
 pub fn means(team: Team, via: Via) -> Text {

@@ -1,7 +1,7 @@
 // The changes that someone can make to the team. Each is one step for Undo.
 import storage
 import ../geometry
-import ../rules/advice { Addition }
+import ../rules/advice { Suggestion }
 import ../rules/group { Group, Role }
 import ../rules/schedule { Offset }
 import ../rules/team { Link, Person, Team, moved_up }
@@ -123,12 +123,10 @@ pub fn remove_group(at: Size) {
   board.select(:nothing)
 }
 
-pub fn take_advice(addition: Addition) {
-  match addition {
-    :link(link) => add_link(link)
-    :member(group, _) => {
-      board.change(addition.made_to(board.team))
-      board.select(:group(group))
-    }
+pub fn take_advice(suggestion: Suggestion) {
+  board.change(suggestion.taken_by(board.team))
+  match suggestion.addition {
+    :link(_) => board.select(:link(suggestion.change?.at else (board.team.links.size - 1)))
+    :member(group, _) => board.select(:group(group))
   }
 }

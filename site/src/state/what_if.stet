@@ -1,6 +1,6 @@
 // The links and the member that are suggested, and the one whose effect the weekly strip shows.
 import worker
-import ../rules/advice { Addition, Advice, Sort }
+import ../rules/advice { Advice, Sort, Suggestion }
 import ../rules/strip { Strip, strips_of }
 import ../rules/team { Team }
 import ../words
@@ -25,7 +25,7 @@ live sources: List<Size> = if @is_for_anyone {
 pub live is_current =
   @finding is some(found) and found.team == board.team and found.advice.sources == @sources
 
-pub live previewed = previewed_addition()
+pub live previewed = previewed_suggestion()
 pub live comparison = compare()
 
 task search {
@@ -45,10 +45,10 @@ pub fn preview(sort: Sort) {
   if board.selection is :link(_) | :group(_) { board.select(:nothing) }
 }
 
-fn previewed_addition() -> Addition? {
+fn previewed_suggestion() -> Suggestion? {
   if not @is_current or board.selection is :link(_) | :group(_) { return none }
-  additions = (try @finding).advice.suggestions.map(suggestion => suggestion.addition)
-  additions.first_where(addition => addition.sort() == @picked_sort) else try additions.first()
+  offered = (try @finding).advice.suggestions
+  offered.first_where(it => it.addition.sort() == @picked_sort) else try offered.first()
 }
 
 fn compare() -> Comparison? {
@@ -68,10 +68,10 @@ fn compare() -> Comparison? {
     }
   }
 
-  addition = try @previewed
+  suggestion = try @previewed
   Comparison {
-    name: words.addition_name(board.team, addition),
+    name: words.outcome_name(board.team, suggestion),
     is_added: true,
-    strips: strips_of(addition.made_to(board.team)),
+    strips: strips_of(suggestion.taken_by(board.team)),
   }
 }

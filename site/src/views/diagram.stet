@@ -12,7 +12,9 @@ import ./wires { LinkButton, LinkLine, MemberLine }
 pub view Diagram() {
   live stage = gesture.stage
   live team = gesture.team
-  live proposed = if replay.now is none { what_if.previewed } else { none }
+  live previewed = if replay.now is none { what_if.previewed } else { none }
+  live marked = @previewed?.change?.at
+  live proposed = if @marked is none { @previewed?.addition } else { none }
   live wires =
     @stage.wires(if @proposed is some(:link(link)) { @team.with_link(link) } else { @team })
 
@@ -29,7 +31,7 @@ pub view Diagram() {
         <MemberLines stage={@stage} people={@team.people} at={at} group={group}/>
       }
       for at, link in @team.links key at {
-        <LinkLine link={link} wire={@wires[at]} class.lit={is_lit(at)}/>
+        <LinkLine link={link} wire={@wires[at]} is_marked={@marked == at} class.lit={is_lit(at)}/>
       }
       if @proposed is some(:link(link)) {
         wire = @wires[@team.links.size]

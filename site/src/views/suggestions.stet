@@ -39,7 +39,7 @@ pub view Suggestions() {
 view Card(found: Finding, suggestion: Suggestion) {
   live addition = suggestion.addition
   live name = words.addition_name(found.team, @addition)
-  live is_shown = what_if.previewed == @addition
+  live is_shown = what_if.previewed == suggestion
 
   (advice, before, after) = (found.advice, found.advice.today, suggestion.score)
 
@@ -70,12 +70,17 @@ view Card(found: Finding, suggestion: Suggestion) {
     <button
       class="small add"
       class.primary={@is_shown}
-      aria-label="Add the {@name}"
+      aria-label={
+        if suggestion.change is none { "Add the {@name}" } else { "Change to the {@name}" }
+      }
       disabled={not what_if.is_current}
-      on.click={if event.click_count < 2 { edits.take_advice(@addition) }}
+      on.click={if event.click_count < 2 { edits.take_advice(suggestion) }}
     >
-      "Add"
+      if suggestion.change is none { "Add" } else { "Change" }
     </button>
+    if suggestion.change is some(change) {
+      <small class="changes">"Changes their {found.team.links[change.at].kind.label}"</small>
+    }
     if @addition is :link(link) and link.kind == :meeting {
       <small>"{words.hours(link.meets)} for {found.team.people[link.from].name}"</small>
     }

@@ -32,7 +32,10 @@ test "each suggestion gives the worst and the average wait, before and after" {
 
 test "the strip shows what the previewed link would do, and nothing changes until it's added" {
   tab = open_pair()
-  expect tab.texts(css(".strip-row .compared")) == ["2d 16h", "same"]
+
+  // Their meeting would become a note that still goes both ways, so Bo's news gains too.
+  expect tab.texts(css(".week .caption")) == ["with a note Ann ↔ Bo"]
+  expect tab.texts(css(".strip-row .compared")) == ["2d 16h", "2d 16h"]
   tab.click("Preview the meeting Ann ↔ Bo")
   expect tab.texts(css(".week .caption")) == ["with a new meeting Ann ↔ Bo"]
   expect tab.texts(css(".strip-row .compared")) == ["3d 21h", "3d 21h"]
@@ -101,7 +104,7 @@ test "a link that changes the worst wait isn't called the same because someone i
   expect tab.texts(css(".gain"))[0] == "Worst wait 6d 23h → 2d 16h"
   expect tab.texts(css(".strip-row .worst")) == ["misses 1", "misses 1", "misses 2"]
   expect tab.texts(css(".strip-row .compared")) == ["quicker", "quicker", "same"]
-  tab.click("Add the live chat Ann ↔ Bo")
+  tab.click("Add the meeting Ann ↔ Bo")
   expect tab.texts(css(".strip-row .compared")) == ["slower", "slower", "same"]
 }
 

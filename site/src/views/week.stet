@@ -34,7 +34,7 @@ pub view WeekPanel() {
       <small class="figure">
         if what_if.comparison?.is_added == false {
           "Without it"
-        } else if what_if.previewed is some(:member(_, _)) {
+        } else if what_if.previewed?.addition is some(:member(_, _)) {
           "With them"
         } else {
           "With link"
@@ -50,7 +50,7 @@ view Caption(comparison: Comparison) {
   live reached = board.strips[board.source].missed - comparison.strips[board.source].missed
 
   <small class="caption" class.has-line={@reached == 0}>
-    if comparison.is_added { "with a new " } else { "without the " }
+    if comparison.is_added { "with a " } else { "without the " }
     {comparison.name}
     if @reached > 0 { ", it reaches {@reached} more" }
     if @reached < 0 { ", it reaches {-@reached} fewer" }

@@ -6,6 +6,7 @@
 .meeting .line { stroke-dasharray: 12 9 }
 .note .line { stroke-width: 3.5; stroke-dasharray: 0.1 8 }
 .arrow { fill: currentColor }
+.mark { fill: none; stroke: var(--proposed); stroke-width: 16; opacity: 0.45 }
 
 .listens .line { stroke-width: 1 }
 .note.listens .line { stroke-width: 2 }
