@@ -1,6 +1,6 @@
 // Looks for the one new link of each kind, and the one new member of a group, that would help most.
 import ./meetings
-import ./merging { mergers }
+import ./merging { does_work_of, mergers }
 import ./network { Network }
 import ./outlook { Crossing, Outlook, Score, crossings, joining }
 import ./team { Kind, Link, Team }
@@ -32,7 +32,32 @@ pub fn Addition.made_to(self, team: Team) -> Team {
   }
 }
 
+// Whether any change is to a link between the suggested two, which takes the suggested kind and
+// does the work of both its old self and the suggested link.
+pub spec fn Suggestion.loses_nothing(self, team: Team) -> Bool {
+  change = @change else return true
+  :link(suggested) = @addition else return false
+  change.at < team.links.size
+    and team.links[change.at].touches(suggested.from)
+    and team.links[change.at].touches(suggested.to)
+    and change.link.from == team.links[change.at].from
+    and change.link.to == team.links[change.at].to
+    and change.link.kind == suggested.kind
+    and does_work_of(team, change.link, team.links[change.at])
+    and does_work_of(team, change.link, suggested)
+}
+
 pub fn Suggestion.taken_by(self, team: Team) -> Team {
+  claim result.people == team.people
+  claim match (@change, @addition) {
+    (some(change), _) => result.links == team.links.with_item_at(change.at, change.link)
+      and result.groups == team.groups
+    (none, :link(link)) => result.links == team.links + [link] and result.groups == team.groups
+    (none, :member(at, person)) => result.links == team.links
+      and result.groups
+        == team.groups.with_item_at(at, team.groups[at].with_member(person, :speaks))
+  }
+
   change = @change else return @addition.made_to(team)
   var changed = copy team
   changed.set_link(change.at, change.link)
@@ -53,6 +78,8 @@ pub fn Advice.average(self, score: Score) -> Int {
 
 // Returns the additions that would do most for the news that starts with `sources`.
 pub fn Advice.new(team: Team, sources: [Size]) -> Advice {
+  claim every suggestion in result.suggestions { suggestion.loses_nothing(team) }
+
   trial = Trial(team, sources)
   chat = trial.best_of_kind(:chat)
   meeting = if chat is none { none } else { trial.best_of_kind(:meeting) }
@@ -68,6 +95,8 @@ pub fn Advice.new(team: Team, sources: [Size]) -> Advice {
 }
 
 fn Trial.new(team: Team, sources: [Size]) -> Trial {
+  claim result.team == team
+
   outlook = Outlook(Network(team))
   var today = Score {}, settled = Score {}, open = List<Size>()
   for source in sources {
@@ -145,6 +174,8 @@ fn Trial.one_way_if_enough(self, found: Suggestion) -> Suggestion {
 // Returns a change to the first link that would do in place of a new one. A changed link passes all
 // that it did before, so it scores as it would beside its old self.
 fn Trial.change_for(self, found: Suggestion) -> Change? {
+  claim Suggestion { ..found, change: result }.loses_nothing(@team)
+
   :link(suggested) = found.addition else return none
   for at, old_link in @team.links {
     for link in mergers(@team, old_link, suggested) {

@@ -1,4 +1,5 @@
 // The longer steps of the proofs in promises.stet and strip.stet.
+import ./advice { Suggestion }
 import ./briefing { Briefing, News, Via, could_happen, is_allowed }
 import ./network { stays_open }
 import ./promises { stand_for }
@@ -175,6 +176,30 @@ pub proof fn is_no_slower(team: Team, other: Team, news: News, slow: Spread, qui
 
   follows_start(team, news, slow.story)
   keeps_up(team, news, news.start, quick.heard, slow.story)
+}
+
+// A briefing by the old link or by the suggested one can be given by the changed link.
+pub proof fn change_covers_both(team: Team, changed: Team, suggestion: Suggestion) {
+  require suggestion.change is not none and suggestion.loses_nothing(team)
+  require changed == suggestion.taken_by(team)
+  claim is_within(team, changed)
+  claim if suggestion.addition is :link(link) and link.fits(team.people.size) {
+    is_within(team.with_link(link), changed)
+  }
+
+  prove every step: Briefing {
+    if is_allowed(team, step) { is_allowed(changed, step) }
+  }
+
+  if suggestion.addition is :link(link)
+      and link.fits(team.people.size)
+      and suggestion.change is some(change) {
+    prove every step: Briefing {
+      if is_allowed(team.with_link(link), step) {
+        is_allowed(changed, step) or is_allowed(changed, Briefing { ..step, via: :link(change.at) })
+      }
+    }
+  }
 }
 
 pub proof fn links_cover_group(team: Team, wired: Team, at: Size, links: [Link]) {

@@ -18,7 +18,9 @@ pub spec fn does_work_of(team: Team, merged: Link, other: Link) -> Bool {
 pub fn mergers(team: Team, link: Link, suggested: Link) -> List<Link> {
   require link.fits(team.people.size) and suggested.fits(team.people.size)
   claim every merged in result {
-    merged.from == link.from
+    link.touches(suggested.from)
+      and link.touches(suggested.to)
+      and merged.from == link.from
       and merged.to == link.to
       and merged.kind == suggested.kind
       and does_work_of(team, merged, link)

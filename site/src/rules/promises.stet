@@ -1,4 +1,5 @@
 // What the page promises its users, proved of the search in spread.stet.
+import ./advice { Suggestion }
 import ./briefing { Briefing, News, Via, could_happen, is_allowed, knows }
 import ./group { Group, Role }
 import ./network { Network, stays_open }
@@ -6,8 +7,8 @@ import ./spread { Spread, ends_at, has_heard, is_not_missed }
 import ./strip { Strip, route_closes, strips_of }
 import ./weekly { week }
 import ./lemmas {
-  follows_start, group_covers_links, is_no_slower, keeps_up, links_cover_group, reads_right,
-  same_route,
+  change_covers_both, follows_start, group_covers_links, is_no_slower, keeps_up, links_cover_group,
+  reads_right, same_route,
 }
 import ./team { Kind, Link, Person, Team }
 
@@ -110,6 +111,47 @@ pub proof fn a_member_never_delays(
   claim has_heard(Spread(Network(changed), news).heard, person, time)
 
   is_no_slower(team, changed, news, Spread(Network(team), news), Spread(Network(changed), news))
+}
+
+// And for a suggestion that changes a link. `Advice.new` claims that each of its own loses nothing.
+pub proof fn a_change_never_delays(
+  team: Team,
+  changed: Team,
+  suggestion: Suggestion,
+  news: News,
+  person: Size,
+  time: Int,
+) {
+  require news.source < team.people.size
+  require suggestion.change is not none and suggestion.loses_nothing(team)
+  require changed == suggestion.taken_by(team)
+  require has_heard(Spread(Network(team), news).heard, person, time)
+  claim has_heard(Spread(Network(changed), news).heard, person, time)
+
+  change_covers_both(team, changed, suggestion)
+  is_no_slower(team, changed, news, Spread(Network(team), news), Spread(Network(changed), news))
+}
+
+// Nor does anyone hear later by that change than they would have by a second link.
+pub proof fn a_change_is_as_quick_as_a_second_link(
+  team: Team,
+  changed: Team,
+  suggestion: Suggestion,
+  link: Link,
+  news: News,
+  person: Size,
+  time: Int,
+) {
+  require news.source < team.people.size and link.fits(team.people.size)
+  require suggestion.addition == :link(link)
+  require suggestion.change is not none and suggestion.loses_nothing(team)
+  require changed == suggestion.taken_by(team)
+  require has_heard(Spread(Network(team.with_link(link)), news).heard, person, time)
+  claim has_heard(Spread(Network(changed), news).heard, person, time)
+
+  larger = team.with_link(link)
+  change_covers_both(team, changed, suggestion)
+  is_no_slower(larger, changed, news, Spread(Network(larger), news), Spread(Network(changed), news))
 }
 
 // Choosing another host changes nobody's time.

@@ -6,7 +6,8 @@ import ../state/board
 import ../words
 import ./kind_icon { KindIcon }
 
-// The arrowheads are beside the link's button, where no one's label can hide them. A link that a suggestion would change is marked from behind, so that it can still be lit.
+// The arrowheads are beside the link's button, where no one's label can hide them. A link that a
+// suggestion would change is marked from behind, so that it can still be lit.
 pub view LinkLine(link: Link, wire: Wire, is_marked: Bool = false, ...g) {
   <g class="wire {link.kind.name}" ...>
     if is_marked { <path class="mark" d={wire.path()}/> }
