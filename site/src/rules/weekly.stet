@@ -66,7 +66,6 @@ pub fn Weekly.covers(self, other: Weekly) -> Bool {
 
   var checked = 0
   while other.next(checked) is some(start) and start < week {
-    invariant checked >= 0
     invariant every minute in 0..checked {
       if other.has(minute) { @has(minute) }
     }
@@ -80,7 +79,6 @@ pub fn Weekly.covers(self, other: Weekly) -> Bool {
     if other.has(time) { @has(time) }
   } by {
     prove other.has(time.floor_mod(week)) == other.has(time)
-    prove @has(time.floor_mod(week)) == @has(time)
   }
 
   true
