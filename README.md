@@ -54,7 +54,8 @@ or the hub that has the focus. The diagram grows taller with each person or grou
 If the two people already have a link that would do, the card reads *Change* and says which kind it
 changes, and its preview marks that line. Of several that would do, the first drawn is changed. Its
 editor then opens, and one Undo brings it back. Groups are never changed in this way, and a link that's
-drawn by hand is always a new one.
+drawn by hand is always a new one. While the editor is open, the strip shows the week without that
+whole link, as it does for any other.
 
 These always hold:
 
@@ -68,8 +69,9 @@ link would, and gives the card's waits exactly. Otherwise the card reads *Add*, 
 - The link takes the suggested kind, keeps its ends, and goes each way that either of the two goes.
 - A meeting or a chat can become a note, and a meeting a chat. A note becomes a chat only if its writer
   works whenever its reader does.
-- A meeting stays on its own clock. It gains the suggested day, or runs longer if the suggested time
-  adjoins its own. It's moved only if the time that it gives up carried no news.
+- A meeting stays on its own clock, and has the same times on each of its days. It gains the suggested
+  day if its times take in the suggested ones, or runs longer if they adjoin. It gives up only time that
+  carried no news.
 - What a link passes is kept even if the news has another way round.
 
 ## Groups
@@ -124,6 +126,9 @@ other claims are beside their code.
   or a group removes just that. Every other link keeps its kind, direction and times, and joins the
   same people. Every other group keeps its name, kind and place, and its other members in their roles.
 - Adding or changing a person, a link or a group changes nothing else in the team.
+- Taking a suggestion changes or adds one link, or adds one member, and nothing else in the team.
+- A link that a suggestion changes is between the suggested two, and takes the suggested kind. Nobody
+  then hears later than they did, or than they would have by a second link, whoever has the news.
 - A meeting stays at the same moments when its ends are swapped, or its host is changed, leaves or is
   removed. A host who goes is followed by the first remaining member in the team's order.
 - A group's members are all in the team, and its host is one of them.
@@ -144,10 +149,14 @@ other claims are beside their code.
   one person's news and for anyone's, these are compared with trying every note, chat and new member,
   and every meeting time described below. That's done on the examples, and on generated teams of one to eight.
   For teams of up to 60, the figures and the time taken are tested.
+- That a taken suggestion gives its card's figures, that a link is changed whenever one would do, and
+  that it's the first such. On those same teams, and on pairs with up to three links, these are
+  compared with a new search, and with trying each kind of change but a longer meeting.
 - All that's drawn or written on the page, and its controls, Undo and saving. Generated runs of
   removals, ticks, Undo, Redo, reloads and another tab's edits are compared with a model that knows
   people by name.
-- That no name is covered as a new team grows to 20, and that the chart's label is clear of its lines.
+- That no name is covered as a new team grows to 20, that the strip shows names whole, and that the
+  chart's label is clear of its lines.
 - That a replaced team can be brought back.
 - That no link's button hides another's, with up to 30 people, 45 links and three between any two. In
   a denser diagram one may, until a person is moved.
