@@ -57,7 +57,7 @@ editor then opens, and one Undo brings it back. Groups are never changed in this
 drawn by hand is always a new one. While the editor is open, the strip shows the week without that
 whole link, as it does for any other.
 
-These always hold:
+These always hold, though the first is only tested:
 
 - Once a suggestion is taken, the figures are those that its card gave.
 - It changes or adds one link, or adds one member, and leaves the rest of the team as it was.
@@ -108,38 +108,42 @@ other claims are beside their code.
 - Adding a link, a group or a member, or letting a listener speak, never makes anyone hear later.
 - Choosing another host changes nobody's time.
 - A member is "never there" just when they work during no minute of the meeting.
-- The route has each hearer once, in order, at their arrival time. The wait lasts until the last of
-  them hears.
-- The strip covers the week with no gap or overlap. At each minute, its wait and its count of the
-  people missed are those that a search from that minute finds.
+- The route has each hearer once, in order, at their arrival time.
+- A wait lasts until the last of them hears, and leaves out anyone who never does. So a link that
+  reaches someone new can make it longer.
+- The strip covers every minute of the week. At each, it has the true wait for news that breaks then,
+  and the true count of people who never hear.
 - A strip's worst wait is the longest of those waits, and its average is their mean, to the nearest
   minute.
 - A row of the strip says "same" only if the link changes neither its worst wait nor how many people
   are missed.
-- The worst times to start are minutes at which the wait jumps up. Each day that has a jump gives its
-  worst one, and the longest waits come first.
-- The search for arrivals ends, and so does building a strip.
+- The worst times to start are minutes at which the wait jumps up. Each day's worst jump is found, and
+  the longest waits come first. The page shows the first three.
+- Working out the arrivals or a strip always ends. How long it takes is only tested.
 
 **Proved** of editing and sharing:
 
 - Removing a person removes just them, their links and any group that had nobody else. Removing a link
   or a group removes just that. Every other link keeps its kind, direction and times, and joins the
   same people. Every other group keeps its name, kind and place, and its other members in their roles.
-- Adding or changing a person, a link or a group changes nothing else in the team.
-- Taking a suggestion changes or adds one link, or adds one member, and nothing else in the team.
-- A link that a suggestion changes is between the suggested two, and takes the suggested kind. Nobody
-  then hears later than they did, or than they would have by a second link, whoever has the news.
+- Adding or changing a person, a link or a group changes nothing else in the team. Meetings that are on
+  a person's clock do move when that person's offset changes.
+- Taking a suggestion changes or adds one link, or adds one member, and nothing else in the team. That
+  the member is new to the group, and not one of its listeners, is only tested.
+- When a suggestion changes a link, that link is between the two people suggested, and becomes the
+  suggested kind. Whoever has the news, nobody then hears later than before, or later than they would
+  have with a second link.
 - A meeting stays at the same moments when its ends are swapped, or its host is changed, leaves or is
   removed. A host who goes is followed by the first remaining member in the team's order.
 - A group's members are all in the team, and its host is one of them.
-- If a team gets a code for sharing, that reads back as the same team. This holds because it's
-  checked on every call. That a team within the limits does get one is only tested.
+- The code that *Share* puts in an address reads back as the same team. That it can be read at all is
+  checked on every call. That *Share* accepts every team within the limits is only tested.
 
 **Where the proofs stop:**
 
 - They're about the functions' answers, and not about what the page passes to them or draws.
-- They cover calls that return. Indexes, overflow and each `require`, such as that a new link joins
-  two people in the team, are checked at run time wherever they aren't proved.
+- They don't rule out an error that stops an edit or a search. Some conditions, such as that a new link
+  joins two people in the team, may only be checked as the page runs.
 - They take briefing.stet, `Person.is_working` and `Schedule.is_on` as what the rules mean. To check
   those, the search is tested against a separate model that lives through every minute.
 
@@ -150,8 +154,8 @@ other claims are beside their code.
   and every meeting time described below. That's done on the examples, and on generated teams of one to eight.
   For teams of up to 60, the figures and the time taken are tested.
 - That a taken suggestion gives its card's figures, that a link is changed whenever one would do, and
-  that it's the first such. On those same teams, and on pairs with up to three links, these are
-  compared with a new search, and with trying each kind of change but a longer meeting.
+  that it's the first such. On the examples, the generated teams and pairs with up to three links,
+  these are compared with a new search, and with trying each kind of change except a longer meeting.
 - All that's drawn or written on the page, and its controls, Undo and saving. Generated runs of
   removals, ticks, Undo, Redo, reloads and another tab's edits are compared with a model that knows
   people by name.
