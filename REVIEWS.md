@@ -60,3 +60,65 @@ I tried the built page in Chromium, 1280 pixels wide.
   09:00–09:30. The card for Friday at 16:30 reads *Add*, though one meeting on both days at 09:00–17:00
   gives its figures exactly. A test shows that this is deliberate, but the ticket asks for a second
   link "only where there's no other way".
+
+## 2027-01-08, second review, of 7e79336
+
+The code is as it was for the review above. I tried the built page in Chromium, where that one didn't
+look.
+
+- **The suggestions were the best ones.** On 162 random teams of 9 to 14, with groups and with times on
+  the half hour, a separate model tried every note, chat and new member, and the meetings that README.md
+  describes. All 1,192 cards, for one person's news and for anyone's, had its figures and its order.
+- **The controls kept in step.** In 3,480 random presses, drags and keys, there was no error, and the
+  fields that I compared always matched the saved team.
+- **These worked too:** touch, windows from 320 pixels wide, double clicks where an editor opens, dark
+  mode, Back and Forward, a slow script, a missing worker, blocked storage, composed Japanese text, and
+  12 forged addresses. No button on the diagram was hidden, with up to 30 people and 120 links.
+
+### Bugs, worst first
+
+1. **A shared address can still freeze the page for minutes, and its team is saved.**
+   - Input: with an example on the page, open `#team=` and the URL-safe base64 of a team's compact JSON.
+     The team is Ann and Bo, on UTC, with no link. Each has 550 blocks of hours on all seven days. Block
+     n, from 0, has `"from":540` and `"to"` 600 + n. The code is 97,419 characters. Only a forger is
+     likely to make it.
+   - Right answer: it's refused, as it is if the two have a chat, or else it's answered in seconds.
+     README.md says that if hours are in so many blocks that drawing the week could freeze the page,
+     "such an address won't open".
+   - What it did: it opened and was saved, with no question. The page said "Looking…" for 220 s, and then
+     froze for 208 s with nothing pressed. With 350 blocks each it froze for 45 s, and for 52 s again
+     after a reload.
+2. ***Share* refuses a team of 31 whose hours differ by day.**
+   - Input: 31 people and no links, who are all in one live chat and one meeting. Person i, from 0, is on
+     UTC + (i mod 19 − 8) hours. Each has a block for each weekday, from 09:00. Monday's ends at 17:00,
+     and each later day's ends half an hour sooner. Press *Share*.
+   - Right answer: the address is copied. README.md allows 60 people and 100,000 characters, unless
+     drawing the week could freeze the page. This code is 19,491 characters, and the page opens in 0.4 s.
+   - What it did: "This team is too large to share." There's no other way to pass a team on. The same
+     goes for 44 such people in one chat, while a team that takes 7 s to draw is accepted.
+3. **Rubbing out a name renames the person to its first letter.**
+   - Input: in Five continents, press Kenji. At the end of *Name*, press Backspace five times, so that
+     the field is empty. Press *Done*.
+   - Right answer: he's still Kenji, as he is if the whole name is selected and deleted. A test has the
+     rule: "a name or a time that's left blank goes back to what it was".
+   - What it did: he's "K", and that's saved. A group named "Sync" becomes "S".
+4. **On a phone, the timeline of a long wait names no days.**
+   - Input: in a window 390 pixels wide, choose the example Everything through head office. Ask about
+     Diego's news on Thursday at 15:00, which takes 13d 4h, and open *Timeline*.
+   - Right answer: at least some days are named. The caption says "the days are on Diego's clock".
+   - What it did: the axis has no label at all, so no arrival's day can be read from it.
+
+### For the owner to decide
+
+- **Is it "fine" that a large team on split shifts freezes the page at each letter?** README.md says
+  that 60 people with three blocks each and 300 links are fine to share. So the question above on speed
+  isn't only about groups. Take its 60 people with three blocks, and give each a two-way note with those
+  1, 2, 7, 13 and 23 places on, mod 60. Typing a name of nine letters took 9 s. If each starts at 08:00
+  plus i minutes it took 32 s, and 53 s if they also work at weekends.
+- **Should Undo change whose news it is?** In Five continents, make Ingrid and Priya's meeting a live
+  chat, ask about Kenji on Tuesday, and press Undo to compare. The page now answers for Maya on Tuesday,
+  which nobody asked. Its 1d 10h can be misread as Kenji's, whose wait is still 11h. The tests' model
+  does the same, so it looks deliberate.
+- **Should Ctrl+Z in the question's time field undo that time?** Make the same edit, type an hour in the
+  sentence at the top, and press Ctrl+Z. The hour stays, and the chat goes back to being a meeting, which
+  is easy to miss. README.md does say that Ctrl+Z undoes an edit.
