@@ -1,7 +1,7 @@
 // Replaces a team, goes on working in two tabs, and then looks for the team that was replaced.
 import json
 import test_tabs { BrowserTab, css, open_tab, wait }
-import ./page_helpers { open_team }
+import ./page_helpers { names, open_team }
 import ./rules/helpers { ann_bo_and_cy, group_of, on_day, two_way }
 import ./rules/team { Person, Team }
 import ./share_code
@@ -66,4 +66,36 @@ test "the last ten teams are kept, each once and the latest first, and examples 
   tab.click("Teams")
   expect tab.texts(offered)[4..]
     == [5, 11, 10, 9, 8, 7, 6, 4, 3, 2].map(number => "Bring back {number}’s team of 1")
+}
+
+const no_room = "There's no room to keep your team, so it wasn't replaced."
+
+// Chromium lets a site store this many characters, and Stet keeps about 110 where no test sees
+// them.
+const quota = 5 * 1024 * 1024 - 120
+
+// Fills the site's storage, as another of its pages could, until there's about this much room.
+fn leave_room(tab: BrowserTab, room: Int) {
+  used = tab.stored_keys(:local).sum(key => "{key}{tab.stored(:local, key) else ""}".char_count())
+  tab.store(:local, "other", "x".repeat(quota - used - "other".size - room))
+}
+
+test "with no room to keep a team, it isn't replaced until there is some" {
+  set_time_limit(120s)
+  step = each(Step.new_team, :example, :shared)
+  tab = open_tab("/")
+  tab.click("Add person")
+  nine = tab.stored(:local, "team")
+  leave_room(tab, 200)
+  take_step(tab, step)
+  expect names(tab).size == 9 and tab.is_visible(no_room) and tab.is_enabled("Undo")
+  tab.reload()
+  expect names(tab).size == 9
+
+  tab.store(:local, "other", none)
+  take_step(tab, step)
+  expect names(tab).size < 9 and not tab.is_visible(no_room)
+  tab.reload()
+  choose(tab, "Bring back Maya’s team of 9")
+  expect tab.stored(:local, "team") == nine
 }
