@@ -4,6 +4,7 @@ import test_tabs { BrowserTab, css, open_tab, wait }
 import ./page_helpers { names, open_team }
 import ./rules/helpers { ann_bo_and_cy, group_of, on_day, two_way }
 import ./rules/team { Person, Team }
+import ./samples { Sample }
 import ./share_code
 
 with test_tabs
@@ -21,8 +22,10 @@ fn choose(tab: BrowserTab, item: Str) {
   agree(tab)
 }
 
-fn open_shared(tab: BrowserTab, name: Str) {
-  code = share_code.write(Team.of([Person { name }], [])) else panic("it's small enough")
+fn team_of(lead: Str, size: Size) -> Team { Team.of(List.filled(size, Person { name: lead }), []) }
+
+fn open_shared(tab: BrowserTab, team: Team) {
+  code = share_code.write(team) else panic("it's small enough")
   tab.visit("/#team={code}")
   agree(tab)
 }
@@ -31,7 +34,7 @@ fn take_step(tab: BrowserTab, step: Step) {
   match step {
     :new_team => choose(tab, "Start a new team")
     :example => choose(tab, "Example: Midweek and weekend crews")
-    :shared => open_shared(tab, "Friend")
+    :shared => open_shared(tab, team_of("Friend", 1))
     :add_person => tab.click("Add person")
     :undo => if not tab.is_disabled("Undo") { tab.click("Undo") }
     :reload => tab.reload()
@@ -59,7 +62,7 @@ test "whatever is done next, a replaced team comes back whole" {
 test "the last ten teams are kept, each once and the latest first, and examples aren't" {
   tab = open_tab("/")
   offered = css("[role=menuitem]")
-  for number in 0..=11 { open_shared(tab, "{number}") }
+  for number in 0..=11 { open_shared(tab, team_of("{number}", 1)) }
   choose(tab, "Bring back 5’s team of 1")
   choose(tab, "Example: Five continents")
   choose(tab, "Start a new team")
@@ -98,4 +101,60 @@ test "with no room to keep a team, it isn't replaced until there is some" {
   tab.reload()
   choose(tab, "Bring back Maya’s team of 9")
   expect tab.stored(:local, "team") == nine
+}
+
+type Headcount = Int where 1 <= it <= 6
+type Way = new_team | example | shared | bring_back
+
+// There are 1, 9 or 10 kept teams, since a full shelf drops its oldest to make way for another.
+table Shelf | size: Size {
+  one       | 1
+  nine      | 9
+  full      | 10
+}
+
+// In hundreds of characters. A person takes about 150.
+type Room = Int where 0 <= it <= 25
+
+fn saved_team(tab: BrowserTab) -> Team? { json.try_decode<Team>(try tab.stored(:local, "team")) }
+
+fn kept_teams(tab: BrowserTab) -> List<Team>? {
+  json.try_decode<List<Team>>(try tab.stored(:local, "replaced_teams"))
+}
+
+test "however little room there is, Replace is saved whole or changes nothing" (
+  way: Way,
+  room: Room,
+  shelf: Shelf,
+  own_size: Headcount,
+  other_size: Headcount,
+) {
+  set_time_limit(120s)
+  (own, other) = (team_of("Ann", own_size), team_of("Bo", other_size))
+  kept = List.filled_by(shelf.size - 1, n => team_of("Kept {n}", 1)) + [other]
+  tab = open_team(own)
+  tab.store(:local, "replaced_teams", json.encode(kept))
+  leave_room(tab, 100 * room)
+  wanted = match way {
+    :new_team => team_of("Lead", 1)
+    :example => Sample.support_desk.team()
+    :shared | :bring_back => other
+  }
+
+  match way {
+    :new_team => take_step(tab, :new_team)
+    :example => take_step(tab, :example)
+    :shared => open_shared(tab, other)
+    :bring_back => choose(tab, "Bring back Bo’s team of {other_size}")
+  }
+
+  (is_refused, shown) = (tab.is_visible(no_room), names(tab))
+  tab.reload()
+  expect names(tab) == shown
+  if is_refused {
+    expect saved_team(tab) == own and kept_teams(tab) == kept
+    expect 100 * room <= max(json.encode(own).size, json.encode(wanted).size)
+  } else {
+    expect saved_team(tab) == wanted and kept_teams(tab) == [own] + kept[..min(kept.size, 9)]
+  }
 }
