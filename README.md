@@ -44,7 +44,10 @@ people with three blocks each and 300 links are fine, and so are 60 with a chann
 meetings of six.
 
 When a new team, an example or a shared team replaces yours, the
-*Teams* menu can bring it back. That keeps the last 10.
+*Teams* menu can bring it back. That keeps the last 10. If the browser's storage hasn't room both to
+keep your team and to save the other, the page says so, and your team and the kept ones stay as they
+were. That goes for *Bring back* too. In a browser that blocks saving altogether, *Replace* still
+works, and teams are kept until the page is reloaded.
 
 Ctrl+Z undoes an edit, and Escape gives up a drag or closes an editor. The arrow keys move the person
 or the hub that has the focus. The diagram grows taller with each person or group after the eighth.
@@ -161,7 +164,8 @@ other claims are beside their code.
   people by name.
 - That no name is covered as a new team grows to 20, that the strip shows names whole, and that the
   chart's label is clear of its lines.
-- That a replaced team can be brought back.
+- That a replaced team can be brought back, and that however little room there is, *Replace* is saved
+  whole or changes nothing.
 - That no link's button hides another's, with up to 30 people, 45 links and three between any two. In
   a denser diagram one may, until a person is moved.
 - The limits on sharing, and that a damaged saved or shared team is refused.

@@ -1,6 +1,6 @@
 // Replaces a team, goes on working in two tabs, and then looks for the team that was replaced.
 import json
-import test_tabs { BrowserTab, css, open_tab, wait }
+import test_tabs { BrowserTab, css, open_blank_tab, open_tab, wait }
 import ./page_helpers { names, open_team }
 import ./rules/helpers { ann_bo_and_cy, group_of, on_day, two_way }
 import ./rules/team { Person, Team }
@@ -103,6 +103,17 @@ test "with no room to keep a team, it isn't replaced until there is some" {
   expect tab.stored(:local, "team") == nine
 }
 
+test "in a browser that blocks saving, a team is still replaced and brought back" {
+  tab = open_blank_tab()
+  tab.set_storage_full(true)
+  tab.visit("/")
+  tab.click("Add person")
+  take_step(tab, :new_team)
+  expect names(tab) == ["Lead"] and tab.stored_keys(:local).is_empty()
+  choose(tab, "Bring back Maya’s team of 9")
+  expect names(tab).size == 9
+}
+
 type Headcount = Int where 1 <= it <= 6
 type Way = new_team | example | shared | bring_back
 
@@ -122,14 +133,7 @@ fn kept_teams(tab: BrowserTab) -> List<Team>? {
   json.try_decode<List<Team>>(try tab.stored(:local, "replaced_teams"))
 }
 
-test "however little room there is, Replace is saved whole or changes nothing" (
-  way: Way,
-  room: Room,
-  shelf: Shelf,
-  own_size: Headcount,
-  other_size: Headcount,
-) {
-  set_time_limit(120s)
+fn replace_with_little_room(way: Way, room: Room, shelf: Shelf, own_size: Size, other_size: Size) {
   (own, other) = (team_of("Ann", own_size), team_of("Bo", other_size))
   kept = List.filled_by(shelf.size - 1, n => team_of("Kept {n}", 1)) + [other]
   tab = open_team(own)
@@ -153,8 +157,24 @@ test "however little room there is, Replace is saved whole or changes nothing" (
   expect names(tab) == shown
   if is_refused {
     expect saved_team(tab) == own and kept_teams(tab) == kept
-    expect 100 * room <= max(json.encode(own).size, json.encode(wanted).size)
+    expect 100 * room < max(json.encode(own).size, json.encode(wanted).size) + 200
   } else {
     expect saved_team(tab) == wanted and kept_teams(tab) == [own] + kept[..min(kept.size, 9)]
   }
+}
+
+test "however little room there is, Replace is saved whole or changes nothing" (
+  way: Way,
+  room: Room,
+  shelf: Shelf,
+  own_size: Headcount,
+  other_size: Headcount,
+) {
+  set_time_limit(120s)
+  replace_with_little_room(way, room, shelf, own_size, other_size)
+}
+
+test "the line that a slot stores at its first save doesn't crowd out the new team" {
+  set_time_limit(120s)
+  replace_with_little_room(:example, 9, :full, 1, 5)
 }

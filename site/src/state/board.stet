@@ -14,7 +14,9 @@ pub type Selection = nothing | person(Size) | link(Size) | group(Size)
 // People are known by their positions, so Undo brings back the positions along with the team.
 data Snapshot { team: Team, source: Size, selection: Selection }
 
-live saved = storage.slot("team", Sample.five_continents.team(), on.outside_change: start_afresh())
+pub const team_key = "team"
+
+live saved = storage.slot(team_key, Sample.five_continents.team(), on.outside_change: start_afresh())
 var history = undo.History<Snapshot>.new(max_steps: 200)
 var last_field: Text? = none
 var chosen_source: Size = 0

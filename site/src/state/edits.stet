@@ -1,5 +1,7 @@
 // The changes that someone can make to the team. Each is one step for Undo.
+import json
 import storage
+import widgets/toasts
 import ../geometry
 import ../rules/advice { Suggestion }
 import ../rules/group { Group, Role }
@@ -7,6 +9,7 @@ import ../rules/schedule { Offset }
 import ../rules/team { Link, Person, Team, moved_up }
 import ../samples { Sample }
 import ./board
+import ./room
 
 pub const stand_in_name = "Colleague "
 pub const stand_in_group_name = "Group "
@@ -16,8 +19,10 @@ const hub_inset = 150
 
 pub const max_replaced = 10
 
+const shelf_key = "replaced_teams"
+
 // Undo is cleared by a reload or by another tab, so replaced teams are saved too, the latest first.
-live shelf = storage.slot("replaced_teams", List<Team>())
+live shelf = storage.slot(shelf_key, List<Team>())
 
 pub live replaced = @shelf.value
 
@@ -33,18 +38,33 @@ fn replaces_own_work(team: Team) -> Bool {
   board.team != team and Sample.all.all(sample => sample.team() != board.team)
 }
 
-fn shelve(team: Team) {
-  @shelf.change(teams => {
-    teams.retain(other => other != team)
-    teams.insert(0, team)
-    teams.truncate(max_replaced)
-  })
+fn with_latest(teams: [Team], team: Team) -> List<Team> {
+  others = teams.filter(other => other != team)
+  [team] + others[..min(others.size, max_replaced - 1)]
+}
+
+// Keeps the page's team, and returns whether it may now be replaced. Its successor has to fit too,
+// since that may be the very team that drops off the shelf.
+fn make_way_for(successor: Team) -> Bool {
+  team = copy board.team
+  can_save = room.is_storage_in_use()
+  saves: List<(Text, Text)> = [
+    (shelf_key, json.encode(with_latest(@replaced, team))),
+    (board.team_key, json.encode(successor)),
+  ]
+
+  if can_save and not room.would_fit(saves) { return false }
+  @shelf.change(teams => teams = with_latest(teams, team))
+  not (can_save and @shelf.has_failed)
 }
 
 pub fn answer_offer(is_accepted: Bool) {
   team = @offered.take() else return
   if not is_accepted { return }
-  if replaces_own_work(team) { shelve(board.team) }
+  if replaces_own_work(team) and not make_way_for(team) {
+    return toasts.show("There's no room to keep your team, so it wasn't replaced.", kind: :error)
+  }
+
   board.change(team)
   board.select(:nothing)
   board.break_news(0, board.start)
