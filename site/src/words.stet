@@ -1,5 +1,5 @@
 // How times, lengths of time and links are written on the page.
-import ./rules/advice { Addition, Suggestion }
+import ./rules/advice { Addition }
 import ./rules/briefing { Via }
 import ./rules/schedule { Schedule, TimeOfDay }
 import ./rules/strip { Strip }
@@ -81,24 +81,18 @@ pub fn days(chosen: [Bool; 7]) -> Text {
 
 pub fn hours(block: Schedule) -> Text { "{days(block.days)} {clock(block.from)}–{clock(block.to)}" }
 
-pub fn link_ends(team: Team, link: Link) -> Text {
-  arrow = if link.is_two_way { "↔" } else { "→" }
-  "{team.people[link.from].name} {arrow} {team.people[link.to].name}"
-}
+pub fn arrow(link: Link) -> Str { if link.is_two_way { "↔" } else { "→" } }
 
-pub fn link_name(team: Team, link: Link) -> Text { "{link.kind.label} {link_ends(team, link)}" }
+// This is for a label that's read aloud. On the screen, a link is named by the view LinkEnds.
+pub fn link_name(team: Team, link: Link) -> Text {
+  "{link.kind.label} {team.people[link.from].name} {arrow(link)} {team.people[link.to].name}"
+}
 
 pub fn addition_name(team: Team, addition: Addition) -> Text {
   match addition {
     :link(link) => link_name(team, link)
     :member(group, person) => "member {team.people[person].name} in {team.groups[group].name}"
   }
-}
-
-// Names what the team would have. A changed link may go more ways than the one that's suggested.
-pub fn outcome_name(team: Team, suggestion: Suggestion) -> Text {
-  change = suggestion.change else return "new {addition_name(team, suggestion.addition)}"
-  link_name(team, change.link)
 }
 
 pub fn means(team: Team, via: Via) -> Text {

@@ -2,14 +2,15 @@
 import worker
 import ../rules/advice { Advice, Sort, Suggestion }
 import ../rules/strip { Strip, strips_of }
-import ../rules/team { Team }
+import ../rules/team { Link, Team }
 import ../words
 import ./board
 
 pub data Finding { team: Team, advice: Advice }
 
-// The strips as they would be if what's named were added, or if it were taken away.
-pub data Comparison { name: Text, is_added: Bool, strips: List<Strip> }
+// The strips as they would be if what's named were added, or if it were taken away. A link's
+// `name` is only its kind, and its ends are drawn after that.
+pub data Comparison { name: Text, link: Link? = none, is_added: Bool, strips: List<Strip> }
 
 pub var is_for_anyone = false
 pub var finding: Finding? = none
@@ -54,7 +55,8 @@ fn previewed_suggestion() -> Suggestion? {
 fn compare() -> Comparison? {
   if board.selection is :link(at) and board.team.links.get(at) is some(chosen) {
     return Comparison {
-      name: words.link_name(board.team, chosen),
+      name: chosen.kind.label,
+      link: chosen,
       is_added: false,
       strips: strips_of(board.team.without_link(at)),
     }
@@ -69,9 +71,13 @@ fn compare() -> Comparison? {
   }
 
   suggestion = try @previewed
-  Comparison {
-    name: words.outcome_name(board.team, suggestion),
-    is_added: true,
-    strips: strips_of(suggestion.taken_by(board.team)),
+
+  // A changed link may go more ways than the one that's suggested.
+  (name, link): (Text, Link?) = match (suggestion.change, suggestion.addition) {
+    (some(change), _) => (change.link.kind.label, change.link)
+    (none, :link(added)) => ("new {added.kind.label}", added)
+    (none, :member(_, _)) => ("new {words.addition_name(board.team, suggestion.addition)}", none)
   }
+
+  Comparison { name, link, is_added: true, strips: strips_of(suggestion.taken_by(board.team)) }
 }

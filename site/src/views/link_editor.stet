@@ -6,6 +6,7 @@ import ../state/edits
 import ../words
 import ./fields { ScheduleFields }
 import ./kind_icon { KindIcon }
+import ./link_ends { LinkEnds }
 
 table explanation(kind: Kind) -> Str {
   :meeting => "News passes during the meeting, while both are working."
@@ -29,7 +30,7 @@ pub view LinkEditor(at: Size, link: Link) {
 
   <section class="panel" id="editor" tabindex="-1" aria-label="Link">
     <header>
-      <h2>{words.link_ends(board.team, link)}</h2>
+      <h2><LinkEnds team={board.team} link={link}/></h2>
       <button class="small" on.click={board.select(:nothing)}>"Done"</button>
     </header>
     <div class="segmented" role="group" aria-label="Kind of link">

@@ -6,6 +6,7 @@ import ../state/edits
 import ../state/what_if { Finding }
 import ../words
 import ./kind_icon { KindIcon }
+import ./link_ends { LinkEnds }
 
 pub view Suggestions() {
   <section class="panel suggestions">
@@ -53,7 +54,7 @@ view Card(found: Finding, suggestion: Suggestion) {
       match @addition {
         :link(link) => {
           <KindIcon kind={link.kind}/>
-          <span>"A {link.kind.label}, " <b>{words.link_ends(found.team, link)}</b></span>
+          <span>"A {link.kind.label}, " <b><LinkEnds team={found.team} link={link}/></b></span>
         }
         :member(group, person) => {
           <Icon name={icons.users}/>

@@ -5,6 +5,7 @@ import ../rules/weekly { week }
 import ../state/board
 import ../state/what_if { Comparison }
 import ../words
+import ./link_ends { LinkEnds }
 import ./week_chart { StartPicker, WeekChart }
 
 const worst_times_shown = 3
@@ -52,6 +53,7 @@ view Caption(comparison: Comparison) {
   <small class="caption" class.has-line={@reached == 0}>
     if comparison.is_added { "with a " } else { "without the " }
     {comparison.name}
+    if comparison.link is some(link) { " " <LinkEnds team={board.team} link={link}/> }
     if @reached > 0 { ", it reaches {@reached} more" }
     if @reached < 0 { ", it reaches {-@reached} fewer" }
   </small>
