@@ -33,6 +33,10 @@ only been tried in Chromium.
   to add to a group. The strip shows the difference. While you edit a link or a group, the strip shows
   the week without it.
 
+Wherever a link is named, its teller is left of the "→" and its hearer right of it, in any script. Each
+name reads in its own direction, and is saved and shared as typed. Two that are too long for one line
+wrap as a sentence does, with the teller above.
+
 A wait of a week or more has its whole weeks after the time, as in "Monday 14:00 (+1 week)".
 
 The team is saved in the browser. *Share* copies an address that holds it, for up to 60 people and
@@ -164,6 +168,7 @@ other claims are beside their code.
   people by name.
 - That no name is covered as a new team grows to 20, that the strip shows names whole, and that the
   chart's label is clear of its lines.
+- That a link's name points the way that its news goes, for each pair of nine sorts of name.
 - That a replaced team can be brought back, and that however little room there is, *Replace* is saved
   whole or changes nothing.
 - That no link's button hides another's, with up to 30 people, 45 links and three between any two. In
