@@ -87,6 +87,39 @@ test "a meeting stays at the same moments when its host is removed, changed or u
   expect their_times(tab)[0] == "Mon 07:00–08:00 never there"
 }
 
+// In Five continents, the group begins with Maya, who has the news.
+fn open_new_group() -> BrowserTab {
+  tab = open_tab("/")
+  for control in ["Add group", "Priya is a member", "Kenji is a member"] { tab.click(control) }
+  tab
+}
+
+test "a new group's first meeting is at 09:00, though its first host has gone" {
+  tab = open_new_group()
+  way = each("unticked", "removed", "reloaded")
+  if way == "removed" {
+    tab.click("Edit Maya")
+    tab.click("Remove person")
+  } else {
+    tab.click("Maya is a member")
+  }
+
+  if way == "reloaded" { tab.reload() }
+  tab.click("Edit the group Group 1")
+  tab.click("meeting")
+  expect tab.is_visible("When, on Priya’s clock")
+  expect their_times(tab) == ["Mon–Fri 09:00–09:30 never there", "Mon–Fri 12:30–13:00"]
+}
+
+test "a group that was a meeting when its host went keeps those moments, as a chat too" {
+  tab = open_new_group()
+  for controls in [["meeting", "Maya is a member"], ["live chat", "meeting"]] {
+    for control in controls { tab.click(control) }
+    expect their_times(tab)
+      == ["Mon–Fri 22:30–23:00 never there", "Tue–Sat 02:00–02:30 never there"]
+  }
+}
+
 test "a channel of all eight shortens the week, and its editor shows the week without it" {
   tab = open_tab("/")
   tab.click("Add group")
