@@ -30,7 +30,8 @@ type Edit = remove | rename | move(Spot) | add_colleague
 
 data NamedLink { from: Text, to: Text, link: Link }
 
-// The group's `meets` is kept in UTC here, so a change of host can't move it.
+// A meeting's `meets` is kept in UTC here, so a change of host can't move it. A chat's or a
+// channel's is kept as it reads.
 data NamedGroup { roles: Map<Text, Role>, host: Text, group: Group }
 
 data Drawing {
@@ -76,7 +77,11 @@ fn Drawing.team(self) -> Team {
     ..it.group,
     members: Map.of(it.roles.map((name, role) => (@position(name), role)), pair => pair),
     host: @position(it.host),
-    meets: it.group.meets.on_other_clock(0, @people[@position(it.host)].offset),
+    meets: if it.group.kind == :meeting {
+      it.group.meets.on_other_clock(0, @people[@position(it.host)].offset)
+    } else {
+      it.group.meets
+    },
   })
 
   Team.of(@people, links, groups: groups)

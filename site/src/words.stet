@@ -81,7 +81,9 @@ pub fn days(chosen: [Bool; 7]) -> Text {
 
 pub fn hours(block: Schedule) -> Text { "{days(block.days)} {clock(block.from)}–{clock(block.to)}" }
 
-pub fn arrow(link: Link) -> Str { if link.is_two_way { "↔" } else { "→" } }
+pub fn arrow(link: Link) -> Str {
+  if link.is_two_way { "↔" } else { "→" }
+}
 
 // This is for a label that's read aloud. On the screen, a link is named by the view LinkEnds.
 pub fn link_name(team: Team, link: Link) -> Text {

@@ -29,10 +29,12 @@ pub fn Group.tells(self, from: Size, to: Size) -> Bool {
   from != to and @members.get(from) == :speaks and @members.has(to)
 }
 
-// Whether the two meet at the same moments, each by the clock of its own team's host.
-pub spec fn Group.meets_when(self, people: [Person], other: Group, others: [Person]) -> Bool {
+// Whether this group has the times of the one that it `was`, whoever hosts each. A meeting is at
+// the same moments. A chat or a channel is held at no moment, so its days and times read the same.
+pub spec fn Group.keeps_times(self, people: [Person], was: Group, others: [Person]) -> Bool {
+  if was.kind != :meeting { return @meets == was.meets }
   every time: Int {
-    @meets.is_on(time + people[@host].offset) == other.meets.is_on(time + others[other.host].offset)
+    @meets.is_on(time + people[@host].offset) == was.meets.is_on(time + others[was.host].offset)
   }
 }
 
@@ -50,7 +52,7 @@ pub fn Group.with_member(self, person: Size, role: Role) -> Group {
 
 pub fn Group.hosted_by(self, people: [Person], host: Size) -> Group {
   claim identical(result, Group { ..self, host, meets: result.meets })
-  claim result.meets_when(people, self, people)
+  claim result.keeps_times(people, self, people)
 
   Group { ..self, host, meets: @meets.on_other_clock(people[@host].offset, people[host].offset) }
 }
@@ -72,7 +74,7 @@ pub fn Group.without_member(self, people: [Person], gone: Size) -> Group {
     result.members.get(person) == if person == gone { none } else { @members.get(person) }
   }
 
-  claim @is_next_host(gone, result.host) and result.meets_when(people, self, people)
+  claim @is_next_host(gone, result.host) and result.keeps_times(people, self, people)
 
   var members = copy @members
   _ = members.swap_remove(gone)
@@ -107,12 +109,12 @@ pub fn Group.after_removal(self, people: [Person], gone: Size) -> Group {
 }
 
 // Whether this is the group that it `was` among `people`, but for the one at `gone`. The others
-// have the same roles, and meet at the same moments.
+// have the same roles, and keep their times.
 pub spec fn Group.is_left_of(self, was: Group, people: [Person], gone: Size) -> Bool {
   (@name, @kind, @spot) == (was.name, was.kind, was.spot)
     and (every person in 0..people.size - 1 {
       @members.get(person) == was.members.get(if person < gone { person } else { person + 1 })
     })
     and was.is_next_host(gone, if @host < gone { @host } else { @host + 1 })
-    and @meets_when(people.without(gone), was, people)
+    and @keeps_times(people.without(gone), was, people)
 }

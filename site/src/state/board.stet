@@ -16,7 +16,9 @@ data Snapshot { team: Team, source: Size, selection: Selection }
 
 pub const team_key = "team"
 
-live saved = storage.slot(team_key, Sample.five_continents.team(), on.outside_change: start_afresh())
+live saved =
+  storage.slot(team_key, Sample.five_continents.team(), on.outside_change: start_afresh())
+
 var history = undo.History<Snapshot>.new(max_steps: 200)
 var last_field: Text? = none
 var chosen_source: Size = 0
