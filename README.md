@@ -92,6 +92,8 @@ link would, and gives the card's waits exactly. Otherwise the card reads *Add*, 
   group goes.
 - When the host leaves, the first remaining member in the team's order becomes host. A meeting stays
   at the same moments when its host changes, but moves when its host's offset does.
+- While a group is a chat or a channel, a change of host leaves its meeting's days and times as they
+  read, now on the new host's clock.
 - Groups are saved, shared, undone and brought back with their team. One that names someone outside
   the team, or whose host isn't a member, makes the team a damaged one.
 
@@ -141,7 +143,8 @@ other claims are beside their code.
   suggested kind. Whoever has the news, nobody then hears later than before, or later than they would
   have with a second link.
 - A meeting stays at the same moments when its ends are swapped, or its host is changed, leaves or is
-  removed. A host who goes is followed by the first remaining member in the team's order.
+  removed. A chat or a channel that gets a new host keeps its meeting's days and times as they read. A
+  host who goes is followed by the first remaining member in the team's order.
 - A group's members are all in the team, and its host is one of them.
 - The code that *Share* puts in an address reads back as the same team. That it can be read at all is
   checked on every call. That *Share* accepts every team within the limits is only tested.

@@ -54,6 +54,7 @@ pub fn Group.hosted_by(self, people: [Person], host: Size) -> Group {
   claim identical(result, Group { ..self, host, meets: result.meets })
   claim result.keeps_times(people, self, people)
 
+  if @kind != :meeting { return Group { ..self, host } }
   Group { ..self, host, meets: @meets.on_other_clock(people[@host].offset, people[host].offset) }
 }
 
