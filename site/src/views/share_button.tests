@@ -1,9 +1,10 @@
 import codec
 import json
-import test_tabs { BrowserTab, css, open_tab }
+import test_tabs { BrowserTab, css, open_tab, wait }
 import ../page_helpers { arrivals, names, open_team, open_trio }
 import ../rules/group { Group }
 import ../rules/helpers { ann_bo_and_cy, group_of, on_day }
+import ../rules/schedule { Schedule }
 import ../rules/team { Person, Spot, Team }
 import ../samples { Sample }
 
@@ -37,6 +38,43 @@ test "a shared team doesn't replace your own unless you agree, and a damaged one
 test "a team whose address would be too long is refused, and nothing is copied" {
   tab = open_team(Team.of([Person { name: "Ann", city: "x".repeat(75_000) }], []))
   tab.click("Share")
+  expect tab.is_visible("This team is too large to share.") and tab.copied() is none
+}
+
+// Ann and Bo have no link. Block n runs from 09:00 until n minutes past 10:00, on every day.
+fn pair_in_blocks(anns: Size, bos: Size) -> Team {
+  people = [("Ann", anns), ("Bo", bos)].map(((name, blocks)) => Person {
+    name,
+    hours: List.filled_by(blocks, n => Schedule { days: [true; 7], from: 540, to: 600 + n }),
+  })
+
+  Team.of(people, [])
+}
+
+fn address_of(team: Team) -> Text { "/#team={codec.base64_url(json.encode(team))}" }
+
+test "an address opens if nobody has more than 20 blocks of hours" {
+  tab = open_tab(address_of(pair_in_blocks(20, 20)))
+  wait(1s)
+  tab.click("Add the note Ann → Bo")
+  expect tab.texts(css(".current .worst")) == ["22h 41m"]
+}
+
+test "an address in which anyone has more blocks is refused, and changes nothing" {
+  (anns, bos) = each((21, 20), (20, 21), (350, 350), (550, 550))
+  tab = open_trio([])
+  tab.visit(address_of(pair_in_blocks(anns, bos)))
+  expect tab.is_visible(
+    "That address doesn’t hold a team that this page can open. It may have been cut short."
+  )
+  expect names(tab) == ["Ann", "Bo", "Cy"] and not tab.is_visible("Replace your team?")
+  expect saved_team(tab) == ann_bo_and_cy([]) and tab.stored_keys(:local) == ["team"]
+}
+
+test "a saved team with more than 20 blocks opens, but isn't shared" {
+  tab = open_team(pair_in_blocks(21, 20))
+  tab.click("Share")
+  expect names(tab) == ["Ann", "Bo"]
   expect tab.is_visible("This team is too large to share.") and tab.copied() is none
 }
 
