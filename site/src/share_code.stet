@@ -17,6 +17,10 @@ pub fn write(team: Team) -> Text? {
 }
 
 pub fn read(code: Str) -> Team? {
+  claim if result is some(opened) {
+    every person in opened.people { person.hours.size <= 20 }
+  }
+
   if code.size > max_code_size { return none }
   text = try (try codec.from_base64_exact(code, codec.base64_url_safe)).utf8()
   team = try json.try_decode<Team>(text)

@@ -1,3 +1,4 @@
+import ./rules/advice { Advice }
 import ./rules/helpers { Sketch, crowd, crowd_in_groups, group_of, two_way }
 import ./rules/schedule { Schedule }
 import ./rules/strip { strips_of }
@@ -82,6 +83,18 @@ test "any team that gets through is drawn in good time" {
   team = in_pieces(size, blocks / size, links, each(true, false))
   expect forged(team).size < max_code_size
   if read(forged(team)) is some(opened) { expect strips_of(opened).size == size }
+}
+
+// The page previews a suggestion unasked, so a team without links is no less work.
+test "any unlinked team that gets through is still bearable with a suggestion's link" {
+  set_time_limit(60s)
+  (size, blocks) = each((2, 20), (2, 100), (2, 550), (10, 20), (10, 100), (25, 20), (25, 40))
+  team = in_pieces(size, blocks, 0, each(true, false))
+  expect forged(team).size < max_code_size
+  opened = read(forged(team)) else return
+  for suggestion in Advice(opened, [0]).suggestions {
+    expect workload.is_bearable(suggestion.taken_by(opened))
+  }
 }
 
 test "a large team on split shifts can still be shared" {
