@@ -42,8 +42,9 @@ A wait of a week or more has its whole weeks after the time, as in "Monday 14:00
 The team is saved in the browser. *Share* copies an address that holds it, for up to 60 people and
 100,000 characters after `#team=`. A person takes about 200 of those and a link about 180, so 32
 people with a link between every two fit, or 60 with 400 links. With 35 who are all linked, *Share*
-says that the team is too large. It says so too if people's hours are in so many blocks, or there are
-so many large groups, that drawing the week could freeze the page, and such an address won't open. 60
+says that the team is too large. It says so too if anyone has more than 20 blocks of hours, or if there
+are so many blocks, links and large groups together that drawing the week could freeze the page. Such
+an address won't open, and changes nothing, but a team that's already saved opens whatever its size. 60
 people with three blocks each and 300 links are fine, and so are 60 with a channel for all and ten
 meetings of six.
 
@@ -148,6 +149,7 @@ other claims are beside their code.
 - A group's members are all in the team, and its host is one of them.
 - The code that *Share* puts in an address reads back as the same team. That it can be read at all is
   checked on every call. That *Share* accepts every team within the limits is only tested.
+- Nobody in a team that's shared, or opened from an address, has more than 20 blocks of hours.
 
 **Where the proofs stop:**
 
@@ -176,7 +178,7 @@ other claims are beside their code.
   whole or changes nothing.
 - That no link's button hides another's, with up to 30 people, 45 links and three between any two. In
   a denser diagram one may, until a person is moved.
-- The limits on sharing, and that a damaged saved or shared team is refused.
+- The other limits on sharing, and that a damaged saved or shared team is refused.
 
 ## Where the brief was silent
 

@@ -6,6 +6,7 @@ import ./rules/workload
 
 // A shared team is saved as soon as it's opened, so a huge one could hang the page at every visit.
 const max_people = 60
+const max_blocks = 20
 const max_code_size = 100_000
 
 // Returns none if the team is too large or too slow for `read` to accept.
@@ -24,5 +25,7 @@ pub fn read(code: Str) -> Team? {
   if code.size > max_code_size { return none }
   text = try (try codec.from_base64_exact(code, codec.base64_url_safe)).utf8()
   team = try json.try_decode<Team>(text)
-  if team.people.size <= max_people and workload.is_bearable(team) { team } else { none }
+  if team.people.size > max_people { return none }
+  if team.people.any(person => person.hours.size > max_blocks) { return none }
+  if workload.is_bearable(team) { team } else { none }
 }
