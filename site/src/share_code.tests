@@ -1,6 +1,6 @@
 import ./rules/advice { Advice }
-import ./rules/helpers { Sketch, crowd, crowd_in_groups, group_of, two_way }
-import ./rules/schedule { Schedule }
+import ./rules/helpers { Sketch, crowd, crowd_in_groups, group_of, on_day, two_way }
+import ./rules/schedule { Schedule, weekdays }
 import ./rules/strip { strips_of }
 import ./rules/team { Kind, Link, Person }
 
@@ -114,6 +114,22 @@ test "a large team on split shifts can still be shared" {
 test "60 people with one channel for all and ten meetings of six can be shared" {
   team = crowd_in_groups(each(1, 2, 3))
   expect write(team) is some(code) and read(code) == team
+}
+
+// Everyone is in a group of each kind. The first person hosts, on weekdays at 09:00–09:30.
+fn all_in(kinds: [Kind], people: List<Person>) -> Team {
+  everyone = List<Size>.filled_by(people.size, at => at)
+  meets = Schedule { days: weekdays, from: 540, to: 570 }
+  Team.of(people, [], groups: kinds.map(kind => group_of("All", kind, everyone, meets: meets)))
+}
+
+test "a team whose hours differ by weekday can be shared, all in one chat and one meeting" {
+  (size, has_meeting) = each((31, true), (44, false), (60, true))
+  hours = List.filled_by(5, weekday => on_day(weekday, 540, 1020 - 30 * weekday))
+  people = List.filled_by(size, at => Person { name: "Zoë", offset: (at % 19 - 8) * 60, hours })
+  team = if has_meeting { all_in([:chat, :meeting], people) } else { all_in([:chat], people) }
+  is_shared = write(team) is some(code) and read(code) == team
+  expect is_shared
 }
 
 test "any groups that get through are drawn in good time" {
