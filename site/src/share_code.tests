@@ -1,3 +1,4 @@
+import random
 import ./rules/advice { Advice }
 import ./rules/helpers { Sketch, crowd, crowd_in_groups, group_of, on_day, two_way }
 import ./rules/schedule { Schedule, weekdays }
@@ -130,6 +131,45 @@ test "a team whose hours differ by weekday can be shared, all in one chat and on
   team = if has_meeting { all_in([:chat, :meeting], people) } else { all_in([:chat], people) }
   is_shared = write(team) is some(code) and read(code) == team
   expect is_shared
+}
+
+type Headcount = Int where 1 <= it <= max_people
+
+// A shift begins between 07:00 and 10:00, on the half hour, and lasts from four to ten hours.
+test "any team with one shift a day can be shared, all in a chat, a meeting and a channel" (
+  size: Headcount,
+  days: [Bool; 7],
+  seed: u8,
+) {
+  var rng = random.new(seed)
+  people = List.filled_by(size, _ => {
+    var hours = List<Schedule>()
+    for weekday, is_worked in days {
+      from = 420 + 30 * rng.below(7)
+      if is_worked {
+        hours.push(on_day(weekday, from, from + 240 + 30 * rng.below(13)))
+      }
+    }
+
+    Person { name: "Zoë", offset: (rng.below(19) - 8) * 60, hours }
+  })
+
+  team = all_in([:chat, :meeting, :note], people)
+  is_shared = write(team) is some(code) and read(code) == team
+  expect is_shared
+}
+
+// None has more than 20 blocks each, and each would keep a browser busy for far too long.
+test "a team that would freeze the page is refused, even if its blocks are all on one day" {
+  (blocks, chats, is_nested) = each((10, 4, true), (16, 1, true), (16, 1, false))
+  days = each([true; 7], on_day(0, 0, 0).days)
+  people = in_pieces(60, blocks, 0, is_nested).people.map(person => {
+    Person { ..person, hours: person.hours.map(block => Schedule { ..block, days }) }
+  })
+
+  team = all_in(List.filled(chats, Kind.chat), people)
+  is_refused = forged(team).size < max_code_size and read(forged(team)) is none
+  expect is_refused
 }
 
 test "any groups that get through are drawn in good time" {
