@@ -46,7 +46,7 @@ says that the team is too large. It says so too if anyone has more than 20 block
 are so many blocks, links and large groups together that drawing the week could freeze the page. Such
 an address won't open, and changes nothing, but a team that's already saved opens whatever its size. 60
 people with three blocks each and 300 links are fine, and so are 60 with a channel for all and ten
-meetings of six.
+meetings of six, and 60 whose hours differ by weekday, all in one live chat and one meeting.
 
 When a new team, an example or a shared team replaces yours, the
 *Teams* menu can bring it back. That keeps the last 10. If the browser's storage hasn't room both to

@@ -35,5 +35,8 @@ fn comparisons_in(team: Team, group: Group) -> Int {
   if group.kind == :note { spans * group.members.size } else { spans * spans }
 }
 
-// A block of hours has a span for each day, and one more if it runs over the end of the week.
-fn most_spans(person: Person) -> Int { 8 * max(person.hours.size, 1) }
+// A block of hours has a span for each of its days, and one more if it runs over the end of the
+// week. Whoever has fewer is still as much work as someone with one block on every day.
+fn most_spans(person: Person) -> Int {
+  max(person.hours.sum(block => block.days.count(is_on => is_on) + 1), 8)
+}
