@@ -11,12 +11,6 @@ only been tried in Chromium.
     stet prove
     stet release        # writes the site to site/dist
 
-## Questions for the owner
-
-- **May a suggested one-way note turn a two-way meeting or chat into a two-way note?** It does now.
-  As a one-way note it would cut off the other person's news, and the only other choice is a second
-  link. The card's figures are the same either way, but the other person writes notes too.
-
 ## Using it
 
 - **Ask** who has the news and when, in the sentence at the top. The diagram lights its route, the
@@ -54,8 +48,30 @@ keep your team and to save the other, the page says so, and your team and the ke
 were. That goes for *Bring back* too. In a browser that blocks saving altogether, *Replace* still
 works, and teams are kept until the page is reloaded.
 
-Ctrl+Z undoes an edit, and Escape gives up a drag or closes an editor. The arrow keys move the person
-or the hub that has the focus. The diagram grows taller with each person or group after the eighth.
+Ctrl+Z undoes an edit, and Undo also brings back whose news it was. In the question's time field,
+Ctrl+Z undoes the last edit to the team, and not the time. Escape gives up a drag or closes an editor.
+The arrow keys move the person or the hub that has the focus. The diagram grows taller with each person
+or group after the eighth.
+
+## Large teams are slow
+
+The page works out the week again after every edit, even one letter of a name, and doesn't respond
+meanwhile. All of these teams can be shared.
+
+| Team | Each edit took |
+|-|-|
+| 30 people and 60 links | a tenth of a second |
+| 60 people with 400 links, or with a channel for all and ten meetings of six | about a second |
+| 60 in one live chat, or on split shifts of three blocks with 300 links | one to two seconds |
+| 60 on split shifts, in one live chat | about three seconds |
+| 60 on split shifts with 300 links, who each start at a different minute | 4 to 9 seconds |
+
+The slowest team that was found to get through *Share*'s limits froze the page for 12 seconds as it
+opened, and for 6 more when its suggestion was drawn.
+
+The search for suggestions runs in the background. For the first two teams it took about as long as an
+edit. *For anyone's* took 15 seconds with 60 people on split shifts in 20 groups of eight, and a minute
+if each starts at a different minute. [REVIEWS.md](REVIEWS.md) has most of these teams in full.
 
 ## Taking a suggestion
 
@@ -74,12 +90,14 @@ These always hold, though the first is only tested:
 So a link would do if, once changed, it passes news whenever it did before and whenever the suggested
 link would, and gives the card's waits exactly. Otherwise the card reads *Add*, and draws a second link.
 
-- The link takes the suggested kind, keeps its ends, and goes each way that either of the two goes.
+- The link takes the suggested kind, keeps its ends, and goes each way that either of the two goes. So a
+  suggested one-way note may turn a two-way meeting or chat into a two-way note.
 - A meeting or a chat can become a note, and a meeting a chat. A note becomes a chat only if its writer
   works whenever its reader does.
 - A meeting stays on its own clock, and has the same times on each of its days. It gains the suggested
   day if its times take in the suggested ones, or runs longer if they adjoin. It gives up only time that
   carried no news.
+- A meeting isn't stretched over hours that the two never share. That card reads *Add*.
 - What a link passes is kept even if the news has another way round.
 
 ## Groups
@@ -201,9 +219,6 @@ below.
   only in the first or last half hour of a stretch that both work. A suggested note goes both ways
   only if one way between those two wouldn't do as well. Among people to add to a group, ties go to
   the earlier group, and then the earlier person.
-- The search for suggestions runs in the background. With 60 people and 400 links it took about a
-  second, and so did drawing the page after an edit. 60 with a channel for all and ten meetings of six
-  took about as long. With 30 people and 60 links, each took a tenth of a second.
 
 ## The code
 

@@ -1,5 +1,8 @@
 # Reviews
 
+Three of the bugs below are still open: the first review's fourth, and the second's third and fourth.
+The others are mended. The owner has settled every question as the page is, and README.md has the rules.
+
 ## 2027-01-08, of 86b8905
 
 I tried the built page in Chromium, 1280 pixels wide.

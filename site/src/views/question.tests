@@ -45,3 +45,12 @@ test "a wait of a week or more says how many whole weeks it takes" {
     == "Ann Fri 15:00, Bo Mon 14:00, Cy Mon 11:00 (+1 week), Di Mon 09:00 (+2 weeks)"
   expect answer(tab) == "everyone knows 16d 18h later. That’s Monday 09:00 (+2 weeks) for Di."
 }
+
+test "Ctrl+Z in the time field undoes the last edit to the team, and brings back whose news it was" {
+  tab = open_tab("/")
+  tab.click("Add person")
+  tab.type("Who has the news", "Kenji")
+  tab.type("Time the news breaks", "11:00")
+  tab.press_in("Time the news breaks", "ctrl+z")
+  expect tab.count(css(".person")) == 8 and arrivals(tab).starts_with("Maya Fri 11:00")
+}
