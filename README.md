@@ -69,7 +69,7 @@ meanwhile. All of these teams can be shared.
 The slowest team that was found to get through *Share*'s limits froze the page for 12 seconds as it
 opened, and for 6 more when its suggestion was drawn.
 
-The search for suggestions runs in the background. For the first two teams it took about as long as an
+The search for suggestions runs in the background. For the first two rows it took about as long as an
 edit. *For anyone's* took 15 seconds with 60 people on split shifts in 20 groups of eight, and a minute
 if each starts at a different minute. [REVIEWS.md](REVIEWS.md) has most of these teams in full.
 
