@@ -1,8 +1,9 @@
 // Where an open editor is as the page scrolls, and what a press then reaches.
 import json
+import random
 import test_tabs { BoundingBox, BrowserTab, css, open_tab, wait }
 import ./page_helpers { open_team }
-import ./rules/helpers { group_of, on_day }
+import ./rules/helpers { group_of, on_day, two_way }
 import ./rules/team { Person, Spot, Team }
 import ./rules/weekly { hour }
 import ./samples { Sample }
@@ -191,4 +192,49 @@ test "in a narrower window, an editor is a sheet that takes its own presses over
   expect box(tab, "#editor") == sheet
   tab.click("Work on Saturday")
   expect_only_kenjis_saturday_added(tab)
+}
+
+// A run takes seconds in Chromium, so a few seeds stand in for generated parameters.
+test "in any wide window, an editor opens in view, stays by the diagram and covers nothing" {
+  set_time_limit(120s)
+  editor = each(Editor.person, Editor.link, Editor.group)
+  var rng = random.new(10 * each(0..4) + Int(editor))
+  window = (1051 + rng.below(1500), 400 + rng.below(1000))
+  last = 1 + rng.below(29)
+  tab = open_team(one_meeting_of(last + 1).with_link(two_way(0, :meeting, last)))
+  tab.resize(window.0, window.1)
+  wait(1s)
+  opener = match editor {
+    :person => "Edit P{last}"
+    :link => "Edit the meeting P0 ↔ P{last}"
+    :group => "Edit the group All"
+  }
+
+  // At the window's very top, there's the least of the diagram left to be beside.
+  for from_top in [0, rng.below(window.1)] {
+    tab.press("escape")
+    scroll(tab, tab.bounding_box(opener).y.floor() - F64(from_top))
+    tab.click(opener)
+    for target in [opener, css("#editor h2")] {
+      expect is_in_view(tab.bounding_box(target), window)
+    }
+  }
+
+  foot = box(tab, ".app").height - F64(window.1)
+  for share in [0.0, 0.25, 0.5, 0.75, 1.0, rng.float()] {
+    scroll(tab, (share * foot - scrolled(tab)).round())
+    (panel, stage) = (box(tab, "#editor"), box(tab, ".stage"))
+    for part in [".question", ".stage", ".week", ".suggestions", ".help"] {
+      expect not panel.overlaps(box(tab, part))
+    }
+
+    if stage.y <= 0.0 and stage.y + stage.height >= F64(window.1) {
+      expect is_in_view(panel, window)
+    }
+  }
+
+  for panel in ["#editor", ".suggestions"] { expect_presses_reach(tab, panel, window) }
+
+  // The first and last controls can be scrolled to, wherever they are now.
+  for control in ["Done", css("#editor footer .danger"), "For anyone’s"] { tab.hover(control) }
 }
