@@ -17,8 +17,18 @@ main { display: grid; grid-template-columns: minmax(0, 1fr) 22.5rem; gap: 1rem }
 .alert { grid-column: 1 / -1; margin: 0 }
 aside { display: grid }
 
-/* A large team's diagram is taller than the window, so an editor stays in view beside it. */
-.editing { position: sticky; top: 1rem; max-height: calc(100dvh - 2rem); overflow-y: auto }
+/* A large team's diagram is taller than the window, so an editor stays in view beside it. It slides
+   within the aside, which ends where the diagram does. If the aside itself were sticky, Chromium
+   would let it slide on down over the suggestions. */
+@media (width > 1050px) {
+  .editing > :global(.panel) {
+    position: sticky;
+    top: 1rem;
+    align-self: start;
+    max-height: calc(100dvh - 2rem);
+    overflow-y: auto;
+  }
+}
 
 @media (max-width: 1050px) {
   .app { padding-inline: 0.75rem }

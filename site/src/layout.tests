@@ -123,6 +123,16 @@ test "Add opens an editor without scrolling, and For anyone's can still be press
   expect tab.texts(css(".gain"))[0] == "Worst wait 6d 7h → 4d 7h"
 }
 
+test "Change doesn't scroll either, though its editor opens above the window" {
+  tab = open_example((1280, 720))
+  scroll_to_foot(tab)
+  before = (scrolled(tab), box(tab, ".suggestions").y)
+  tab.click("Change to the live chat Ingrid ↔ Priya")
+  wait(1s)
+  expect tab.texts(css("#editor h2")) == ["Ingrid ↔ Priya"] and box(tab, "#editor").y < 0.0
+  expect (scrolled(tab), box(tab, ".suggestions").y) == before
+}
+
 test "at the foot of the page, a group meeting's controls and the cards take their own presses" {
   set_time_limit(120s)
   window = (1920, 1080)
