@@ -27,6 +27,12 @@ only been tried in Chromium.
   to add to a group. The strip shows the difference. While you edit a link or a group, the strip shows
   the week without it.
 
+In a window wider than 1050 pixels, an editor stays in view beside the diagram, and goes out of view with
+it. It and *One more link* never cover each other, so a press on a control of either reaches that
+control. Pressing a person, a link or a hub scrolls the page as far as it takes to show their editor, but
+*Add* and *Change* never scroll it. In a narrower window, an editor is a sheet that the page scrolls
+behind.
+
 Wherever a link is named, its teller is left of the "→" and its hearer right of it, in any script. Each
 name reads in its own direction, and is saved and shared as typed. Two that are too long for one line
 wrap as a sentence does, with the teller above.
@@ -191,6 +197,8 @@ other claims are beside their code.
   people by name.
 - That no name is covered as a new team grows to 20, that the strip shows names whole, and that the
   chart's label is clear of its lines.
+- That in a wide window an editor opens in view and covers nothing, and that a press reaches each of its
+  controls and the suggestions'. That's tried in Chromium, with up to 30 people.
 - That a link's name points the way that its news goes, for each pair of nine sorts of name.
 - That a replaced team can be brought back, and that however little room there is, *Replace* is saved
   whole or changes nothing.
