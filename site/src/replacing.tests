@@ -103,6 +103,46 @@ test "with no room to keep a team, it isn't replaced until there is some" {
   expect tab.stored(:local, "team") == nine
 }
 
+test "storage that's full of something else isn't taken for a browser that blocks saving" {
+  set_time_limit(120s)
+  tab = open_blank_tab()
+  leave_room(tab, 0)
+  tab.visit("/")
+  tab.click("Add person")
+  take_step(tab, :new_team)
+  expect tab.is_visible(no_room) and names(tab).size == 9
+  expect tab.stored_keys(:local) == ["other"]
+}
+
+test "a refusal leaves another tab its team, its news and its Undo" {
+  set_time_limit(120s)
+  tab = open_tab("/")
+  tab.click("Add person")
+  other = open_tab("/")
+  other.click("Add person")
+  other.type("Who has the news", "Kenji")
+  leave_room(tab, 200)
+  take_step(tab, :new_team)
+  expect tab.is_visible(no_room) and (names(tab).size, names(other).size) == (10, 10)
+  expect other.texts(css(".source b")) == ["Kenji"]
+  other.click("Undo")
+  expect names(other).size == 9
+}
+
+test "a browser that blocks saving keeps more than one team" {
+  tab = open_blank_tab()
+  tab.set_storage_full(true)
+  tab.visit("/")
+  for _ in 0..2 {
+    tab.click("Add person")
+    take_step(tab, :new_team)
+  }
+
+  tab.click("Teams")
+  expect tab.texts(css("[role=menuitem]"))[4..]
+    == ["Bring back Lead’s team of 2", "Bring back Maya’s team of 9"]
+}
+
 test "in a browser that blocks saving, a team is still replaced and brought back" {
   tab = open_blank_tab()
   tab.set_storage_full(true)

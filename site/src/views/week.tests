@@ -1,4 +1,5 @@
-import test_tabs { css, open_tab, wait }
+import test_tabs { BrowserTab, css, open_tab, wait }
+import ../page_helpers { answer }
 
 with test_tabs
 
@@ -86,4 +87,47 @@ test "in a window 1280 pixels wide, a name of up to 16 letters is shown whole" {
   tab.type("Name", "Wolfgang Maximilian Wommelmann")
   expect tab.overflows_horizontally("Follow news from Wolfgang Maximilian Wommelmann")
   expect tab.bounding_box(css(".chart svg")).width > 300.0
+}
+
+// Reads the strip's caption, and the heading of its last column.
+fn compared_with(tab: BrowserTab) -> List<Text> {
+  tab.texts(css(".week .caption")) + tab.texts(css("small.figure"))[2..]
+}
+
+test "the strip shows the week with a suggested link, or without the one that's being edited" {
+  tab = open_tab("/")
+  wait(1s)
+  expect compared_with(tab) == ["with a new note Maya → Priya", "With link"]
+  tab.click("Edit the live chat Priya ↔ Kenji")
+  expect compared_with(tab)
+    == ["without the live chat Priya ↔ Kenji, it reaches 1 fewer", "Without it"]
+  tab.click("Preview the live chat Ingrid ↔ Priya")
+  expect compared_with(tab) == ["with a live chat Ingrid ↔ Priya", "With link"]
+  expect tab.count(css("#editor")) == 0
+}
+
+test "previewing a new member closes the group's editor, and adding them opens it again" {
+  tab = open_tab("/")
+  tab.click("Add group")
+  tab.click("channel")
+  wait(1s)
+  expect tab.texts(css(".suggestions .title")).has("Add Priya to Group 1")
+  tab.click("Preview the member Priya in Group 1")
+  expect tab.count(css("#editor")) == 0
+  expect compared_with(tab) == ["with a new member Priya in Group 1", "With them"]
+  tab.click("Add the member Priya in Group 1")
+  expect tab.texts(css("#editor h2")) == ["Group 1"]
+  expect compared_with(tab) == ["without the channel Group 1", "Without it"]
+  expect tab.texts(css(".current .worst")) == ["3d 10h"]
+}
+
+test "a note from Maya to Priya shortens her week" {
+  tab = open_tab("/")
+  wait(1s)
+  expect answer(tab) == "everyone knows 3d 10h later. That’s Tuesday 18:00 for Kenji."
+  expect tab.texts(css(".worst-times button"))[0] == "Wed 14:00 takes 4d 11h"
+  expect tab.texts(css(".current .figure"))[..2] == ["2d 2h 35m", "4d 11h"]
+  tab.click("Add the note Maya → Priya")
+  expect answer(tab) == "everyone knows 3d 9h later. That’s Tuesday 09:00 for Amara."
+  expect tab.texts(css(".current .figure"))[..2] == ["1d 16h 8m", "3d 10h"]
 }
