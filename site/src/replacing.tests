@@ -143,6 +143,19 @@ test "a browser that blocks saving keeps more than one team" {
     == ["Bring back Lead’s team of 2", "Bring back Maya’s team of 9"]
 }
 
+test "after a save has failed, Replace doesn't save over a team that another tab has kept" {
+  tab = open_blank_tab()
+  tab.set_storage_full(true)
+  tab.visit("/")
+  tab.click("Add person")
+  take_step(tab, :new_team)
+  tab.set_storage_full(false)
+  tab.store(:local, "replaced_teams", json.encode([team_of("Bo", 1)]))
+  tab.click("Add person")
+  take_step(tab, :new_team)
+  expect kept_teams(tab) is some(kept) and kept.has(team_of("Bo", 1))
+}
+
 test "in a browser that blocks saving, a team is still replaced and brought back" {
   tab = open_blank_tab()
   tab.set_storage_full(true)

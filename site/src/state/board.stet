@@ -1,4 +1,5 @@
 // The team that's on the page, and the piece of news that's being followed through it.
+import json
 import storage
 import extra/undo
 import ../rules/briefing { Briefing, News }
@@ -14,7 +15,7 @@ pub type Selection = nothing | person(Size) | link(Size) | group(Size)
 // People are known by their positions, so Undo brings back the positions along with the team.
 data Snapshot { team: Team, source: Size, selection: Selection }
 
-pub const team_key = "team"
+const team_key = "team"
 
 live saved =
   storage.slot(team_key, Sample.five_continents.team(), on.outside_change: start_afresh())
@@ -88,6 +89,9 @@ pub fn step_forward() {
   var state = snapshot()
   if @history.redo(edit state) { restore(state) }
 }
+
+// Returns the key and the text that `save` would store for a team.
+pub fn as_stored(team: Team) -> (Text, Text) { (team_key, json.encode(team)) }
 
 fn save(changed: Team) {
   @saved.set(changed)

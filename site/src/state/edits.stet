@@ -1,79 +1,15 @@
 // The changes that someone can make to the team. Each is one step for Undo.
-import json
-import storage
-import widgets/toasts
 import ../geometry
 import ../rules/advice { Suggestion }
 import ../rules/group { Group, Role }
-import ../rules/schedule { Offset }
-import ../rules/team { Link, Person, Team, moved_up }
-import ../samples { Sample }
+import ../rules/team { Link, Person, moved_up }
 import ./board
-import ./room
 
 pub const stand_in_name = "Colleague "
 pub const stand_in_group_name = "Group "
 
 // From a corner, a hub's lines would run behind people who aren't its members.
 const hub_inset = 150
-
-pub const max_replaced = 10
-
-const shelf_key = "replaced_teams"
-
-// Undo is cleared by a reload or by another tab, so replaced teams are saved too, the latest first.
-live shelf = storage.slot(shelf_key, List<Team>())
-
-pub live replaced = @shelf.value
-
-// A team that's waiting for permission to replace the one on the page.
-pub var offered: Team? = none
-
-pub fn offer_team(team: Team) {
-  @offered = team
-  if not replaces_own_work(team) { answer_offer(true) }
-}
-
-fn replaces_own_work(team: Team) -> Bool {
-  board.team != team and Sample.all.all(sample => sample.team() != board.team)
-}
-
-fn with_latest(teams: [Team], team: Team) -> List<Team> {
-  others = teams.filter(other => other != team)
-  [team] + others[..min(others.size, max_replaced - 1)]
-}
-
-// Keeps the page's team, and returns whether it may now be replaced. Its successor has to fit too,
-// since that may be the very team that drops off the shelf.
-fn make_way_for(successor: Team) -> Bool {
-  team = copy board.team
-  can_save = room.is_storage_in_use()
-  saves: List<(Text, Text)> = [
-    (shelf_key, json.encode(with_latest(@replaced, team))),
-    (board.team_key, json.encode(successor)),
-  ]
-
-  if can_save and not room.would_fit(saves) { return false }
-  @shelf.change(teams => teams = with_latest(teams, team))
-  not (can_save and @shelf.has_failed)
-}
-
-pub fn answer_offer(is_accepted: Bool) {
-  team = @offered.take() else return
-  if not is_accepted { return }
-  if replaces_own_work(team) and not make_way_for(team) {
-    return toasts.show("There's no room to keep your team, so it wasn't replaced.", kind: :error)
-  }
-
-  board.change(team)
-  board.select(:nothing)
-  board.break_news(0, board.start)
-}
-
-pub fn start_new_team() {
-  offset = Offset.of(Window.utc_offset_minutes()) else 0
-  offer_team(Team.of([Person { name: "Lead", offset }], []))
-}
 
 pub fn add_person() {
   var team = copy board.team, number = team.people.size + 1

@@ -6,7 +6,7 @@ import router
 import widgets/toasts
 import ../share_code
 import ../state/board
-import ../state/edits
+import ../state/replacing
 
 pub view ShareButton() {
   live page_path = router.url.cut('#').0
@@ -17,7 +17,7 @@ pub view ShareButton() {
     fragment = router.fragment()
     code = fragment.strip_prefix("team=") else return
     if share_code.read(code) is some(team) {
-      edits.offer_team(team)
+      replacing.offer(team)
     } else {
       toasts.show(
         "That address doesn’t hold a team that this page can open. It may have been cut short.",

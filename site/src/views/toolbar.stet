@@ -4,7 +4,7 @@ import widgets/dialog
 import widgets/menus
 import ../samples { Sample }
 import ../state/board
-import ../state/edits
+import ../state/replacing
 import ./share_button { ShareButton }
 
 pub view Toolbar() {
@@ -29,21 +29,21 @@ pub view Toolbar() {
     </button>
     <menus.Menu class="ghost">
       view label() { "Teams" <Icon name={icons.chevron_down}/> }
-      <menus.MenuItem on.click={edits.start_new_team()}>"Start a new team"</menus.MenuItem>
+      <menus.MenuItem on.click={replacing.start_new_team()}>"Start a new team"</menus.MenuItem>
       for sample in Sample.all {
-        <menus.MenuItem on.click={edits.offer_team(sample.team())}>
+        <menus.MenuItem on.click={replacing.offer(sample.team())}>
           "Example: {sample.title}"
         </menus.MenuItem>
       }
-      for at, team in edits.replaced key at {
-        <menus.MenuItem on.click={edits.offer_team(team)}>
+      for at, team in replacing.kept key at {
+        <menus.MenuItem on.click={replacing.offer(team)}>
           "Bring back {team.people[0].name}’s team of {team.people.size}"
         </menus.MenuItem>
       }
     </menus.Menu>
     <ShareButton/>
   </div>
-  if edits.offered is not none { <ReplaceQuestion/> }
+  if replacing.offered is not none { <ReplaceQuestion/> }
 }
 
 // This isn't a `dialog.confirm`, because going to a shared team's address would dismiss that.
@@ -51,15 +51,15 @@ view ReplaceQuestion() {
   <dialog.AlertDialog
     class="confirm"
     aria-label="Replace your team?"
-    on.close={edits.answer_offer(false)}
+    on.close={replacing.answer(false)}
   >
     <h2>"Replace your team?"</h2>
     <p>
-      "You can bring it back under Teams, which keeps the last {edits.max_replaced} that you replaced."
+      "You can bring it back under Teams, which keeps the last {replacing.max_kept} that you replaced."
     </p>
     <div class="confirm-buttons">
-      <button on.click={edits.answer_offer(false)}>"Cancel"</button>
-      <button class="primary" on.click={edits.answer_offer(true)}>"Replace"</button>
+      <button on.click={replacing.answer(false)}>"Cancel"</button>
+      <button class="primary" on.click={replacing.answer(true)}>"Replace"</button>
     </div>
   </dialog.AlertDialog>
 }
