@@ -1,5 +1,4 @@
 // How times, lengths of time and links are written on the page.
-import ./rules/advice { Addition }
 import ./rules/briefing { Via }
 import ./rules/schedule { Schedule, TimeOfDay }
 import ./rules/strip { Strip }
@@ -90,11 +89,8 @@ pub fn link_name(team: Team, link: Link) -> Text {
   "{link.kind.label} {team.people[link.from].name} {arrow(link)} {team.people[link.to].name}"
 }
 
-pub fn addition_name(team: Team, addition: Addition) -> Text {
-  match addition {
-    :link(link) => link_name(team, link)
-    :member(group, person) => "member {team.people[person].name} in {team.groups[group].name}"
-  }
+pub fn member_name(team: Team, group: Size, person: Size) -> Text {
+  "member {team.people[person].name} in {team.groups[group].name}"
 }
 
 pub fn means(team: Team, via: Via) -> Text {

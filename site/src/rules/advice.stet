@@ -6,37 +6,32 @@ import ./outlook { Crossing, Outlook, Score, crossings, joining }
 import ./team { Kind, Link, Team }
 import ./weekly { week }
 
-// A new member may speak.
-pub type Addition = link(Link) | member(group: Size, person: Size)
+// What taking a suggestion does. A change is made in place of adding the suggested link, and gives
+// the same score. A new member may speak.
+pub type Proposal =
+  | new_link(Link)
+  | changed_link(suggested: Link, change: Change)
+  | new_member(group: Size, person: Size)
 
-// The team's link at the position `at` becomes `link`.
+// The team's link at the position `at` becomes `link`, which may go more ways than was suggested.
 pub data Change { at: Size, link: Link }
 
-// If there's a `change`, that's made in place of the addition, and gives the same score.
-pub data Suggestion { addition: Addition, score: Score, change: Change? = none }
+pub data Suggestion { proposal: Proposal, score: Score }
 
 // There's at most one suggestion of each sort.
 pub type Sort = link(Kind) | member
 
-pub fn Addition.sort(self) -> Sort {
-  match self {
-    :link(link) => :link(link.kind)
-    :member(_, _) => :member
-  }
-}
-
-pub fn Addition.made_to(self, team: Team) -> Team {
-  match self {
-    :link(link) => team.with_link(link)
-    :member(group, person) => team.with_speaker(group, person)
+pub fn Suggestion.sort(self) -> Sort {
+  match @proposal {
+    :new_link(link) | :changed_link(link, _) => :link(link.kind)
+    :new_member(_, _) => :member
   }
 }
 
 // Whether any change is to a link between the suggested two, which takes the suggested kind and
 // does the work of both its old self and the suggested link.
 pub spec fn Suggestion.loses_nothing(self, team: Team) -> Bool {
-  change = @change else return true
-  :link(suggested) = @addition else return false
+  :changed_link(suggested, change) = @proposal else return true
   change.at < team.links.size
     and team.links[change.at].touches(suggested.from)
     and team.links[change.at].touches(suggested.to)
@@ -49,19 +44,24 @@ pub spec fn Suggestion.loses_nothing(self, team: Team) -> Bool {
 
 pub fn Suggestion.taken_by(self, team: Team) -> Team {
   claim result.people == team.people
-  claim match (@change, @addition) {
-    (some(change), _) => result.links == team.links.with_item_at(change.at, change.link)
+  claim match @proposal {
+    :new_link(link) => result.links == team.links + [link] and result.groups == team.groups
+    :changed_link(_, change) => result.links == team.links.with_item_at(change.at, change.link)
       and result.groups == team.groups
-    (none, :link(link)) => result.links == team.links + [link] and result.groups == team.groups
-    (none, :member(at, person)) => result.links == team.links
+    :new_member(at, person) => result.links == team.links
       and result.groups
         == team.groups.with_item_at(at, team.groups[at].with_member(person, :speaks))
   }
 
-  change = @change else return @addition.made_to(team)
-  var changed = copy team
-  changed.set_link(change.at, change.link)
-  changed
+  match @proposal {
+    :new_link(link) => team.with_link(link)
+    :changed_link(_, change) => {
+      var changed = copy team
+      changed.set_link(change.at, change.link)
+      changed
+    }
+    :new_member(at, person) => team.with_speaker(at, person)
+  }
 }
 
 // The suggestions are in order, with the best first.
@@ -70,6 +70,9 @@ pub data Advice { sources: List<Size>, today: Score, suggestions: List<Suggestio
 // What each addition is tried against. The slowest news comes first in `sources`, since that shows
 // soonest that it's no use. News that nothing could speed up is left out, and scored in `settled`.
 data Trial { team: Team, outlook: Outlook, sources: List<Size>, settled: Score, today: Score }
+
+// A link that would help, before it's known whether an old one could be changed in its place.
+data ScoredLink { link: Link, score: Score }
 
 pub fn Advice.average(self, score: Score) -> Int {
   starts = @sources.size * week
@@ -84,14 +87,9 @@ pub fn Advice.new(team: Team, sources: [Size]) -> Advice {
   chat = trial.best_of_kind(:chat)
   meeting = if chat is none { none } else { trial.best_of_kind(:meeting) }
   note = trial.best_of_kind(:note).map(best => trial.one_way_if_enough(best))
-  found = [meeting, chat, note, trial.best_member()].filter_map(best => best)
-  Advice {
-    sources,
-    today: trial.today,
-    suggestions: found
-      .sorted_by(suggestion => suggestion.score)
-      .map(suggestion => Suggestion { ..suggestion, change: trial.change_for(suggestion) }),
-  }
+  links = [meeting, chat, note].filter_map(best => best).map(best => trial.suggest(best))
+  found = if trial.best_member() is some(member) { links + [member] } else { links }
+  Advice { sources, today: trial.today, suggestions: found.sorted_by(it => it.score) }
 }
 
 fn Trial.new(team: Team, sources: [Size]) -> Trial {
@@ -118,7 +116,7 @@ fn posts_to_everyone(team: Team, source: Size) -> Bool {
   })
 }
 
-fn Trial.best_of_kind(self, kind: Kind) -> Suggestion? {
+fn Trial.best_of_kind(self, kind: Kind) -> ScoredLink? {
   var best: Link? = none, score = @today
   for from in 0..@team.people.size {
     for to in from + 1..@team.people.size {
@@ -134,21 +132,24 @@ fn Trial.best_of_kind(self, kind: Kind) -> Suggestion? {
     }
   }
 
-  Suggestion { addition: :link(try best), score }
+  ScoredLink { link: try best, score }
 }
 
 // Only a better score takes the place of the best, so ties go to the earlier group and person.
 fn Trial.best_member(self) -> Suggestion? {
-  var best: Addition? = none, score = @today
+  claim if result is some(found) { found.proposal is :new_member(_, _) }
+
+  var best: (Size, Size)? = none, score = @today
   for at, group in @team.groups {
     for person in 0..@team.people.size {
       if group.members.has(person) { continue }
       score = @score_below(joining(@team, at, person), score) else continue
-      best = :member(at, person)
+      best = (at, person)
     }
   }
 
-  Suggestion { addition: try best, score }
+  (at, person) = try best
+  Suggestion { proposal: :new_member(at, person), score }
 }
 
 // Going one way is never better than going both, so each pair is only tried once.
@@ -159,31 +160,33 @@ fn candidates(team: Team, kind: Kind, from: Size, to: Size) -> List<Link> {
 }
 
 // A note that goes one way is less work, so it's preferred if it does just as well.
-fn Trial.one_way_if_enough(self, found: Suggestion) -> Suggestion {
-  :link(both_ways) = found.addition else return found
-  forward = Link { ..both_ways, is_two_way: false }
+fn Trial.one_way_if_enough(self, both_ways: ScoredLink) -> ScoredLink {
+  forward = Link { ..both_ways.link, is_two_way: false }
   for link in [forward, Link { ..forward, from: forward.to, to: forward.from }] {
-    if @score_below(crossings(@team, link), @today) == found.score {
-      return Suggestion { ..found, addition: :link(link) }
+    if @score_below(crossings(@team, link), @today) == both_ways.score {
+      return ScoredLink { ..both_ways, link }
     }
   }
 
-  found
+  both_ways
 }
 
-// Returns a change to the first link that would do in place of a new one. A changed link passes all
-// that it did before, so it scores as it would beside its old self.
-fn Trial.change_for(self, found: Suggestion) -> Change? {
-  claim Suggestion { ..found, change: result }.loses_nothing(@team)
+// Suggests changing the first link that would do, or else adding the one that was found. A changed
+// link passes all that it did before, so it scores as it would beside its old self.
+fn Trial.suggest(self, found: ScoredLink) -> Suggestion {
+  claim result.loses_nothing(@team)
 
-  :link(suggested) = found.addition else return none
   for at, old_link in @team.links {
-    for link in mergers(@team, old_link, suggested) {
-      if @score_below(crossings(@team, link), @today) == found.score { return Change { at, link } }
+    for link in mergers(@team, old_link, found.link) {
+      if @score_below(crossings(@team, link), @today) != found.score { continue }
+      return Suggestion {
+        proposal: :changed_link(found.link, Change { at, link }),
+        score: found.score,
+      }
     }
   }
 
-  none
+  Suggestion { proposal: :new_link(found.link), score: found.score }
 }
 
 // Returns the score with these ways if that's better than `limit`, and gives up as soon as it can't

@@ -8,10 +8,21 @@ import ./strip { Strip }
 import ./team { Person }
 import ./weekly { hour }
 
+fn suggested_link(suggestion: Suggestion) -> Link {
+  match suggestion.proposal {
+    :new_link(link) | :changed_link(link, _) => link
+    :new_member(_, _) => panic("a link is suggested")
+  }
+}
+
+fn change_in(suggestion: Suggestion) -> Change? {
+  if suggestion.proposal is :changed_link(_, change) { change } else { none }
+}
+
 test "reaching someone who is left out matters more than speed" {
   advice = Advice(ann_bo_and_cy([two_way(0, :chat, 1)]), [0])
   expect advice.today.missed == 1
-  expect advice.suggestions[0].addition == :link(one_way(0, :note, 2))
+  expect advice.suggestions[0].proposal == :new_link(one_way(0, :note, 2))
   expect advice.suggestions[0].score.missed == 0
 }
 
@@ -20,16 +31,14 @@ test "a weekly meeting is bettered by a note, a chat, or a second meeting half a
   advice = Advice(ann_bo_and_cy([monday, one_way(0, :note, 2)]), [0])
   expect advice.today.worst == 167 * hour
   expect advice.suggestions.map(it => it.score.worst) == [64 * hour, 69 * hour, 93 * hour]
-  expect advice.suggestions[2].addition is :link(second)
-    and second.meets == on_day(3, 16 * hour + 30, 17 * hour)
+  expect suggested_link(advice.suggestions[2]).meets == on_day(3, 16 * hour + 30, 17 * hour)
 }
 
 test "a note goes both ways if that helps, and otherwise just the way that it's needed" {
   team = ann_bo_and_cy([two_way(0, :chat, 1)])
-  expect Advice(team, [2]).suggestions.map(it => it.addition) == [:link(one_way(2, :note, 0))]
+  expect Advice(team, [2]).suggestions.map(it => it.proposal) == [:new_link(one_way(2, :note, 0))]
   expect Advice(team, [0, 1, 2]).suggestions is [best]
-    and best.addition is :link(note)
-    and note.is_two_way
+    and suggested_link(best).is_two_way
     and best.score.missed == 0
 }
 
@@ -111,17 +120,17 @@ fn plain_changes(old_link: Link, suggested: Link) -> List<Link> {
 }
 
 fn check_taking(team: Team, sources: [Size], suggestion: Suggestion) {
-  :link(suggested) = suggestion.addition else panic("a link is suggested")
+  suggested = suggested_link(suggestion)
   taken = suggestion.taken_by(team)
   expect plain_rank(taken, sources) == rank_of(suggestion.score)
-  if suggestion.change is some(change) {
+  if change_in(suggestion) is some(change) {
     expect taken == with_link_at(team, change.at, change.link)
     expect would_do(team, sources, change.at, change.link, suggested)
   } else {
     expect taken == Team.of(team.people, team.links + [suggested], groups: team.groups)
   }
 
-  for at, passed_over in team.links[..suggestion.change?.at else team.links.size] {
+  for at, passed_over in team.links[..change_in(suggestion)?.at else team.links.size] {
     if not passed_over.touches(suggested.from) or not passed_over.touches(suggested.to) { continue }
     for link in plain_changes(passed_over, suggested) {
       expect not would_do(team, sources, at, link, suggested)
@@ -141,11 +150,11 @@ fn compare_with_trying_every_link(team: Team, sources: [Size]) {
     tried =
       possible_links(team, kind).map(link => (link, plain_rank(team.with_link(link), sources)))
     best = tried.map(trial => trial.1).filter(rank => rank < today).min()
-    offered = advice.suggestions.filter(suggestion => suggestion.addition.sort() == :link(kind))
+    offered = advice.suggestions.filter(suggestion => suggestion.sort() == :link(kind))
     expect offered.size == if best is none { 0 } else { 1 }
     for suggestion in offered {
       expect rank_of(suggestion.score) == best
-      expect suggestion.addition is :link(link) and tried.has((link, rank_of(suggestion.score)))
+      expect tried.has((suggested_link(suggestion), rank_of(suggestion.score)))
       check_taking(team, sources, suggestion)
     }
   }
@@ -158,10 +167,10 @@ fn compare_with_trying_every_link(team: Team, sources: [Size]) {
     }
   }
 
-  offered = advice.suggestions.filter(suggestion => suggestion.addition.sort() == :member)
+  offered = advice.suggestions.filter(suggestion => suggestion.sort() == :member)
   if joined.min() is some((rank, at, person)) and rank < today {
     expect offered is [only]
-      and only.addition == :member(at, person)
+      and only.proposal == :new_member(at, person)
       and rank_of(only.score) == rank
       and only.taken_by(team) == team.with_speaker(at, person)
   } else {
@@ -210,8 +219,8 @@ test "a link is changed just when it would do, for two who are already linked" (
 }
 
 fn change_of(kind: Kind, team: Team, source: Size) -> Change? {
-  found = Advice(team, [source]).suggestions.first_where(it => it.addition.sort() == :link(kind))
-  (found else panic("a link of that kind is suggested")).change
+  found = Advice(team, [source]).suggestions.first_where(it => it.sort() == :link(kind))
+  change_in(found else panic("a link of that kind is suggested"))
 }
 
 test "of several links that would do, the first drawn is changed" {
@@ -243,7 +252,7 @@ test "a tie between new members goes to the earlier group, and then the earlier 
   people = ["Ann", "Bo", "Cy", "Di"].map(name => Person { name })
   groups = [group_of("Apart", :chat, [3]), group_of("One", :chat, [0]), group_of("Two", :chat, [0])]
   team = Team.of(people, [two_way(1, :chat, 2)], groups: groups)
-  expect Advice(team, [0]).suggestions.any(it => it.addition == :member(1, 1))
+  expect Advice(team, [0]).suggestions.any(it => it.proposal == :new_member(1, 1))
 }
 
 test "no link is better for any question about the examples" {
@@ -260,9 +269,10 @@ fn advise_quickly(team: Team) {
   advice = Advice(team, everyone(team))
   expect not advice.suggestions.is_empty()
   for suggestion in advice.suggestions {
-    expect rank_of(suggestion.score)
-      == plain_rank(suggestion.addition.made_to(team), everyone(team))
     expect rank_of(suggestion.score) == plain_rank(suggestion.taken_by(team), everyone(team))
+    if suggestion.proposal is :changed_link(suggested, _) {
+      expect rank_of(suggestion.score) == plain_rank(team.with_link(suggested), everyone(team))
+    }
   }
 }
 

@@ -180,10 +180,10 @@ pub proof fn is_no_slower(team: Team, other: Team, news: News, slow: Spread, qui
 
 // A briefing by the old link or by the suggested one can be given by the changed link.
 pub proof fn change_covers_both(team: Team, changed: Team, suggestion: Suggestion) {
-  require suggestion.change is not none and suggestion.loses_nothing(team)
+  require suggestion.proposal is :changed_link(_, _) and suggestion.loses_nothing(team)
   require changed == suggestion.taken_by(team)
   claim is_within(team, changed)
-  claim if suggestion.addition is :link(link) and link.fits(team.people.size) {
+  claim if suggestion.proposal is :changed_link(link, _) and link.fits(team.people.size) {
     is_within(team.with_link(link), changed)
   }
 
@@ -191,9 +191,7 @@ pub proof fn change_covers_both(team: Team, changed: Team, suggestion: Suggestio
     if is_allowed(team, step) { is_allowed(changed, step) }
   }
 
-  if suggestion.addition is :link(link)
-      and link.fits(team.people.size)
-      and suggestion.change is some(change) {
+  if suggestion.proposal is :changed_link(link, change) and link.fits(team.people.size) {
     prove every step: Briefing {
       if is_allowed(team.with_link(link), step) {
         is_allowed(changed, step) or is_allowed(changed, Briefing { ..step, via: :link(change.at) })

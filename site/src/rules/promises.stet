@@ -123,7 +123,7 @@ pub proof fn a_change_never_delays(
   time: Int,
 ) {
   require news.source < team.people.size
-  require suggestion.change is not none and suggestion.loses_nothing(team)
+  require suggestion.proposal is :changed_link(_, _) and suggestion.loses_nothing(team)
   require changed == suggestion.taken_by(team)
   require has_heard(Spread(Network(team), news).heard, person, time)
   claim has_heard(Spread(Network(changed), news).heard, person, time)
@@ -143,8 +143,8 @@ pub proof fn a_change_is_as_quick_as_a_second_link(
   time: Int,
 ) {
   require news.source < team.people.size and link.fits(team.people.size)
-  require suggestion.addition == :link(link)
-  require suggestion.change is not none and suggestion.loses_nothing(team)
+  require suggestion.proposal is :changed_link(suggested, _) and suggested == link
+  require suggestion.loses_nothing(team)
   require changed == suggestion.taken_by(team)
   require has_heard(Spread(Network(team.with_link(link)), news).heard, person, time)
   claim has_heard(Spread(Network(changed), news).heard, person, time)

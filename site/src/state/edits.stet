@@ -81,8 +81,9 @@ pub fn remove_group(at: Size) {
 
 pub fn take_advice(suggestion: Suggestion) {
   board.change(suggestion.taken_by(board.team))
-  match suggestion.addition {
-    :link(_) => board.select(:link(suggestion.change?.at else (board.team.links.size - 1)))
-    :member(group, _) => board.select(:group(group))
+  match suggestion.proposal {
+    :new_link(_) => board.select(:link(board.team.links.size - 1))
+    :changed_link(_, change) => board.select(:link(change.at))
+    :new_member(group, _) => board.select(:group(group))
   }
 }

@@ -1,16 +1,19 @@
 // The links and the member that are suggested, and the one whose effect the weekly strip shows.
 import worker
-import ../rules/advice { Advice, Sort, Suggestion }
+import ../rules/advice { Advice, Proposal, Sort, Suggestion }
+import ../rules/group { Group }
 import ../rules/strip { Strip, strips_of }
 import ../rules/team { Link, Team }
-import ../words
 import ./board
 
 pub data Finding { team: Team, advice: Advice }
 
-// The strips as they would be if what's named were added, or if it were taken away. A link's
-// `name` is only its kind, and its ends are drawn after that.
-pub data Comparison { name: Text, link: Link? = none, is_added: Bool, strips: List<Strip> }
+pub type Difference = with_proposal(Proposal) | without_link(Link) | without_group(Group)
+
+// The strips as they would be, with that one difference to the team.
+pub data Comparison { difference: Difference, strips: List<Strip> }
+
+pub fn Comparison.is_removal(self) -> Bool { @difference is not :with_proposal(_) }
 
 pub var is_for_anyone = false
 pub var finding: Finding? = none
@@ -49,35 +52,22 @@ pub fn preview(sort: Sort) {
 fn previewed_suggestion() -> Suggestion? {
   if not @is_current or board.selection is :link(_) | :group(_) { return none }
   offered = (try @finding).advice.suggestions
-  offered.first_where(it => it.addition.sort() == @picked_sort) else try offered.first()
+  offered.first_where(it => it.sort() == @picked_sort) else try offered.first()
 }
 
 fn compare() -> Comparison? {
-  if board.selection is :link(at) and board.team.links.get(at) is some(chosen) {
-    return Comparison {
-      name: chosen.kind.label,
-      link: chosen,
-      is_added: false,
-      strips: strips_of(board.team.without_link(at)),
-    }
+  if board.selection is :link(at) and board.team.links.get(at) is some(link) {
+    return comparison_of(:without_link(link), board.team.without_link(at))
   }
 
-  if board.selection is :group(at) and board.team.groups.get(at) is some(chosen) {
-    return Comparison {
-      name: "{chosen.kind.group_label} {chosen.name}",
-      is_added: false,
-      strips: strips_of(board.team.without_group(at)),
-    }
+  if board.selection is :group(at) and board.team.groups.get(at) is some(group) {
+    return comparison_of(:without_group(group), board.team.without_group(at))
   }
 
   suggestion = try @previewed
+  comparison_of(:with_proposal(suggestion.proposal), suggestion.taken_by(board.team))
+}
 
-  // A changed link may go more ways than the one that's suggested.
-  (name, link): (Text, Link?) = match (suggestion.change, suggestion.addition) {
-    (some(change), _) => (change.link.kind.label, change.link)
-    (none, :link(added)) => ("new {added.kind.label}", added)
-    (none, :member(_, _)) => ("new {words.addition_name(board.team, suggestion.addition)}", none)
-  }
-
-  Comparison { name, link, is_added: true, strips: strips_of(suggestion.taken_by(board.team)) }
+fn comparison_of(difference: Difference, team: Team) -> Comparison {
+  Comparison { difference, strips: strips_of(team) }
 }

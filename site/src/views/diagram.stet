@@ -12,11 +12,9 @@ import ./wires { LinkButton, LinkLine, MemberLine }
 pub view Diagram() {
   live stage = gesture.stage
   live team = gesture.team
-  live previewed = if replay.now is none { what_if.previewed } else { none }
-  live marked = @previewed?.change?.at
-  live proposed = if @marked is none { @previewed?.addition } else { none }
+  live proposal = if replay.now is none { what_if.previewed?.proposal } else { none }
   live wires =
-    @stage.wires(if @proposed is some(:link(link)) { @team.with_link(link) } else { @team })
+    @stage.wires(if @proposal is some(:new_link(link)) { @team.with_link(link) } else { @team })
 
   <div
     class="diagram {@stage.layout.name}"
@@ -31,13 +29,18 @@ pub view Diagram() {
         <MemberLines stage={@stage} people={@team.people} at={at} group={group}/>
       }
       for at, link in @team.links key at {
-        <LinkLine link={link} wire={@wires[at]} is_marked={@marked == at} class.lit={is_lit(at)}/>
+        <LinkLine
+          link={link}
+          wire={@wires[at]}
+          is_marked={@proposal is some(:changed_link(_, change)) and change.at == at}
+          class.lit={is_lit(at)}
+        />
       }
-      if @proposed is some(:link(link)) {
+      if @proposal is some(:new_link(link)) {
         wire = @wires[@team.links.size]
         <LinkLine link={link} wire={wire} class="proposed"/>
         <QuestionMark wire={wire}/>
-      } else if @proposed is some(:member(at, person)) {
+      } else if @proposal is some(:new_member(at, person)) {
         group = @team.groups[at]
         wire = Wire.straight(@stage.point(group.spot), @stage.point(@team.people[person].spot))
         <MemberLine kind={group.kind} role={:speaks} wire={wire} class="proposed"/>

@@ -24,7 +24,7 @@ pub view Suggestions() {
     </div>
     if what_if.finding is some(found) {
       <ul class.stale={not what_if.is_current}>
-        for suggestion in found.advice.suggestions key suggestion.addition.sort() {
+        for suggestion in found.advice.suggestions key suggestion.sort() {
           <Card found={found} suggestion={suggestion}/>
         }
       </ul>
@@ -38,9 +38,13 @@ pub view Suggestions() {
 }
 
 view Card(found: Finding, suggestion: Suggestion) {
-  live addition = suggestion.addition
-  live name = words.addition_name(found.team, @addition)
+  live proposal = suggestion.proposal
   live is_shown = what_if.previewed == suggestion
+  live is_change = @proposal is :changed_link(_, _)
+  live name = match @proposal {
+    :new_link(link) | :changed_link(link, _) => words.link_name(found.team, link)
+    :new_member(group, person) => words.member_name(found.team, group, person)
+  }
 
   (advice, before, after) = (found.advice, found.advice.today, suggestion.score)
 
@@ -49,14 +53,14 @@ view Card(found: Finding, suggestion: Suggestion) {
       class="plain title"
       aria-label="Preview the {@name}"
       aria-pressed={@is_shown}
-      on.click={what_if.preview(@addition.sort())}
+      on.click={what_if.preview(suggestion.sort())}
     >
-      match @addition {
-        :link(link) => {
+      match @proposal {
+        :new_link(link) | :changed_link(link, _) => {
           <KindIcon kind={link.kind}/>
           <span>"A {link.kind.label}, " <b><LinkEnds team={found.team} link={link}/></b></span>
         }
-        :member(group, person) => {
+        :new_member(group, person) => {
           <Icon name={icons.users}/>
           <span>
             "Add "
@@ -71,18 +75,16 @@ view Card(found: Finding, suggestion: Suggestion) {
     <button
       class="small add"
       class.primary={@is_shown}
-      aria-label={
-        if suggestion.change is none { "Add the {@name}" } else { "Change to the {@name}" }
-      }
+      aria-label={if @is_change { "Change to the {@name}" } else { "Add the {@name}" }}
       disabled={not what_if.is_current}
       on.click={if event.click_count < 2 { edits.take_advice(suggestion) }}
     >
-      if suggestion.change is none { "Add" } else { "Change" }
+      if @is_change { "Change" } else { "Add" }
     </button>
-    if suggestion.change is some(change) {
+    if @proposal is :changed_link(_, change) {
       <small class="changes">"Changes their {found.team.links[change.at].kind.label}"</small>
     }
-    if @addition is :link(link) and link.kind == :meeting {
+    if @proposal is :new_link(link) | :changed_link(link, _) and link.kind == :meeting {
       <small>"{words.hours(link.meets)} for {found.team.people[link.from].name}"</small>
     }
     if after.missed < before.missed {

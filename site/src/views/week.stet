@@ -1,20 +1,27 @@
 // The weekly strip: how long news takes to reach everyone, by when it breaks.
 import ../heat
 import ../rules/strip { Strip }
+import ../rules/team { Link }
 import ../rules/weekly { week }
 import ../state/board
-import ../state/what_if { Comparison }
+import ../state/what_if { Comparison, Difference }
 import ../words
 import ./link_ends { LinkEnds }
 import ./week_chart { StartPicker, WeekChart }
 
 const worst_times_shown = 3
 
+table last_heading(difference: Difference?) -> Str {
+  some(:without_link(_) | :without_group(_)) => "Without it"
+  some(:with_proposal(:new_member(_, _)))    => "With them"
+  else                                       => "With link"
+}
+
 pub view WeekPanel() {
   live strip = board.strips[board.source]
   live other = what_if.comparison.map(it => it.strips[board.source])
 
-  <section class="panel week" class.without={what_if.comparison?.is_added == false}>
+  <section class="panel week" class.without={what_if.comparison?.is_removal() == true}>
     <header>
       <h2>"How long {board.teller.name}’s news takes, all week"</h2>
       if what_if.comparison is some(comparison) { <Caption comparison={comparison}/> }
@@ -32,15 +39,7 @@ pub view WeekPanel() {
       </div>
       <small class="figure average">"Average"</small>
       <small class="figure">"Worst"</small>
-      <small class="figure">
-        if what_if.comparison?.is_added == false {
-          "Without it"
-        } else if what_if.previewed?.addition is some(:member(_, _)) {
-          "With them"
-        } else {
-          "With link"
-        }
-      </small>
+      <small class="figure">{last_heading(what_if.comparison?.difference)}</small>
       for at, row in board.strips key at { <StripRow at={at} strip={row}/> }
     </div>
     <Legend/>
@@ -51,12 +50,24 @@ view Caption(comparison: Comparison) {
   live reached = board.strips[board.source].missed - comparison.strips[board.source].missed
 
   <small class="caption" class.has-line={@reached == 0}>
-    if comparison.is_added { "with a " } else { "without the " }
-    {comparison.name}
-    if comparison.link is some(link) { " " <LinkEnds team={board.team} link={link}/> }
+    match comparison.difference {
+      :with_proposal(:new_link(link)) => { "with a new " <LinkName link={link}/> }
+      :with_proposal(:changed_link(_, change)) => { "with a " <LinkName link={change.link}/> }
+      :with_proposal(:new_member(group, person)) => {
+        "with a new "
+        {words.member_name(board.team, group, person)}
+      }
+      :without_link(link) => { "without the " <LinkName link={link}/> }
+      :without_group(group) => "without the {group.kind.group_label} {group.name}"
+    }
     if @reached > 0 { ", it reaches {@reached} more" }
     if @reached < 0 { ", it reaches {-@reached} fewer" }
   </small>
+}
+
+view LinkName(link: Link) {
+  "{link.kind.label} "
+  <LinkEnds team={board.team} link={link}/>
 }
 
 view WorstTimes(strip: Strip) {
@@ -98,7 +109,7 @@ view StripRow(at: Size, strip: Strip) {
     <span class="figure worst" class.danger={strip.missed > 0}>{words.worst(strip)}</span>
     if what_if.comparison is some(comparison) {
       if words.changed_worst(strip, comparison.strips[at]) is some(change) {
-        <span class="figure compared" class.success={comparison.is_added}>{change}</span>
+        <span class="figure compared" class.success={not comparison.is_removal()}>{change}</span>
       } else {
         <span class="figure compared muted">"same"</span>
       }
