@@ -1,8 +1,8 @@
 // Looks for the one new link of each kind, and the one new member of a group, that would help most.
 import ./meetings
 import ./merging { does_work_of, mergers }
-import ./network { Network }
-import ./outlook { Crossing, Outlook, Score, crossings, joining }
+import ./network { Network, Way }
+import ./outlook { Outlook, Score, ways_by_new_link, ways_by_new_member }
 import ./team { Kind, Link, Team }
 import ./weekly { week }
 
@@ -124,9 +124,9 @@ fn Trial.best_of_kind(self, kind: Kind) -> ScoredLink? {
 
       // No meeting can do more than a chat between the same two, so one try may rule them all out.
       chat = Link { from, to, kind: :chat, is_two_way: true }
-      if links.size > 1 and @score_below(crossings(@team, chat), score) is none { continue }
+      if links.size > 1 and @score_below(ways_by_new_link(@team, chat), score) is none { continue }
       for link in links {
-        score = @score_below(crossings(@team, link), score) else continue
+        score = @score_below(ways_by_new_link(@team, link), score) else continue
         best = link
       }
     }
@@ -143,7 +143,7 @@ fn Trial.best_member(self) -> Suggestion? {
   for at, group in @team.groups {
     for person in 0..@team.people.size {
       if group.members.has(person) { continue }
-      score = @score_below(joining(@team, at, person), score) else continue
+      score = @score_below(ways_by_new_member(@team, at, person), score) else continue
       best = (at, person)
     }
   }
@@ -163,7 +163,7 @@ fn candidates(team: Team, kind: Kind, from: Size, to: Size) -> List<Link> {
 fn Trial.one_way_if_enough(self, both_ways: ScoredLink) -> ScoredLink {
   forward = Link { ..both_ways.link, is_two_way: false }
   for link in [forward, Link { ..forward, from: forward.to, to: forward.from }] {
-    if @score_below(crossings(@team, link), @today) == both_ways.score {
+    if @score_below(ways_by_new_link(@team, link), @today) == both_ways.score {
       return ScoredLink { ..both_ways, link }
     }
   }
@@ -178,7 +178,7 @@ fn Trial.suggest(self, found: ScoredLink) -> Suggestion {
 
   for at, old_link in @team.links {
     for link in mergers(@team, old_link, found.link) {
-      if @score_below(crossings(@team, link), @today) != found.score { continue }
+      if @score_below(ways_by_new_link(@team, link), @today) != found.score { continue }
       return Suggestion {
         proposal: :changed_link(found.link, Change { at, link }),
         score: found.score,
@@ -191,7 +191,7 @@ fn Trial.suggest(self, found: ScoredLink) -> Suggestion {
 
 // Returns the score with these ways if that's better than `limit`, and gives up as soon as it can't
 // be.
-fn Trial.score_below(self, ways: [Crossing], limit: Score) -> Score? {
+fn Trial.score_below(self, ways: [Way], limit: Score) -> Score? {
   var score = @settled
   for source in @sources {
     if score >= limit { break }

@@ -1,5 +1,5 @@
 import ./helpers { PersonSketch, ann_bo_and_cy, on_day, plain_slots, two_way }
-import ./network { open_minutes }
+import ./network { open_by_link }
 import ./schedule { Offset }
 import ./weekly { hour }
 
@@ -40,7 +40,7 @@ test "the slots agree with a look at every minute" (host: PersonSketch, guest: P
 test "a meeting in any slot can carry news" (host: PersonSketch, guest: PersonSketch) {
   team = Team.of([host.person(), guest.person()], [])
   for slot in slots(team.people[0], team.people[1]) {
-    expect not open_minutes(team, two_way(0, :meeting, 1, meets: slot), 0, 1).is_empty()
+    expect not open_by_link(team, two_way(0, :meeting, 1, meets: slot), 0, 1).is_empty()
   }
 }
 

@@ -1,7 +1,7 @@
-// Finds the ways in which a link could be changed to do the work of a suggested one as well.
+// Finds how a link could be changed to do the work of a suggested one as well.
 import ./briefing { can_pass }
 import ./meetings
-import ./network { open_minutes }
+import ./network { open_by_link }
 import ./schedule { Schedule }
 import ./team { Link, Team }
 import ./weekly { Weekly, day }
@@ -75,5 +75,5 @@ fn covers(team: Team, merged: Link, other: Link) -> Bool {
 fn covers_way(team: Team, merged: Link, other: Link, from: Size, to: Size) -> Bool {
   goes_that_way = (merged.from == from and merged.to == to)
     or (merged.is_two_way and merged.from == to and merged.to == from)
-  goes_that_way and open_minutes(team, merged, from, to).covers(open_minutes(team, other, from, to))
+  goes_that_way and open_by_link(team, merged, from, to).covers(open_by_link(team, other, from, to))
 }

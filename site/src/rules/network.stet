@@ -8,28 +8,28 @@ import ./weekly { Weekly }
 
 // One direction of a link, or from one member of a group to another, with the minutes at which news
 // can pass along it.
-pub data Channel { via: Via, from: Size, to: Size, open: Weekly }
+pub data Way { via: Via, from: Size, to: Size, open: Weekly }
 
-pub fn Channel.carries(self, step: Briefing) -> Bool {
+pub fn Way.carries(self, step: Briefing) -> Bool {
   @to == step.to and @from == step.from and @via == step.via and @open.has(step.at)
 }
 
-// `outgoing` has the channels from each person.
+// `outgoing` has the ways from each person.
 pub type Network {
   pub readonly team: ProofOnly<Team>,
   pub readonly size: Size,
-  pub readonly outgoing: List<List<Channel>>,
+  pub readonly outgoing: List<List<Way>>,
   pub readonly group_kinds: List<Kind>,
 }
   claim @size == @team.people.size and @outgoing.size == @size
-  claim every person, channels in @outgoing {
-    every channel in channels { channel.from == person and channel.to < @size }
+  claim every person, ways in @outgoing {
+    every way in ways { way.from == person and way.to < @size }
   }
   claim @group_kinds == @team.groups.map(group => group.kind)
-  // The channels carry all the briefings that the rules allow, and no others.
+  // The ways carry all the briefings that the rules allow, and no others.
   claim every step: Briefing {
     is_allowed(@team, step)
-      == (step.from < @size and any channel in @outgoing[step.from] { channel.carries(step) })
+      == (step.from < @size and any way in @outgoing[step.from] { way.carries(step) })
   }
 
 pub fn Network.new(team: Team) -> Network {
@@ -41,81 +41,81 @@ pub fn Network.new(team: Team) -> Network {
   Network { team: proof_only(team), size: team.people.size, outgoing, group_kinds }
 }
 
-fn links_from(team: Team, from: Size) -> List<Channel> {
-  claim every channel in result { channel.from == from and channel.to < team.people.size }
+fn links_from(team: Team, from: Size) -> List<Way> {
+  claim every way in result { way.from == from and way.to < team.people.size }
   claim every step: Briefing {
     (step.from == from and step.via is :link(_) and is_allowed(team, step))
-      == any channel in result { channel.carries(step) }
+      == any way in result { way.carries(step) }
   }
 
-  var channels = List<Channel>()
+  var ways = List<Way>()
   for at, link in team.links {
     if link.from != from and not (link.is_two_way and link.to == from) { continue }
     to = if link.from == from { link.to } else { link.from }
-    channels.push(Channel { via: :link(at), from, to, open: open_minutes(team, link, from, to) })
+    ways.push(Way { via: :link(at), from, to, open: open_by_link(team, link, from, to) })
   }
 
-  channels
+  ways
 }
 
-fn groups_from(team: Team, from: Size) -> List<Channel> {
-  claim every channel in result { channel.from == from and channel.to < team.people.size }
+fn groups_from(team: Team, from: Size) -> List<Way> {
+  claim every way in result { way.from == from and way.to < team.people.size }
   claim every step: Briefing {
     (step.from == from and step.via is :group(_) and is_allowed(team, step))
-      == any channel in result { channel.carries(step) }
+      == any way in result { way.carries(step) }
   }
 
-  var channels = List<Channel>()
+  var ways = List<Way>()
   for at in 0..team.groups.size {
     invariant every step: Briefing {
       (step.from == from and step.via is :group(group) and group < at and is_allowed(team, step))
-        == any channel in channels { channel.carries(step) }
+        == any way in ways { way.carries(step) }
     }
 
-    channels.extend(members_from(team, at, from))
+    ways.extend(members_from(team, at, from))
   }
 
-  channels
+  ways
 }
 
-fn members_from(team: Team, at: Size, from: Size) -> List<Channel> {
+fn members_from(team: Team, at: Size, from: Size) -> List<Way> {
   require at < team.groups.size
-  claim every channel in result { channel.from == from and channel.to < team.people.size }
+  claim every way in result { way.from == from and way.to < team.people.size }
   claim every step: Briefing {
     (step.from == from and step.via == :group(at) and is_allowed(team, step))
-      == any channel in result { channel.carries(step) }
+      == any way in result { way.carries(step) }
   }
 
   group = team.groups[at]
-  var channels = List<Channel>()
+  var ways = List<Way>()
   for to in 0..team.people.size {
     invariant every step: Briefing {
       (step.from == from and step.via == :group(at) and step.to < to and is_allowed(team, step))
-        == any channel in channels { channel.carries(step) }
+        == any way in ways { way.carries(step) }
     }
 
     if not group.tells(from, to) { continue }
-    open = open_in_group(team, group, from, to)
-    channels.push(Channel { via: :group(at), from, to, open })
+    open = open_by_group(team, group, from, to)
+    ways.push(Way { via: :group(at), from, to, open })
   }
 
-  channels
+  ways
+}
+
+// Returns the minutes at which the link takes news from one of its ends to the other.
+pub fn open_by_link(team: Team, link: Link, from: Size, to: Size) -> Weekly {
+  (teller, hearer, host) = (team.people[from], team.people[to], team.people[link.from])
+  open_between(link.kind, teller, hearer, link.meets, host)
 }
 
 // Returns the minutes at which the group takes news from a member who speaks to another member.
-pub fn open_in_group(team: Team, group: Group, from: Size, to: Size) -> Weekly {
+pub fn open_by_group(team: Team, group: Group, from: Size, to: Size) -> Weekly {
   claim if group.fits(team.people.size) and group.tells(from, to) {
     every time: Int { result.has(time) == can_pass_in(team, group, from, to, time) }
   }
 
   (teller, hearer, host) = (team.people[from], team.people[to], team.people[group.host])
   open_between(group.kind, teller, hearer, group.meets, host)
-}
-
-// Returns the minutes at which the link takes news from one of its ends to the other.
-pub fn open_minutes(team: Team, link: Link, from: Size, to: Size) -> Weekly {
-  (teller, hearer, host) = (team.people[from], team.people[to], team.people[link.from])
-  open_between(link.kind, teller, hearer, link.meets, host)
 }
 
 fn open_between(
@@ -144,9 +144,9 @@ pub spec fn stays_open(team: Team, step: Briefing, until: Int) -> Bool {
 pub fn Network.open_until(self, step: Briefing) -> Int {
   claim result > step.at and stays_open(@team, step, result)
 
-  for channel in @outgoing[step.from] {
-    if channel.carries(step) { return channel.open.lasts_until(step.at) }
+  for way in @outgoing[step.from] {
+    if way.carries(step) { return way.open.lasts_until(step.at) }
   }
 
-  panic("a briefing uses one of the network's channels")
+  panic("a briefing uses one of the network's ways")
 }

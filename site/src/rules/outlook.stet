@@ -3,12 +3,12 @@
 // News that gains by a new link reaches one of its ends as it does today, crosses, and then spreads
 // from the other end as that person's own news does today. So today's searches are enough. A new
 // member is the same, except that news may cross twice: first to them, and then from them.
-import ./briefing { News }
-import ./network { Network, open_in_group, open_minutes }
+import ./briefing { News, Via }
+import ./network { Network, Way, open_by_group, open_by_link }
 import ./spread { Spread }
 import ./strip { Stretch, route_closes }
 import ./team { Link, Team }
-import ./weekly { Weekly, week }
+import ./weekly { week }
 
 // How well some people's news gets round, where less is better. Reaching everyone matters most,
 // then the worst wait, and then the total of the waits from every minute.
@@ -34,24 +34,27 @@ data Phase { stretch: Stretch, heard: List<Int?>, last_first: List<Size> }
 // For each person, the phases of their week in order.
 pub type Outlook { weeks: List<List<Phase>> }
 
-// One direction of a new link, or between a new member and an old one.
-pub data Crossing { from: Size, to: Size, open: Weekly }
-
-pub fn crossings(team: Team, link: Link) -> List<Crossing> {
-  (from, to) = (link.from, link.to)
-  forward = Crossing { from, to, open: open_minutes(team, link, from, to) }
+// Returns the ways that the network would gain if this became the team's last link.
+pub fn ways_by_new_link(team: Team, link: Link) -> List<Way> {
+  (via, from, to) = (Via.link(team.links.size), link.from, link.to)
+  forward = Way { via, from, to, open: open_by_link(team, link, from, to) }
   if not link.is_two_way { return [forward] }
-  [forward, Crossing { from: to, to: from, open: open_minutes(team, link, to, from) }]
+  [forward, Way { via, from: to, to: from, open: open_by_link(team, link, to, from) }]
 }
 
 // The ways to the newcomer come before the ways from them, as they would on a route.
-pub fn joining(team: Team, at: Size, newcomer: Size) -> List<Crossing> {
+pub fn ways_by_new_member(team: Team, at: Size, newcomer: Size) -> List<Way> {
   group = team.groups[at].with_member(newcomer, :speaks)
   members = group.members.keys()
   pairs = members.map(member => (member, newcomer)) + members.map(member => (newcomer, member))
   pairs
     .filter(((from, to)) => group.tells(from, to))
-    .map(((from, to)) => Crossing { from, to, open: open_in_group(team, group, from, to) })
+    .map(((from, to)) => Way {
+      via: :group(at),
+      from,
+      to,
+      open: open_by_group(team, group, from, to),
+    })
     .filter(way => not way.open.is_empty())
 }
 
@@ -75,7 +78,7 @@ fn phases_of(network: Network, source: Size) -> List<Phase> {
 }
 
 // Returns the score of one person's news, if the team also had these `ways` across.
-pub fn Outlook.score(self, source: Size, ways: [Crossing]) -> Score {
+pub fn Outlook.score(self, source: Size, ways: [Way]) -> Score {
   var score = Score { missed: @missed(source, ways) }
   for phase in @weeks[source] {
     var from = phase.stretch.from
@@ -90,7 +93,7 @@ pub fn Outlook.score(self, source: Size, ways: [Crossing]) -> Score {
 }
 
 // Who hears in the end doesn't depend on when the news breaks, so any phase will do.
-fn Outlook.missed(self, source: Size, ways: [Crossing]) -> Int {
+fn Outlook.missed(self, source: Size, ways: [Way]) -> Int {
   var leaps = List<Leap>()
   phase = @weeks[source][0]
   for way in ways {
@@ -104,7 +107,7 @@ fn Outlook.missed(self, source: Size, ways: [Crossing]) -> Int {
   phase.last_first.count(person => @heard(person, phase, leaps) is none)
 }
 
-// A crossing that the news takes. It reaches `to` at the time `at`, which is in the week that
+// A new way that the news takes. It reaches `to` at the time `at`, which is in the week that
 // begins at `monday`, and in that person's phase with the position `phase`.
 data Leap { to: Size, at: Int, monday: Int, phase: Size }
 
@@ -121,7 +124,7 @@ fn Outlook.heard(self, person: Size, phase: Phase, leaps: [Leap]) -> Int? {
 }
 
 // Returns the part of a phase that begins at `from`, and over which the news takes one route.
-fn Outlook.stretch_from(self, from: Int, phase: Phase, ways: [Crossing]) -> Stretch {
+fn Outlook.stretch_from(self, from: Int, phase: Phase, ways: [Way]) -> Stretch {
   var leaps = List<Leap>(), to = phase.stretch.to
   for way in ways {
     ready = max(@heard(way.from, phase, leaps) else continue, from)

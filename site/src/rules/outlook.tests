@@ -14,9 +14,9 @@ test "a link's score is what adding it and searching again would give" (
   outlook = Outlook(Network(team))
   link = Link { from: sketch.someone(ends.0), to: sketch.someone(ends.1), kind, is_two_way, meets }
   (ways, changed) = if link.fits(team.people.size) {
-    (crossings(team, link), team.with_link(link))
+    (ways_by_new_link(team, link), team.with_link(link))
   } else {
-    (List<Crossing>(), team)
+    (List<Way>(), team)
   }
 
   for source, strip in strips_of(changed) {
@@ -33,7 +33,7 @@ test "a new member's score is what adding them and searching again would give" (
     for person in 0..team.people.size {
       if group.members.has(person) { continue }
       for source, strip in strips_of(team.with_speaker(at, person)) {
-        expect outlook.score(source, joining(team, at, person))
+        expect outlook.score(source, ways_by_new_member(team, at, person))
           == Score { missed: strip.missed, worst: strip.worst(), total: strip.total() }
       }
     }

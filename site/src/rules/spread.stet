@@ -174,7 +174,7 @@ fn add_chances(
   claim chances.size == network.size and are_real(network.team, heard, now, chances)
   claim every step: Briefing { is_covered(network.team, heard, chances, step) }
 
-  for i, channel in network.outgoing[teller] {
+  for i, way in network.outgoing[teller] {
     invariant chances.size == network.size and are_real(network.team, heard, now, chances)
     invariant every step: Briefing {
       step.from == teller or is_covered(network.team, heard, chances, step)
@@ -186,16 +186,16 @@ fn add_chances(
       }
     }
 
-    if heard[channel.to] is not none { continue }
+    if heard[way.to] is not none { continue }
 
-    // An earlier post to a written group is read in the hearer's first minute at work. Nothing
-    // beats that.
-    if chances[channel.to] is some(post)
+    // An earlier post to a channel is read in the hearer's first minute at work. Nothing beats
+    // that.
+    if chances[way.to] is some(post)
         and post.from != teller
         and post.via is :group(group)
         and network.group_kinds[group] == :note {
       prove every step: Briefing {
-        if channel.carries(step) { is_covered(network.team, heard, chances, step) }
+        if way.carries(step) { is_covered(network.team, heard, chances, step) }
       } by {
         prove is_covered(network.team, heard, chances, Briefing { ..post, at: step.at })
       }
@@ -203,8 +203,8 @@ fn add_chances(
       continue
     }
 
-    at = channel.open.next(now) else continue
-    step = Briefing { via: channel.via, from: teller, to: channel.to, at }
+    at = way.open.next(now) else continue
+    step = Briefing { via: way.via, from: teller, to: way.to, at }
     if is_before(step, chances[step.to]) { chances[step.to] = step }
   }
 }

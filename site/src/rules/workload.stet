@@ -15,10 +15,10 @@ pub fn is_bearable(team: Team) -> Bool {
   if comparisons > max_comparisons { return false }
 
   var spans = 0, closing_times = Set<Int>()
-  for channels in Network(team).outgoing {
-    for channel in channels {
-      spans += channel.open.spans.size
-      for span in channel.open.spans { closing_times.add(span.to) }
+  for ways in Network(team).outgoing {
+    for way in ways {
+      spans += way.open.spans.size
+      for span in way.open.spans { closing_times.add(span.to) }
     }
   }
 

@@ -24,9 +24,8 @@ pub view LinkEditor(at: Size, link: Link) {
   live host = board.team.people[link.from]
   live guest = board.team.people[link.to]
   live turned = meetings.reversed(board.team, link)
-  live is_idle = board.network.outgoing.all(
-    channels => channels.all(it => it.via != :link(at) or it.open.is_empty())
-  )
+  live is_idle =
+    board.network.outgoing.all(ways => ways.all(way => way.via != :link(at) or way.open.is_empty()))
 
   <section class="panel" id="editor" tabindex="-1" aria-label="Link">
     <header>
