@@ -1,7 +1,9 @@
 // The fields that the editors share.
 import ../rules/schedule { Schedule, TimeOfDay }
+import ../rules/team { Kind }
 import ../state/keys
 import ../words
+import ./kind_icon { KindIcon }
 
 // The field may be blank while it's being typed in, but a person or a group keeps its name. A
 // stand-in name makes way as soon as the field has the focus.
@@ -24,6 +26,17 @@ pub view NameField(name: Str, is_stand_in: Bool, on.pick: Text) {
       on.blur={@draft = none}
     />
   </label>
+}
+
+// The caller names each kind, since a link's note is a group's channel.
+pub view KindField(label: Str, chosen: Kind, name: view(Kind), on.pick: Kind) {
+  <div class="segmented" role="group" aria-label={label}>
+    for kind in Kind.all {
+      <button aria-pressed={kind == chosen} on.click={on.pick(kind)}>
+        <KindIcon kind={kind}/>name(kind)
+      </button>
+    }
+  </div>
 }
 
 // Reports each whole time that's entered. One that's half typed stays until the person leaves it.

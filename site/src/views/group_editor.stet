@@ -5,8 +5,8 @@ import ../rules/team { Kind }
 import ../state/board
 import ../state/edits
 import ../words
-import ./fields { NameField, ScheduleFields }
-import ./kind_icon { KindIcon }
+import ./editor { Editor }
+import ./fields { KindField, NameField, ScheduleFields }
 
 table explanation(kind: Kind) -> Str {
   :meeting => "News passes during the meeting, between any two who are working."
@@ -17,26 +17,20 @@ table explanation(kind: Kind) -> Str {
 pub view GroupEditor(at: Size, group: Group) {
   live people = board.team.people
 
-  <section class="panel" id="editor" tabindex="-1" aria-label="Group">
-    <header>
-      <h2>{group.name}</h2>
-      <button class="small" on.click={board.select(:nothing)}>"Done"</button>
-    </header>
+  <Editor label="Group">
+    view heading() { {group.name} }
     <NameField
       name={group.name}
       is_stand_in={group.name.strip_prefix(edits.stand_in_group_name)?.to_int() is not none}
       on.pick={edits.set_group(at, Group { ..group, name: value }, field: "name")}
     />
-    <div class="segmented" role="group" aria-label="Kind of group">
-      for kind in Kind.all {
-        <button
-          aria-pressed={group.kind == kind}
-          on.click={edits.set_group(at, Group { ..group, kind })}
-        >
-          <KindIcon kind={kind}/>{kind.group_label}
-        </button>
-      }
-    </div>
+    <KindField
+      label="Kind of group"
+      chosen={group.kind}
+      on.pick={edits.set_group(at, Group { ..group, kind: value })}
+    >
+      view name(kind) { {kind.group_label} }
+    </KindField>
     <small class="muted">{explanation(group.kind)}</small>
     if group.kind == :meeting {
       <label>
@@ -65,7 +59,7 @@ pub view GroupEditor(at: Size, group: Group) {
         "Remove group"
       </button>
     </footer>
-  </section>
+  </Editor>
 }
 
 view MemberRow(group: Group, member: Size, on.pick: Group) {

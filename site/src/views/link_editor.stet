@@ -4,8 +4,8 @@ import ../rules/team { Kind, Link }
 import ../state/board
 import ../state/edits
 import ../words
-import ./fields { ScheduleFields }
-import ./kind_icon { KindIcon }
+import ./editor { Editor }
+import ./fields { KindField, ScheduleFields }
 import ./link_ends { LinkEnds }
 
 table explanation(kind: Kind) -> Str {
@@ -27,21 +27,15 @@ pub view LinkEditor(at: Size, link: Link) {
   live is_idle =
     board.network.outgoing.all(ways => ways.all(way => way.via != :link(at) or way.open.is_empty()))
 
-  <section class="panel" id="editor" tabindex="-1" aria-label="Link">
-    <header>
-      <h2><LinkEnds team={board.team} link={link}/></h2>
-      <button class="small" on.click={board.select(:nothing)}>"Done"</button>
-    </header>
-    <div class="segmented" role="group" aria-label="Kind of link">
-      for kind in Kind.all {
-        <button
-          aria-pressed={link.kind == kind}
-          on.click={edits.set_link(at, meetings.with_kind(board.team, link, kind))}
-        >
-          <KindIcon kind={kind}/>{kind.label}
-        </button>
-      }
-    </div>
+  <Editor label="Link">
+    view heading() { <LinkEnds team={board.team} link={link}/> }
+    <KindField
+      label="Kind of link"
+      chosen={link.kind}
+      on.pick={edits.set_link(at, meetings.with_kind(board.team, link, value))}
+    >
+      view name(kind) { {kind.label} }
+    </KindField>
     <small class="muted">{explanation(link.kind)}</small>
     <label>
       <input
@@ -66,5 +60,5 @@ pub view LinkEditor(at: Size, link: Link) {
       <button class="small" on.click={edits.set_link(at, @turned)}>"Swap ends"</button>
       <button class="small ghost danger end" on.click={edits.remove_link(at)}>"Remove link"</button>
     </footer>
-  </section>
+  </Editor>
 }

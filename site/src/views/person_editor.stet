@@ -5,6 +5,7 @@ import ../rules/weekly { hour }
 import ../state/board
 import ../state/edits
 import ../words
+import ./editor { Editor }
 import ./fields { NameField, ScheduleFields }
 
 const evenings = Schedule { days: weekdays, from: 19 * hour, to: 21 * hour }
@@ -17,11 +18,8 @@ pub view PersonEditor(at: Size, person: Person) {
   live offsets =
     (usual_offsets.filter(offset => offset != person.offset) + [person.offset]).sorted()
 
-  <section class="panel" id="editor" tabindex="-1" aria-label="Person">
-    <header>
-      <h2>{person.name}</h2>
-      <button class="small" on.click={board.select(:nothing)}>"Done"</button>
-    </header>
+  <Editor label="Person">
+    view heading() { {person.name} }
     <div class="pair">
       <NameField
         name={person.name}
@@ -68,7 +66,7 @@ pub view PersonEditor(at: Size, person: Person) {
         "Remove person"
       </button>
     </footer>
-  </section>
+  </Editor>
 }
 
 view WorkingWeek(hours: List<Schedule>, on.pick: (List<Schedule>, Text?)) {
