@@ -3,18 +3,15 @@ import ../geometry
 import ../rules/advice { Suggestion }
 import ../rules/group { Group, Role }
 import ../rules/team { Link, Person, moved_up }
+import ../stand_ins
 import ./board
-
-pub const stand_in_name = "Colleague "
-pub const stand_in_group_name = "Group "
 
 // From a corner, a hub's lines would run behind people who aren't its members.
 const hub_inset = 150
 
 pub fn add_person() {
-  var team = copy board.team, number = team.people.size + 1
-  while team.people.any(person => person.name == "{stand_in_name}{number}") { number += 1 }
-  team.add_person(Person { name: "{stand_in_name}{number}", spot: geometry.free_spot(team) })
+  var team = copy board.team
+  team.add_person(Person { name: stand_ins.new_person_name(team), spot: geometry.free_spot(team) })
   board.change(team)
   board.select(:person(team.people.size - 1))
 }
@@ -51,13 +48,8 @@ pub fn remove_link(at: Size) {
 }
 
 pub fn add_group() {
-  var number = board.team.groups.size + 1
-  while board.team.groups.any(group => group.name == "{stand_in_group_name}{number}") {
-    number += 1
-  }
-
   group = Group {
-    name: "{stand_in_group_name}{number}",
+    name: stand_ins.new_group_name(board.team),
     kind: :chat,
     members: Map.of([board.source], person => (person, Role.speaks)),
     host: board.source,

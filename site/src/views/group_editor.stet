@@ -2,6 +2,7 @@
 import ../rules/group { Group }
 import ../rules/meetings
 import ../rules/team { Kind }
+import ../stand_ins
 import ../state/board
 import ../state/edits
 import ../words
@@ -21,7 +22,7 @@ pub view GroupEditor(at: Size, group: Group) {
     view heading() { {group.name} }
     <NameField
       name={group.name}
-      is_stand_in={group.name.strip_prefix(edits.stand_in_group_name)?.to_int() is not none}
+      is_stand_in={stand_ins.is_group_stand_in(group.name)}
       on.pick={edits.set_group(at, Group { ..group, name: value }, field: "name")}
     />
     <KindField

@@ -2,6 +2,7 @@
 import ../rules/schedule { Offset, Schedule, weekdays }
 import ../rules/team { Person }
 import ../rules/weekly { hour }
+import ../stand_ins
 import ../state/board
 import ../state/edits
 import ../words
@@ -23,7 +24,7 @@ pub view PersonEditor(at: Size, person: Person) {
     <div class="pair">
       <NameField
         name={person.name}
-        is_stand_in={person.name.starts_with(edits.stand_in_name)}
+        is_stand_in={stand_ins.is_person_stand_in(person.name)}
         on.pick={edits.set_person(at, Person { ..person, name: value }, field: "name")}
       />
       <label>

@@ -1,8 +1,8 @@
 import test_tabs { css, open_tab }
-import ../page_helpers { names, open_team }
-import ../rules/group { Group }
-import ../rules/helpers { group_of }
-import ../rules/team { Person, Spot, Team }
+import ./page_helpers { names, open_team }
+import ./rules/group { Group }
+import ./rules/helpers { group_of }
+import ./rules/team { Person, Spot }
 
 with test_tabs
 
