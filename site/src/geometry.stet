@@ -36,6 +36,11 @@ pub fn Stage.point(self, spot: Spot) -> Point {
   }
 }
 
+// A button is placed over the drawing by these, so that it stays on its point as that's scaled.
+pub fn Stage.left_percent(self, point: Point) -> F64 { 100.0 * point.x / @width }
+
+pub fn Stage.top_percent(self, point: Point) -> F64 { 100.0 * point.y / @height }
+
 // Returns the spot that's nearest to a point, which may be outside the diagram.
 pub fn Stage.spot(self, point: Point) -> Spot {
   across = (1000.0 * (point.x - @layout.side) / @room().x).round().to_int_clamped(0, 1000)

@@ -18,6 +18,7 @@ pub fn write(team: Team) -> Text? {
 }
 
 pub fn read(code: Str) -> Team? {
+  // The 20 is README.md's. If this said `max_blocks`, a slip there would loosen the claim too.
   claim if result is some(opened) {
     every person in opened.people { person.hours.size <= 20 }
   }

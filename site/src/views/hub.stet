@@ -27,8 +27,8 @@ pub view Hub(stage: Stage, at: Size, group: Group) {
   <div
     class="hub"
     class.lit={group.members.any((member, _) => has_crossed(at, member))}
-    style.left="{100.0 * @point.x / stage.width}%"
-    style.top="{100.0 * @point.y / stage.height}%"
+    style.left="{stage.left_percent(@point)}%"
+    style.top="{stage.top_percent(@point)}%"
   >
     <GripButton
       grip={:hub(at)}

@@ -24,8 +24,8 @@ pub view PersonNode(stage: Stage, at: Size, person: Person) {
     class.knows={@knows}
     class.away={@is_away}
     class.source={at == board.source}
-    style.left="{100.0 * @point.x / stage.width}%"
-    style.top="{100.0 * @point.y / stage.height}%"
+    style.left="{stage.left_percent(@point)}%"
+    style.top="{stage.top_percent(@point)}%"
   >
     <GripButton
       grip={:face(at)}

@@ -38,8 +38,8 @@ pub view LinkButton(stage: Stage, middle: Point, at: Size, link: Link, is_lit: B
     class="plain link-button"
     class.lit={is_lit}
     class.selected={board.selection == :link(at)}
-    style.left="{100.0 * middle.x / stage.width}%"
-    style.top="{100.0 * middle.y / stage.height}%"
+    style.left="{stage.left_percent(middle)}%"
+    style.top="{stage.top_percent(middle)}%"
     aria-label="Edit the {words.link_name(board.team, link)}"
     on.click={board.open_editor(:link(at))}
   >
