@@ -1,5 +1,5 @@
 import test_tabs { css, open_tab, wait }
-import ./page_helpers { answer, arrivals, names, open_team, open_trio }
+import ./page_helpers { answer, arrivals, expect_keys_undo_and_redo, names, open_team, open_trio }
 import ./rules/helpers { two_way }
 import ./rules/team { Person, Spot, Team }
 
@@ -144,7 +144,7 @@ test "editing goes on when the browser can't save" {
 }
 
 // Names and cities are left out, since the browser has its own Undo for text.
-test "the keys undo and redo an edit from whichever control made it" {
+test "the keys undo and redo an edit to a person or a link, from whichever control made it" {
   tab = open_trio([two_way(0, :meeting, 1)])
   (person, link) = ("Edit Ann", "Edit the meeting Ann ↔ Bo")
   (editor, control, typed) = each(
@@ -159,13 +159,5 @@ test "the keys undo and redo an edit from whichever control made it" {
     (link, "Swap ends", ""),
   )
 
-  before = tab.stored(:local, "team")
-  tab.click(editor)
-  if typed == "" { tab.click(control) } else { tab.type(control, typed) }
-  after = tab.stored(:local, "team")
-  expect after != before
-  tab.press_in(control, "ctrl+z")
-  expect tab.stored(:local, "team") == before
-  tab.press_in(control, "ctrl+shift+z")
-  expect tab.stored(:local, "team") == after
+  expect_keys_undo_and_redo(tab, editor, control, typed)
 }

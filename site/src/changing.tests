@@ -1,7 +1,6 @@
 // Taking a suggestion for two people who are already linked.
-import json
 import test_tabs { BrowserTab, css, open_tab, wait }
-import ./page_helpers { open_team }
+import ./page_helpers { open_team, saved_team }
 import ./rules/helpers { group_of, on_day, one_way, two_way }
 import ./rules/schedule { Schedule, office_hours }
 import ./rules/team { Link, Person, Spot, Team }
@@ -12,10 +11,6 @@ with test_tabs
 
 const ann = Person { name: "Ann", spot: Spot { x: 200, y: 200 } }
 const bo = Person { name: "Bo", spot: Spot { x: 800, y: 200 } }
-
-fn saved_team(tab: BrowserTab) -> Team {
-  json.decode<Team>(tab.stored(:local, "team") else panic("a team is saved"))
-}
 
 // The teller's average and worst wait.
 fn figures(tab: BrowserTab) -> List<Text> { tab.texts(css(".current .figure"))[..2] }

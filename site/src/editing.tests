@@ -3,7 +3,7 @@
 import json
 import test_tabs { BrowserTab, css }
 import ./geometry { free_spot }
-import ./page_helpers { arrivals, names, open_team }
+import ./page_helpers { arrivals, names, open_team, saved_team }
 import ./rules/briefing { News }
 import ./rules/group { Group, Role }
 import ./rules/helpers { Sketch, live_through }
@@ -198,7 +198,7 @@ fn Model.compare(self, tab: BrowserTab) {
     == (@past.is_empty(), @undone.is_empty())
 
   team = @now.team()
-  expect json.try_decode<Team>(tab.stored(:local, "team") else "") == team
+  expect saved_team(tab) == team
   expect tab.texts(css(".hub")) == team.groups.map(group => group.name)
   expect tab.count(css(".link-button")) == team.links.size
   for at, link in team.links {

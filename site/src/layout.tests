@@ -1,8 +1,7 @@
 // Where an open editor is as the page scrolls, and what a press then reaches.
-import json
 import random
 import test_tabs { BoundingBox, BrowserTab, css, open_tab, wait }
-import ./page_helpers { open_team }
+import ./page_helpers { open_team, saved_team }
 import ./rules/helpers { group_of, on_day, two_way }
 import ./rules/team { Person, Spot, Team }
 import ./rules/weekly { hour }
@@ -27,10 +26,6 @@ fn one_meeting_of(size: Size) -> Team {
   everyone = List<Size>.filled_by(size, n => n)
   meeting = group_of("All", :meeting, everyone, meets: on_day(0, 9 * hour, 10 * hour))
   Team.of(people, [], groups: [meeting])
-}
-
-fn saved_team(tab: BrowserTab) -> Team {
-  json.try_decode<Team>(tab.stored(:local, "team") else "") else panic("a team is saved")
 }
 
 fn worst_wait(tab: BrowserTab) -> Text { tab.texts(css(".current .worst")).join("") }

@@ -14,6 +14,12 @@ pub fn open_team(team: Team) -> BrowserTab {
   tab
 }
 
+pub fn saved_team(tab: BrowserTab) -> Team {
+  json.decode<Team>(tab.stored(:local, "team") else panic("a team is saved"))
+}
+
+pub fn address_of(code: Str) -> Text { "/#team={code}" }
+
 // Reads the list of who hears when, as in "Ann Fri 15:00, Bo never".
 pub fn arrivals(tab: BrowserTab) -> Text {
   (people, times) = (tab.texts(css(".journey .who")), tab.texts(css(".journey .when")))
@@ -45,4 +51,17 @@ pub fn briefings(tab: BrowserTab) -> List<Text> {
     part => tab.texts(css(".journey .{part}"))
   ) else panic("there are four parts")
   List.filled_by(delay.size - 1, n => "{who[n + 1]} {when[n + 1]} ({delay[n + 1]}) {how[n + 1]}")
+}
+
+// Opens an editor and presses one of its controls, or types in it if `typed` isn't empty.
+pub fn expect_keys_undo_and_redo(tab: BrowserTab, editor: Str, control: Str, typed: Str) {
+  before = tab.stored(:local, "team")
+  tab.click(editor)
+  if typed == "" { tab.click(control) } else { tab.type(control, typed) }
+  after = tab.stored(:local, "team")
+  expect after != before
+  tab.press_in(control, "ctrl+z")
+  expect tab.stored(:local, "team") == before
+  tab.press_in(control, "ctrl+shift+z")
+  expect tab.stored(:local, "team") == after
 }

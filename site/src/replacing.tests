@@ -1,7 +1,7 @@
 // Replaces a team, goes on working in two tabs, and then looks for the team that was replaced.
 import json
 import test_tabs { BrowserTab, css, open_blank_tab, open_tab, wait }
-import ./page_helpers { names, open_team }
+import ./page_helpers { address_of, names, open_team, saved_team }
 import ./rules/helpers { ann_bo_and_cy, group_of, on_day, two_way }
 import ./rules/team { Person, Team }
 import ./samples { Sample }
@@ -26,7 +26,7 @@ fn team_of(lead: Str, size: Size) -> Team { Team.of(List.filled(size, Person { n
 
 fn open_shared(tab: BrowserTab, team: Team) {
   code = share_code.write(team) else panic("it's small enough")
-  tab.visit("/#team={code}")
+  tab.visit(address_of(code))
   agree(tab)
 }
 
@@ -56,7 +56,7 @@ test "whatever is done next, a replaced team comes back whole" {
   take_step(if is_here { tab } else { other }, next)
 
   choose(tab, "Bring back Ann’s team of 3")
-  expect json.try_decode<Team>(tab.stored(:local, "team") else "") == team
+  expect saved_team(tab) == team
 }
 
 test "the last ten teams are kept, each once and the latest first, and examples aren't" {
@@ -179,8 +179,6 @@ table Shelf | size: Size {
 
 // In hundreds of characters. A person takes about 150.
 type Room = Int where 0 <= it <= 25
-
-fn saved_team(tab: BrowserTab) -> Team? { json.try_decode<Team>(try tab.stored(:local, "team")) }
 
 fn kept_teams(tab: BrowserTab) -> List<Team>? {
   json.try_decode<List<Team>>(try tab.stored(:local, "replaced_teams"))

@@ -1,6 +1,6 @@
 import random
 import ./rules/advice { Advice }
-import ./rules/helpers { Sketch, crowd, crowd_in_groups, group_of, on_day, two_way }
+import ./rules/helpers { Sketch, crowd, crowd_in_groups, forged, group_of, on_day, two_way }
 import ./rules/schedule { Schedule, weekdays }
 import ./rules/strip { strips_of }
 import ./rules/team { Kind, Link, Person }
@@ -38,11 +38,8 @@ test "a code may have 100,000 characters, and no more" {
   room = 75_000 - json.encode(with_name_of(0)).size
   (largest, too_large) = (with_name_of(room), with_name_of(room + 1))
   expect write(largest) is some(code) and code.size == 100_000 and read(code) == largest
-  expect write(too_large) is none and read(codec.base64_url(json.encode(too_large))) is none
+  expect write(too_large) is none and read(forged(too_large)) is none
 }
-
-// Anyone can make an address, without the page's checks.
-fn forged(team: Team) -> Text { codec.base64_url(json.encode(team)) }
 
 test "a short address that would hang the page is refused" {
   hours = List.filled_by(200, n => Schedule { days: [true; 7], from: n, to: 1400 - n })

@@ -1,3 +1,5 @@
+import codec
+import json
 import random
 import ./briefing { News }
 import ./group { Group, Role }
@@ -40,6 +42,11 @@ pub fn ann_bo_and_cy(links: [Link]) -> Team {
   cy = Person { name: "Cy", city: "Tokyo", offset: 540, spot: Spot { x: 800, y: 700 } }
   Team.of([ann, bo, cy], links)
 }
+
+// Anyone can make the code in an address, without the page's checks, and from any text.
+pub fn forged_from(text: Str) -> Text { codec.base64_url(text) }
+
+pub fn forged(team: Team) -> Text { forged_from(json.encode(team)) }
 
 // The makings of a generated team, of one to eight people.
 pub data Sketch {

@@ -2,11 +2,6 @@ import ../samples { Sample }
 import ./helpers { Sketch, ann_bo_and_cy, one_way, two_way }
 import ./weekly { day, hour }
 
-fn searched_wait(network: Network, source: Size, start: Int) -> Int {
-  times = Spread(network, News { source, start }).heard.filter_map(time => time)
-  (times.max() else start) - start
-}
-
 test "the worst time is the minute after Friday's last chance" {
   strip = Strip(Network(ann_bo_and_cy([two_way(0, :chat, 1)])), 1, -5 * hour)
 

@@ -1,5 +1,7 @@
 import test_tabs { BrowserTab, css, open_tab, wait }
-import ../page_helpers { answer, ask, briefings, names, open_group, open_team, open_trio }
+import ../page_helpers {
+  answer, ask, briefings, expect_keys_undo_and_redo, names, open_group, open_team, open_trio,
+}
 import ../rules/helpers { group_of, on_day }
 import ../rules/schedule { Schedule }
 import ../rules/team { Person, Spot, Team }
@@ -136,7 +138,7 @@ test "a channel of all eight shortens the week, and its editor shows the week wi
   expect briefings(tab)[0] == "Omar Sun 09:00 (+1d 8h) from Maya, in All"
 }
 
-test "the keys undo and redo an edit from whichever control made it" {
+test "the keys undo and redo an edit to a group, from whichever control made it" {
   tab = open_group([0, -5, -8], group_of("Sync", :meeting, [0, 1]))
   (control, typed) = each(
     ("channel", ""),
@@ -147,13 +149,5 @@ test "the keys undo and redo an edit from whichever control made it" {
     ("Bo listens only", ""),
   )
 
-  before = tab.stored(:local, "team")
-  tab.click("Edit the group Sync")
-  if typed == "" { tab.click(control) } else { tab.type(control, typed) }
-  after = tab.stored(:local, "team")
-  expect after != before
-  tab.press_in(control, "ctrl+z")
-  expect tab.stored(:local, "team") == before
-  tab.press_in(control, "ctrl+shift+z")
-  expect tab.stored(:local, "team") == after
+  expect_keys_undo_and_redo(tab, "Edit the group Sync", control, typed)
 }

@@ -1,6 +1,6 @@
 import json
 import test_tabs { BrowserTab, css, open_tab, wait }
-import ../page_helpers { open_team }
+import ../page_helpers { open_team, saved_team }
 import ../rules/team { Person, Spot }
 import ../rules/weekly { hour }
 
@@ -31,8 +31,7 @@ test "a note's teller is left of its arrow, in Arabic and Hebrew too" {
   expect tab.texts(css(".current .worst")) == ["2d 16h"]
   tab.click("Swap ends")
   expect as_drawn(tab, "#editor h2") == [hearer, "→", teller]
-  expect json.try_decode<Team>(tab.stored(:local, "team") else "")?.people
-    == pair(teller, hearer).people
+  expect saved_team(tab).people == pair(teller, hearer).people
 }
 
 // A name of each sort that a browser lays out in its own way, and the direction that it reads in.

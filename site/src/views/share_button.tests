@@ -1,9 +1,8 @@
-import codec
 import json
 import test_tabs { BrowserTab, css, open_tab, wait }
-import ../page_helpers { arrivals, names, open_team, open_trio }
+import ../page_helpers { address_of, arrivals, names, open_team, open_trio, saved_team }
 import ../rules/group { Group }
-import ../rules/helpers { ann_bo_and_cy, group_of, on_day }
+import ../rules/helpers { ann_bo_and_cy, forged, forged_from, group_of, on_day }
 import ../rules/schedule { Schedule }
 import ../rules/team { Person, Spot, Team }
 import ../samples { Sample }
@@ -24,11 +23,11 @@ test "a friend gets the same team, and keeps their own edits after a reload" {
 test "a shared team doesn't replace your own unless you agree, and a damaged one is reported" {
   tab = open_trio([])
   code = share_code.write(Sample.head_office.team()) else ""
-  expect open_tab("/#team={code}").is_visible("Replace your team?")
-  tab.visit("/#team={code}")
+  expect open_tab(address_of(code)).is_visible("Replace your team?")
+  tab.visit(address_of(code))
   expect tab.is_visible("Replace your team?")
   tab.click("Cancel")
-  tab.visit("/#team={code.first_bytes(200)}")
+  tab.visit(address_of(code.first_bytes(200)))
   expect tab.is_visible(
     "That address doesn’t hold a team that this page can open. It may have been cut short."
   )
@@ -51,10 +50,8 @@ fn pair_in_blocks(anns: Size, bos: Size) -> Team {
   Team.of(people, [])
 }
 
-fn address_of(team: Team) -> Text { "/#team={codec.base64_url(json.encode(team))}" }
-
 test "an address opens if nobody has more than 20 blocks of hours" {
-  tab = open_tab(address_of(pair_in_blocks(20, 20)))
+  tab = open_tab(address_of(forged(pair_in_blocks(20, 20))))
   wait(1s)
   tab.click("Add the note Ann → Bo")
   expect tab.texts(css(".current .worst")) == ["22h 41m"]
@@ -63,7 +60,7 @@ test "an address opens if nobody has more than 20 blocks of hours" {
 test "an address in which anyone has more blocks is refused, and changes nothing" {
   (anns, bos) = each((21, 20), (20, 21), (350, 350), (550, 550))
   tab = open_trio([])
-  tab.visit(address_of(pair_in_blocks(anns, bos)))
+  tab.visit(address_of(forged(pair_in_blocks(anns, bos))))
   expect tab.is_visible(
     "That address doesn’t hold a team that this page can open. It may have been cut short."
   )
@@ -85,8 +82,6 @@ fn team_with_groups() -> Team {
     .with_group(group_of("News", :note, [1, 2]))
 }
 
-fn saved_team(tab: BrowserTab) -> Team? { json.try_decode<Team>(try tab.stored(:local, "team")) }
-
 test "a friend gets the groups whole, and still has them after a reload" {
   tab = open_team(team_with_groups())
   tab.click("Share")
@@ -101,7 +96,7 @@ test "a friend gets the groups whole, and still has them after a reload" {
 test "a saved or shared group that names a stranger, or isn't hosted by a member, is refused" {
   (whole, damaged) = each((`[2,"listens"]`, `[3,"listens"]`), (`[1,"speaks"],`, ""))
   text = json.encode(team_with_groups()).replace(whole, damaged)
-  tab = open_tab("/#team={codec.base64_url(text)}")
+  tab = open_tab(address_of(forged_from(text)))
   expect tab.is_visible(
     "That address doesn’t hold a team that this page can open. It may have been cut short."
   )
@@ -122,7 +117,7 @@ const old_code = [
 ].join("")
 
 test "an address from before there were groups opens as it did, and is still written so" {
-  tab = open_tab("/#team={old_code}")
+  tab = open_tab(address_of(old_code))
   expect arrivals(tab) == "Ann Fri 15:00, Bo Mon 10:00"
   tab.click("Share")
   expect tab.copied() is some(address) and address.ends_with("#team={old_code}")
