@@ -5,38 +5,6 @@ import ./rules/team { Person, Spot, Team }
 
 with test_tabs
 
-test "an example replaces your team only if you agree, and Undo brings yours back" {
-  tab = open_trio([])
-  tab.type("Who has the news", "Cy")
-  for reply in ["Cancel", "Replace"] {
-    expect names(tab) == ["Ann", "Bo", "Cy"]
-    tab.click("Teams")
-    tab.click("Example: Midweek and weekend crews")
-    tab.click(reply)
-  }
-
-  expect names(tab)[0] == "Rosa"
-  tab.press("ctrl+z")
-  expect arrivals(tab) == "Cy Fri 15:00, Ann never, Bo never"
-  expect answer(tab) == "it never reaches Ann and Bo."
-  tab.click("Redo")
-  tab.reload()
-  expect names(tab)[0] == "Rosa"
-}
-
-test "a replaced team can be had back after an edit in another tab has cleared Undo" {
-  (tab, other) = (open_trio([]), open_tab("/"))
-  tab.click("Teams")
-  tab.click("Example: Five continents")
-  tab.click("Replace")
-  other.click("Add person")
-  expect tab.is_disabled("Undo")
-  tab.click("Teams")
-  tab.click("Bring back Ann’s team of 3")
-  tab.click("Replace")
-  expect names(tab) == ["Ann", "Bo", "Cy"]
-}
-
 test "another tab's smaller team is followed, and can't be undone from here" {
   (tab, other) = (open_trio([]), open_tab("/"))
   tab.click("Teams")

@@ -1,7 +1,8 @@
-// Replaces a team, goes on working in two tabs, and then looks for the team that was replaced.
+// Replacing the page's team: the question, Undo, the teams that are kept, and what happens when
+// storage is full or blocked.
 import json
 import test_tabs { BrowserTab, css, open_blank_tab, open_tab, wait }
-import ./page_helpers { address_of, names, open_team, saved_team }
+import ./page_helpers { address_of, answer, arrivals, names, open_team, open_trio, saved_team }
 import ./rules/helpers { ann_bo_and_cy, group_of, on_day, two_way }
 import ./rules/team { Person, Team }
 import ./samples { Sample }
@@ -9,7 +10,8 @@ import ./share_code
 
 with test_tabs
 
-type Step = new_team | example | shared | add_person | undo | reload
+// Where the team that replaces the page's comes from.
+type Source = new_team | example | shared | kept
 
 fn agree(tab: BrowserTab) {
   wait(1s)
@@ -24,32 +26,83 @@ fn choose(tab: BrowserTab, item: Str) {
 
 fn team_of(lead: Str, size: Size) -> Team { Team.of(List.filled(size, Person { name: lead }), []) }
 
-fn open_shared(tab: BrowserTab, team: Team) {
-  code = share_code.write(team) else panic("it's small enough")
-  tab.visit(address_of(code))
-  agree(tab)
+// `other` is the team that's shared, or that was kept.
+fn replace_from(tab: BrowserTab, source: Source, other: Team = team_of("Friend", 1)) {
+  match source {
+    :new_team => choose(tab, "Start a new team")
+    :example => choose(tab, "Example: Midweek and weekend crews")
+    :shared => {
+      tab.visit(address_of(share_code.write(other) else panic("it's small enough")))
+      agree(tab)
+    }
+    :kept => choose(tab, "Bring back {other.people[0].name}’s team of {other.people.size}")
+  }
 }
+
+fn kept_teams(tab: BrowserTab) -> List<Team>? {
+  json.try_decode<List<Team>>(try tab.stored(:local, "replaced_teams"))
+}
+
+test "an example replaces your team only if you agree, and Undo brings yours back" {
+  tab = open_trio([])
+  tab.type("Who has the news", "Cy")
+  for reply in ["Cancel", "Replace"] {
+    expect names(tab) == ["Ann", "Bo", "Cy"]
+    tab.click("Teams")
+    tab.click("Example: Midweek and weekend crews")
+    tab.click(reply)
+  }
+
+  expect names(tab)[0] == "Rosa"
+  tab.press("ctrl+z")
+  expect arrivals(tab) == "Cy Fri 15:00, Ann never, Bo never"
+  expect answer(tab) == "it never reaches Ann and Bo."
+  tab.click("Redo")
+  tab.reload()
+  expect names(tab)[0] == "Rosa"
+}
+
+test "a replaced team can be had back after an edit in another tab has cleared Undo" {
+  (tab, other) = (open_trio([]), open_tab("/"))
+  tab.click("Teams")
+  tab.click("Example: Five continents")
+  tab.click("Replace")
+  other.click("Add person")
+  expect tab.is_disabled("Undo")
+  tab.click("Teams")
+  tab.click("Bring back Ann’s team of 3")
+  tab.click("Replace")
+  expect names(tab) == ["Ann", "Bo", "Cy"]
+}
+
+type Step = replace(Source) | add_person | undo | reload
 
 fn take_step(tab: BrowserTab, step: Step) {
   match step {
-    :new_team => choose(tab, "Start a new team")
-    :example => choose(tab, "Example: Midweek and weekend crews")
-    :shared => open_shared(tab, team_of("Friend", 1))
+    :replace(source) => replace_from(tab, source)
     :add_person => tab.click("Add person")
     :undo => if not tab.is_disabled("Undo") { tab.click("Undo") }
     :reload => tab.reload()
   }
 }
 
+// Replaces a team, goes on working in two tabs, and then looks for the team that was replaced.
 test "whatever is done next, a replaced team comes back whole" {
   set_time_limit(120s)
-  first = each(Step.new_team, :example, :shared)
-  next = each(Step.new_team, :example, :shared, :add_person, :undo, :reload)
+  first = each(Source.new_team, :example, :shared)
+  next = each(
+    Step.replace(:new_team),
+    :replace(:example),
+    :replace(:shared),
+    :add_person,
+    :undo,
+    :reload,
+  )
   is_here = each(true, false)
   team = ann_bo_and_cy([two_way(0, :meeting, 1, meets: on_day(0, 840, 900))])
     .with_group(group_of("Sync", :meeting, [2, 0], listeners: [1], meets: on_day(1, 600, 660)))
   (tab, other) = (open_team(team), open_tab("/"))
-  take_step(tab, first)
+  replace_from(tab, first)
 
   // With this edit elsewhere, Undo can't bring the team back to be changed by a later step.
   other.click("Add person")
@@ -62,7 +115,7 @@ test "whatever is done next, a replaced team comes back whole" {
 test "the last ten teams are kept, each once and the latest first, and examples aren't" {
   tab = open_tab("/")
   offered = css("[role=menuitem]")
-  for number in 0..=11 { open_shared(tab, team_of("{number}", 1)) }
+  for number in 0..=11 { replace_from(tab, :shared, other: team_of("{number}", 1)) }
   choose(tab, "Bring back 5’s team of 1")
   choose(tab, "Example: Five continents")
   choose(tab, "Start a new team")
@@ -85,18 +138,18 @@ fn leave_room(tab: BrowserTab, room: Int) {
 
 test "with no room to keep a team, it isn't replaced until there is some" {
   set_time_limit(120s)
-  step = each(Step.new_team, :example, :shared)
+  source = each(Source.new_team, :example, :shared)
   tab = open_tab("/")
   tab.click("Add person")
   nine = tab.stored(:local, "team")
   leave_room(tab, 200)
-  take_step(tab, step)
+  replace_from(tab, source)
   expect names(tab).size == 9 and tab.is_visible(no_room) and tab.is_enabled("Undo")
   tab.reload()
   expect names(tab).size == 9
 
   tab.store(:local, "other", none)
-  take_step(tab, step)
+  replace_from(tab, source)
   expect names(tab).size < 9 and not tab.is_visible(no_room)
   tab.reload()
   choose(tab, "Bring back Maya’s team of 9")
@@ -109,7 +162,7 @@ test "storage that's full of something else isn't taken for a browser that block
   leave_room(tab, 0)
   tab.visit("/")
   tab.click("Add person")
-  take_step(tab, :new_team)
+  replace_from(tab, :new_team)
   expect tab.is_visible(no_room) and names(tab).size == 9
   expect tab.stored_keys(:local) == ["other"]
 }
@@ -122,7 +175,7 @@ test "a refusal leaves another tab its team, its news and its Undo" {
   other.click("Add person")
   other.type("Who has the news", "Kenji")
   leave_room(tab, 200)
-  take_step(tab, :new_team)
+  replace_from(tab, :new_team)
   expect tab.is_visible(no_room) and (names(tab).size, names(other).size) == (10, 10)
   expect other.texts(css(".source b")) == ["Kenji"]
   other.click("Undo")
@@ -135,7 +188,7 @@ test "a browser that blocks saving keeps more than one team" {
   tab.visit("/")
   for _ in 0..2 {
     tab.click("Add person")
-    take_step(tab, :new_team)
+    replace_from(tab, :new_team)
   }
 
   tab.click("Teams")
@@ -148,11 +201,11 @@ test "after a save has failed, Replace doesn't save over a team that another tab
   tab.set_storage_full(true)
   tab.visit("/")
   tab.click("Add person")
-  take_step(tab, :new_team)
+  replace_from(tab, :new_team)
   tab.set_storage_full(false)
   tab.store(:local, "replaced_teams", json.encode([team_of("Bo", 1)]))
   tab.click("Add person")
-  take_step(tab, :new_team)
+  replace_from(tab, :new_team)
   expect kept_teams(tab) is some(kept) and kept.has(team_of("Bo", 1))
 }
 
@@ -161,14 +214,13 @@ test "in a browser that blocks saving, a team is still replaced and brought back
   tab.set_storage_full(true)
   tab.visit("/")
   tab.click("Add person")
-  take_step(tab, :new_team)
+  replace_from(tab, :new_team)
   expect names(tab) == ["Lead"] and tab.stored_keys(:local).is_empty()
   choose(tab, "Bring back Maya’s team of 9")
   expect names(tab).size == 9
 }
 
 type Headcount = Int where 1 <= it <= 6
-type Way = new_team | example | shared | bring_back
 
 // There are 1, 9 or 10 kept teams, since a full shelf drops its oldest to make way for another.
 table Shelf | size: Size {
@@ -180,29 +232,25 @@ table Shelf | size: Size {
 // In hundreds of characters. A person takes about 150.
 type Room = Int where 0 <= it <= 25
 
-fn kept_teams(tab: BrowserTab) -> List<Team>? {
-  json.try_decode<List<Team>>(try tab.stored(:local, "replaced_teams"))
-}
-
-fn replace_with_little_room(way: Way, room: Room, shelf: Shelf, own_size: Size, other_size: Size) {
+fn replace_with_little_room(
+  source: Source,
+  room: Room,
+  shelf: Shelf,
+  own_size: Size,
+  other_size: Size,
+) {
   (own, other) = (team_of("Ann", own_size), team_of("Bo", other_size))
   kept = List.filled_by(shelf.size - 1, n => team_of("Kept {n}", 1)) + [other]
   tab = open_team(own)
   tab.store(:local, "replaced_teams", json.encode(kept))
   leave_room(tab, 100 * room)
-  wanted = match way {
+  wanted = match source {
     :new_team => team_of("Lead", 1)
     :example => Sample.support_desk.team()
-    :shared | :bring_back => other
+    :shared | :kept => other
   }
 
-  match way {
-    :new_team => take_step(tab, :new_team)
-    :example => take_step(tab, :example)
-    :shared => open_shared(tab, other)
-    :bring_back => choose(tab, "Bring back Bo’s team of {other_size}")
-  }
-
+  replace_from(tab, source, other: other)
   (is_refused, shown) = (tab.is_visible(no_room), names(tab))
   tab.reload()
   expect names(tab) == shown
@@ -215,14 +263,14 @@ fn replace_with_little_room(way: Way, room: Room, shelf: Shelf, own_size: Size, 
 }
 
 test "however little room there is, Replace is saved whole or changes nothing" (
-  way: Way,
+  source: Source,
   room: Room,
   shelf: Shelf,
   own_size: Headcount,
   other_size: Headcount,
 ) {
   set_time_limit(120s)
-  replace_with_little_room(way, room, shelf, own_size, other_size)
+  replace_with_little_room(source, room, shelf, own_size, other_size)
 }
 
 test "the line that a slot stores at its first save doesn't crowd out the new team" {
