@@ -41,12 +41,18 @@ test "a code may have 100,000 characters, and no more" {
   expect write(too_large) is none and read(forged(too_large)) is none
 }
 
+// Reads a forged code, having checked that only the limit on work could refuse it.
+fn read_by_work_alone(team: Team) -> Team? {
+  expect forged(team).size < max_code_size and team.people.size <= max_people
+  expect team.people.all(person => person.hours.size <= max_blocks)
+  read(forged(team))
+}
+
 test "a short address that would hang the page is refused" {
-  hours = List.filled_by(200, n => Schedule { days: [true; 7], from: n, to: 1400 - n })
+  hours = List.filled_by(20, n => Schedule { days: [true; 7], from: n, to: 1400 - n })
   team =
-    Team.of(List.filled(2, Person { name: "Zoë", hours }), List.filled(200, two_way(0, :chat, 1)))
-  expect forged(team).size < max_code_size
-  is_refused = read(forged(team)) is none
+    Team.of(List.filled(2, Person { name: "Zoë", hours }), List.filled(500, two_way(0, :chat, 1)))
+  is_refused = read_by_work_alone(team) is none
   expect is_refused
 }
 
@@ -74,25 +80,63 @@ fn in_pieces(size: Size, blocks: Size, link_count: Size, is_nested: Bool) -> Tea
   Team.of(people, links)
 }
 
+test "a team with more than 20 blocks each is refused, however many links it has" {
+  (size, blocks, links) = each(
+    (2, 100, 0),
+    (2, 550, 0),
+    (10, 100, 0),
+    (25, 40, 0),
+    (2, 30, 300),
+    (2, 60, 60),
+    (2, 60, 300),
+    (2, 120, 60),
+    (2, 200, 200),
+    (2, 210, 300),
+    (2, 320, 170),
+    (10, 24, 60),
+    (10, 42, 300),
+    (10, 64, 170),
+  )
+  code = forged(in_pieces(size, blocks, links, each(true, false)))
+  is_refused = code.size < max_code_size and read(code) is none
+  expect is_refused
+}
+
+// Each size of team is tried on both sides of the limit, so that this can't pass by refusing all.
 test "any team that gets through is drawn in good time" {
   set_time_limit(30s)
-  size = each(2, 10, 60)
-  (blocks, links) = each((60, 300), (120, 60), (120, 300), (240, 60), (420, 300), (640, 170))
-  team = in_pieces(size, blocks / size, links, each(true, false))
-  expect forged(team).size < max_code_size
-  if read(forged(team)) is some(opened) { expect strips_of(opened).size == size }
+  (size, blocks, links, gets_through) = each(
+    (2, 10, 460, true),
+    (2, 20, 110, true),
+    (2, 20, 300, false),
+    (10, 6, 300, true),
+    (10, 12, 60, true),
+    (10, 12, 300, true),
+    (10, 20, 110, true),
+    (10, 20, 300, false),
+    (30, 20, 20, true),
+    (30, 20, 110, false),
+    (60, 1, 300, true),
+    (60, 2, 60, true),
+    (60, 2, 300, true),
+    (60, 4, 60, true),
+    (60, 7, 300, false),
+    (60, 10, 170, false),
+  )
+  found = read_by_work_alone(in_pieces(size, blocks, links, each(true, false)))
+  expect (found is not none) == gets_through
+  if found is some(opened) { expect strips_of(opened).size == size }
 }
 
 // The page previews a suggestion unasked, so a team without links is no less work.
 test "any unlinked team that gets through is still bearable with a suggestion's link" {
   set_time_limit(60s)
-  (size, blocks) = each((2, 20), (2, 100), (2, 550), (10, 20), (10, 100), (25, 20), (25, 40))
-  team = in_pieces(size, blocks, 0, each(true, false))
-  expect forged(team).size < max_code_size
-  opened = read(forged(team)) else return
-  for suggestion in Advice(opened, [0]).suggestions {
-    expect workload.is_bearable(suggestion.taken_by(opened))
-  }
+  (size, blocks) = each((2, 20), (10, 20), (25, 20), (50, 20), (60, 17))
+  opened = read_by_work_alone(in_pieces(size, blocks, 0, each(true, false)))
+    else panic("a team with no links is little work")
+  suggestions = Advice(opened, [0]).suggestions
+  expect not suggestions.is_empty()
+  for suggestion in suggestions { expect workload.is_bearable(suggestion.taken_by(opened)) }
 }
 
 test "a large team on split shifts can still be shared" {
@@ -165,19 +209,18 @@ test "a team that would freeze the page is refused, even if its blocks are all o
   })
 
   team = all_in(List.filled(chats, Kind.chat), people)
-  is_refused = forged(team).size < max_code_size and read(forged(team)) is none
+  is_refused = read_by_work_alone(team) is none
   expect is_refused
 }
 
 test "any groups that get through are drawn in good time" {
   set_time_limit(30s)
   (size, blocks, count) =
-    each((2, 200, 100), (10, 10, 4), (60, 1, 1), (60, 1, 12), (60, 1, 60), (60, 3, 1))
+    each((2, 20, 25), (2, 20, 100), (10, 10, 4), (60, 1, 1), (60, 1, 12), (60, 1, 60), (60, 3, 1))
   people = in_pieces(size, blocks, 0, each(true, false)).people
   daily = Schedule { days: [true; 7], from: 0, to: 0 }
   group =
     group_of("All", each(Kind.meeting, :chat, :note), List.filled_by(size, at => at), meets: daily)
   team = Team.of(people, [], groups: List.filled(count, group))
-  expect forged(team).size < max_code_size
-  if read(forged(team)) is some(opened) { expect strips_of(opened).size == size }
+  if read_by_work_alone(team) is some(opened) { expect strips_of(opened).size == size }
 }
